@@ -1,0 +1,51 @@
+// In 2027, London's clocks go from 01:00 to 02:00 on 28 March, and from 02:00 to 01:00 on 31
+// October.
+fn london() -> SiteClock {
+  SiteClock.named("Europe/London") else panic("London is a zone")
+}
+
+fn utc(text: Str) -> Int { to_minute(time.parse("{text}:00Z") else panic("not a time")) }
+fn of_day(text: Str) -> TimeOfDay { TimeOfDay.parse(text) else panic("not a time of day") }
+
+fn wall(date: Str, text: Str) -> LocalTime {
+  LocalTime { date: Date.parse(date) else panic("not a date"), time: of_day(text) }
+}
+
+expect SiteClock.named("Europe/Atlantis") is none
+
+test "the date turns at the site's midnight" {
+  expect london().in_full(utc("2027-06-30T22:59")) == "23:59 BST on Wed 30 Jun 2027"
+  expect london().in_full(utc("2027-06-30T23:00")) == "00:00 BST on Thu 1 Jul 2027"
+}
+
+test "a zone with no abbreviation is named by its offset" {
+  dubai = SiteClock.named("Asia/Dubai") else panic("Dubai is a zone")
+  expect dubai.zoned_time(utc("2027-01-01T00:00")) == "04:00 UTC+04:00"
+}
+
+test "a skipped time doesn't exist, and a repeated one is taken the first time" {
+  expect london().minute_of(wall("2027-03-28", "01:30")) is none
+  expect london().minute_of(wall("2027-10-31", "01:30")) == utc("2027-10-31T00:30")
+}
+
+test "a wait ends the next time that the clock shows its time" {
+  now = utc("2027-01-15T22:00")
+  expect london().minutes_until(of_day("22:00"), now) == 0
+  expect london().minutes_until(of_day("23:30"), now) == 90
+  expect london().minutes_until(of_day("21:59"), now) == 1439
+}
+
+test "a wait counts real minutes when the clocks change" {
+  expect london().minutes_until(of_day("06:00"), utc("2027-03-28T00:00")) == 300
+  expect london().minutes_until(of_day("01:30"), utc("2027-03-28T00:45")) is none
+  expect london().minutes_until(of_day("01:30"), utc("2027-03-28T01:10")) == 23 * 60 + 20
+  expect london().minutes_until(of_day("06:00"), utc("2027-10-30T23:00")) == 420
+  expect london().minutes_until(of_day("01:30"), utc("2027-10-31T00:45")) == 45
+}
+
+test "clock changes are found only within the span" {
+  change = utc("2027-03-28T01:00")
+  expect london().changes(change - 60, change) == [change]
+  expect london().changes(change - 60, change - 1).is_empty()
+  expect london().changes(change, change + 60).is_empty()
+}
