@@ -1,0 +1,47 @@
+// Reads what the engineer types. Each function returns none for anything but one clear value in
+// range, so nothing is rounded or guessed at. That's why "1,250" is refused: it's a thousand times
+// more in some countries than in others.
+import time { Date, TimeOfDay }
+import ./battery { KilowattHours, Kilowatts, Level, Loss, Minutes }
+
+// A date field passes through the years 2, 20 and 202 while 2027 is typed.
+pub const first_year = 2000
+pub const last_year = 2999
+
+type Tenths = Decimal(1)
+type Thousandths = Decimal(3)
+
+pub fn capacity(mwh: Str) -> KilowattHours? {
+  KilowattHours.of((try Thousandths.read(mwh.trim())).units)
+}
+
+pub fn power(mw: Str) -> Kilowatts? { Kilowatts.of((try Thousandths.read(mw.trim())).units) }
+
+pub fn level(percent: Str) -> Level? { Level.of(try tenths_of_percent(percent)) }
+
+pub fn loss(percent: Str) -> Loss? { Loss.of(try tenths_of_percent(percent)) }
+
+fn tenths_of_percent(text: Str) -> Int? {
+  number = text.trim().strip_suffix("%") else text
+  Tenths.read(number.trim())?.units
+}
+
+pub fn minutes(text: Str) -> Minutes? {
+  count = try text.trim().to_int()
+  if count == 0 { none } else { Minutes.of(count) }
+}
+
+pub fn date(text: Str) -> Date? {
+  day = try Date.parse(text)
+  if first_year <= day.year <= last_year { day } else { none }
+}
+
+// Reads a 24-hour time, written as 08:30, 8:30 or 0830.
+pub fn time_of_day(text: Str) -> TimeOfDay? {
+  typed = text.trim()
+  if typed.size < 4 { return none }
+  if typed.has(':') { return TimeOfDay.parse("{typed.pad_start(5, fill: '0')}:00") }
+  if typed.size > 4 { return none }
+  digits = try typed.parse_digits(10)
+  TimeOfDay.of(digits / 100, digits % 100, 0)
+}

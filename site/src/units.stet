@@ -1,0 +1,26 @@
+// Writes the model's whole numbers in the units that an engineer reads.
+import ./battery { Battery }
+
+type Tenths = Decimal(1)
+type Thousandths = Decimal(3)
+
+fn nearest(amount: Int, unit: Int) -> Int { (amount + unit / 2) / unit }
+
+fn thousands(count: Int) -> Text { Thousandths.units(count).text().without_trailing_zeros() }
+
+pub fn power(kilowatts: Int) -> Text { "{thousands(kilowatts)} MW" }
+
+// To the nearest kWh.
+pub fn energy(watt_minutes: Int) -> Text {
+  "{thousands(nearest(watt_minutes, battery.watt_minutes_per_kwh))} MWh"
+}
+
+pub fn percent(tenths: Int) -> Text { "{Tenths.units(tenths).text().without_trailing_zeros()}%" }
+
+// To the nearest tenth of a percent.
+pub fn level(charge: Int, site: Battery) -> Text { percent(nearest(charge, site.charge_at(1))) }
+
+pub fn duration(minutes: Int) -> Text {
+  if minutes < 60 { return "{minutes} min" }
+  if minutes % 60 == 0 { "{minutes / 60} h" } else { "{minutes / 60} h {minutes % 60} min" }
+}
