@@ -1,0 +1,163 @@
+// A plan exactly as the engineer has typed it, mistakes and all. This is all that's stored.
+// Everything else is worked out from it, and nothing that's worked out is ever written back.
+import json { Json }
+import zone { LocalTime }
+import ./entry
+
+pub type Field =
+  | site_name
+  | capacity
+  | power_limit
+  | losses
+  | start_date
+  | start_time
+  | zone
+  | start_level
+  | title
+  | reference
+  | operator
+  | connection
+  | author
+  | phone
+
+pub type StepField = level | minutes | until | power | note
+
+pub table Kind  | label: Str      | amount: StepField | uses_power: Bool {
+  charge_to     | "Charge to"     | :level            | true
+  discharge_to  | "Discharge to"  | :level            | true
+  rest          | "Rest for"      | :minutes          | false
+  charge_for    | "Charge for"    | :minutes          | true
+  discharge_for | "Discharge for" | :minutes          | true
+  wait_until    | "Wait until"    | :until            | false
+}
+
+// A step keeps the fields that its kind doesn't use, so that changing the kind loses nothing.
+// A blank `power` stands for the site's limit.
+pub data Step {
+  key id: Int,
+  kind: Kind,
+  level: Text = "",
+  minutes: Text = "",
+  until: Text = "",
+  power: Text = "",
+  note: Text = "",
+}
+
+pub data Draft {
+  site_name: Text = "",
+  capacity: Text = "",
+  power_limit: Text = "",
+  losses: Text = "",
+  start_date: Text = "",
+  start_time: Text = "",
+  zone: Text = "",
+  start_level: Text = "",
+  title: Text = "",
+  reference: Text = "",
+  operator: Text = "",
+  connection: Text = "",
+  author: Text = "",
+  phone: Text = "",
+  steps: List<Step>,
+}
+
+pub Draft is Json
+
+pub fn Draft.typed(self, field: Field) -> edit Text {
+  match field {
+    :site_name => @site_name
+    :capacity => @capacity
+    :power_limit => @power_limit
+    :losses => @losses
+    :start_date => @start_date
+    :start_time => @start_time
+    :zone => @zone
+    :start_level => @start_level
+    :title => @title
+    :reference => @reference
+    :operator => @operator
+    :connection => @connection
+    :author => @author
+    :phone => @phone
+  }
+}
+
+pub fn Step.typed(self, field: StepField) -> edit Text {
+  match field {
+    :level => @level
+    :minutes => @minutes
+    :until => @until
+    :power => @power
+    :note => @note
+  }
+}
+
+pub fn Draft.start(self) -> LocalTime? {
+  LocalTime { date: try entry.date(@start_date), time: try entry.time_of_day(@start_time) }
+}
+
+pub type Change =
+  | enter(Field, Text)
+  | slip(minutes: Int)
+  | add(Kind)
+  | step(id: Int, change: StepChange)
+
+pub type StepChange =
+  | enter(StepField, Text)
+  | set_kind(Kind)
+  | add_after(Kind)
+  | duplicate
+  | move(to: Size)
+  | remove
+
+pub fn Draft.apply(edit self, change: Change) {
+  // Whatever is typed is kept as it is, even if it's wrong.
+  claim if change is :enter(field, text) { @typed(field) == text and @steps == old @steps }
+
+  match change {
+    :enter(field, text) => @typed(field) = text
+    :slip(minutes) => @slip(minutes)
+    :add(kind) => @steps.push(@new_step(kind))
+    :step(id, step_change) => {
+      // Another tab may have removed the step.
+      position = @steps.find_where(step => step.id == id) else return
+      @change_step(position, step_change)
+    }
+  }
+}
+
+fn Draft.change_step(edit self, position: Size, change: StepChange) {
+  require position < @steps.size
+  claim if change is :enter(field, text) { @steps[position].typed(field) == text }
+
+  match change {
+    :enter(field, text) => @steps[position].typed(field) = text
+    :set_kind(kind) => @steps[position].kind = kind
+    :add_after(kind) => @steps.insert(position + 1, @new_step(kind))
+    :duplicate => @steps.insert(position + 1, Step { ..@steps[position], id: @next_id() })
+    :move(to) => {
+      step = @steps.remove(position)
+      @steps.insert(min(to, @steps.size), step)
+    }
+    :remove => _ = @steps.remove(position)
+  }
+}
+
+pub fn Draft.next_id(self) -> Int {
+  claim every step in @steps { step.id != result }
+
+  (@steps.map(step => step.id).max() else 0) + 1
+}
+
+fn Draft.new_step(self, kind: Kind) -> Step {
+  level = if kind == :discharge_to { "20" } else { "100" }
+  Step { id: @next_id(), kind, level, minutes: "30", until: "06:00" }
+}
+
+// Moves the start round the clock's face, and into another day if need be.
+fn Draft.slip(edit self, minutes: Int) {
+  start = @start() else return
+  moved = start.plus(1m * minutes) else return
+  @start_date = "{moved.date}"
+  @start_time = "{moved.time.hour.zero_pad(2)}:{moved.time.minute.zero_pad(2)}"
+}

@@ -1,0 +1,10 @@
+import time { Date }
+import ./draft { Change, Draft }
+import ./sample
+
+// The sample on Friday 15 January 2027 in London, with these changes made to it.
+pub fn sample_with(changes: [Change]) -> Draft {
+  var typed = sample.capacity_test(Date { year: 2027, month: 1, day: 15 }, "Europe/London")
+  for change in changes { typed.apply(change) }
+  typed
+}
