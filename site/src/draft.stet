@@ -63,7 +63,7 @@ pub data Draft {
 
 pub Draft is Json
 
-pub fn Draft.typed(self, field: Field) -> edit Text {
+pub fn Draft.text_of(self, field: Field) -> edit Text {
   match field {
     :site_name => @site_name
     :capacity => @capacity
@@ -82,7 +82,7 @@ pub fn Draft.typed(self, field: Field) -> edit Text {
   }
 }
 
-pub fn Step.typed(self, field: StepField) -> edit Text {
+pub fn Step.text_of(self, field: StepField) -> edit Text {
   match field {
     :level => @level
     :minutes => @minutes
@@ -112,10 +112,10 @@ pub type StepChange =
 
 pub fn Draft.apply(edit self, change: Change) {
   // Whatever is typed is kept as it is, even if it's wrong.
-  claim if change is :enter(field, text) { @typed(field) == text and @steps == old @steps }
+  claim if change is :enter(field, text) { @text_of(field) == text and @steps == old @steps }
 
   match change {
-    :enter(field, text) => @typed(field) = text
+    :enter(field, text) => @text_of(field) = text
     :slip(minutes) => @slip(minutes)
     :add(kind) => @steps.push(@new_step(kind))
     :step(id, step_change) => {
@@ -128,10 +128,10 @@ pub fn Draft.apply(edit self, change: Change) {
 
 fn Draft.change_step(edit self, position: Size, change: StepChange) {
   require position < @steps.size
-  claim if change is :enter(field, text) { @steps[position].typed(field) == text }
+  claim if change is :enter(field, text) { @steps[position].text_of(field) == text }
 
   match change {
-    :enter(field, text) => @steps[position].typed(field) = text
+    :enter(field, text) => @steps[position].text_of(field) = text
     :set_kind(kind) => @steps[position].kind = kind
     :add_after(kind) => @steps.insert(position + 1, @new_step(kind))
     :duplicate => @steps.insert(position + 1, Step { ..@steps[position], id: @next_id() })

@@ -11,7 +11,7 @@ expect ids_after(:step(3, :remove)) == [1, 2, 4, 5]
 expect ids_after(:step(9, :remove)) == [1, 2, 3, 4, 5]
 
 test "each field has a place of its own" (field: Field, other: Field) {
-  expect (sample_with([:enter(field, "?")]).typed(other) == "?") == (field == other)
+  expect (sample_with([:enter(field, "?")]).text_of(other) == "?") == (field == other)
 }
 
 test "changing a step's kind and changing it back loses nothing" (kind: Kind) {

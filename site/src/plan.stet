@@ -1,0 +1,108 @@
+// Works a draft out into a plan: a verdict on each step, and whether the whole is fit to issue.
+import ./battery { Leg, Obstacle }
+import ./draft { Draft, Field, Step, StepField }
+import ./reading
+import ./schedule { Schedule }
+import ./site_clock { SiteClock }
+
+pub type Problem = unreadable(List<StepField>) | skipped_time | impossible(Obstacle)
+
+// Once one step is flagged, nobody knows when or at what charge the next would begin. So the steps
+// after it are `waiting`, and aren't given times or blamed for a charge that's only a guess.
+pub type Verdict = timed(Leg) | flagged(Problem) | waiting
+
+// The schedule has the steps that come before the first flagged one.
+pub data Timing { clock: SiteClock, schedule: Schedule }
+
+pub type Plan {
+  pub readonly faulty_fields: List<Field>,
+  pub readonly timing: Timing?,  // This is none if the site's figures or the start can't be read.
+  pub readonly verdicts: List<Verdict>,
+}
+
+pub fn Plan.is_fit_to_issue(self) -> Bool {
+  @faulty_fields.is_empty() and not @verdicts.is_empty() and @verdicts.all(it => it is :timed(_))
+}
+
+pub fn Plan.new(typed: Draft) -> Plan {
+  spec steps = typed.steps
+  claim result.verdicts.size == steps.size
+
+  // The steps' times are those of the schedule, which is also what the notice is made from.
+  claim every i, verdict in result.verdicts {
+    if verdict is :timed(leg) {
+      result.timing is some(timing) and timing.schedule.legs.get(i) == leg
+    }
+  }
+
+  claim if result.timing is some(timing) { follows(timing, steps) }
+
+  // The schedule only stops short at a step that can't be done, and that step is flagged.
+  claim if result.timing is some(timing) and timing.schedule.legs.size < steps.size {
+    stop = timing.schedule.legs.size
+    result.verdicts[stop] is :flagged(_) and not can_come_next(timing, steps[stop])
+  }
+
+  // A plan is never issued with a step that its schedule, and so its notice, leaves out. Nor is a
+  // complete one held back.
+  spec is_complete = result.timing is some(timing) and timing.schedule.legs.size == steps.size > 0
+  claim result.is_fit_to_issue() == (is_complete and reading.faulty_fields(typed).is_empty())
+
+  var timing = Timing.at_start(typed)
+  var stopped_by: Problem? = none
+  if edit timing is some(found) { stopped_by = found.add_all(typed.steps) }
+  legs = if timing is some(found) { found.schedule.legs } else { [] }
+
+  verdicts = List.filled_by(typed.steps.size, i => {
+    if i < legs.size { return Verdict.timed(legs[i]) }
+    untimed(typed.steps[i], if i == legs.size { stopped_by } else { none })
+  })
+
+  prove if legs.size < verdicts.size { verdicts[legs.size] is not :timed(_) }
+  Plan { faulty_fields: reading.faulty_fields(typed), timing, verdicts }
+}
+
+// A typing mistake is flagged wherever it is, since it doesn't depend on the steps before it.
+fn untimed(step: Step, problem: Problem?) -> Verdict {
+  faulty = reading.faulty_step_fields(step)
+  if not faulty.is_empty() { return :flagged(:unreadable(faulty)) }
+  if problem is some(found) { :flagged(found) } else { :waiting }
+}
+
+fn Timing.at_start(typed: Draft) -> Timing? {
+  clock = try reading.clock_of(typed)
+  Timing { clock, schedule: try reading.empty_schedule(typed, clock) }
+}
+
+// Adds steps until one can't be done, and returns what was wrong with that one.
+fn Timing.add_all(edit self, steps: [Step]) -> Problem? {
+  require @schedule.legs.is_empty()
+  claim follows(self, steps)
+  claim (result is none) == (@schedule.legs.size == steps.size)
+  claim result is none or not can_come_next(self, steps[@schedule.legs.size])
+
+  for step in steps {
+    action = reading.action_of(step, @schedule.battery, @clock, @schedule.finish.minute) else {
+      faulty = reading.faulty_step_fields(step)
+      return if faulty.is_empty() { :skipped_time } else { :unreadable(faulty) }
+    }
+
+    @schedule.add(action) catch obstacle { return :impossible(obstacle) }
+  }
+
+  none
+}
+
+// Each leg of the schedule carries out the step that's in the same position.
+spec fn follows(timing: Timing, steps: [Step]) -> Bool {
+  timing.schedule.legs.size <= steps.size and every i, leg in timing.schedule.legs {
+    reading.action_of(steps[i], timing.schedule.battery, timing.clock, leg.start.minute)
+      == leg.action
+  }
+}
+
+spec fn can_come_next(timing: Timing, step: Step) -> Bool {
+  (site, now) = (timing.schedule.battery, timing.schedule.finish)
+  action = reading.action_of(step, site, timing.clock, now.minute) else return false
+  battery.is_possible(site, now.charge, action)
+}

@@ -1,0 +1,61 @@
+import ./draft { Change }
+import ./fixtures { sample_with }
+
+fn plan_with(changes: [Change]) -> Plan { Plan(sample_with(changes)) }
+
+fn durations(changes: [Change]) -> List<Int> {
+  plan_with(changes).verdicts.filter_map(it => if it is :timed(leg) { leg.minutes() } else { none })
+}
+
+test "the sample is fit to issue" {
+  expect durations([]) == [79, 60, 108, 30, 105]
+  expect plan_with([]).is_fit_to_issue()
+}
+
+test "an impossible step is flagged, and those after it wait" {
+  made = plan_with([:step(3, :set_kind(:charge_to))])
+  expect made.verdicts[2..] == [:flagged(:impossible(:level_passed)), :waiting, :waiting]
+  expect made.verdicts[1] is :timed(_) and not made.is_fit_to_issue()
+}
+
+test "a typing mistake is flagged even after another flag" {
+  made = plan_with([
+    :step(2, :enter(:minutes, "")),
+    :step(5, :enter(:level, "x")),
+    :step(5, :enter(:power, "0")),
+  ])
+  expect made.verdicts[1] == :flagged(:unreadable([:minutes]))
+  expect made.verdicts[4] == :flagged(:unreadable([:level, :power]))
+}
+
+test "a mistake in a field that the step doesn't use is ignored" {
+  expect plan_with([:step(2, :enter(each(StepField.level, :until, :power), "x"))]).is_fit_to_issue()
+}
+
+test "only the optional fields may be left blank" (field: Field) {
+  is_optional = field is :reference | :connection | :author | :phone
+  made = plan_with([:enter(field, " ")])
+  expect made.is_fit_to_issue() == is_optional
+  expect is_optional or made.faulty_fields == [field]
+}
+
+test "a plan with no steps isn't fit to issue" {
+  expect not Plan(Draft { ..sample_with([]), steps: [] }).is_fit_to_issue()
+}
+
+test "a wait absorbs a slip" {
+  waiting: List<Change> = [:step(2, :set_kind(:wait_until)), :step(2, :enter(:until, "22:00"))]
+  expect durations(waiting)[1] == 101
+  expect durations(waiting + [Change.slip(60)])[1] == 41
+}
+
+test "neither the start nor a wait can be at a time that the clocks skip" {
+  start = plan_with([:enter(:start_date, "2027-03-28"), :enter(:start_time, "01:30")])
+  expect start.faulty_fields == [:start_time] and start.timing is none
+  wait = plan_with([
+    :enter(:start_date, "2027-03-27"),
+    :step(2, :set_kind(:wait_until)),
+    :step(2, :enter(:until, "01:30")),
+  ])
+  expect wait.verdicts[1] == :flagged(:skipped_time)
+}
