@@ -1,0 +1,7 @@
+.fields { display: flex; flex-wrap: wrap; gap: 0.625rem }
+label { flex: 1 1 6.25rem; min-width: 0; gap: 0.25rem; font-size: 0.8125rem }
+label.long { flex: 2 1 9.5rem }
+input { width: 100%; min-width: 0 }
+
+.slips { display: flex; flex-wrap: wrap; align-items: center; gap: 0.25rem }
+.slips span { margin-inline-end: 0.25rem; font-size: 0.8125rem }

@@ -1,0 +1,140 @@
+// The fields that describe the site, the start of the test and the document.
+import text_search
+import tzdata
+import widgets/combobox { Combobox }
+import ./advice
+import ./draft { Field }
+import ./units
+import ./workspace
+
+const zone_names = tzdata.names()
+const max_zones_offered = 30
+
+pub view SiteFields() {
+  <Group title="Site" fields={[:site_name, :capacity, :power_limit, :losses]}>
+    <Entry field={:site_name} label="Site name" is_wide/>
+    <Entry field={:capacity} label="Capacity" unit="MWh"/>
+    <Entry field={:power_limit} label="Power limit" unit="MW"/>
+    <Entry field={:losses} label="Charging losses" unit="%"/>
+  </Group>
+}
+
+pub view StartFields() {
+  <Group title="Start" fields={[:start_date, :start_time, :zone, :start_level]}>
+    view tools() { <SlipButtons/> }
+    <DateEntry/>
+    <Entry field={:start_time} label="Time"/>
+    <ZoneEntry/>
+    <Entry field={:start_level} label="Starting charge" unit="%"/>
+  </Group>
+}
+
+pub view DocumentFields() {
+  <Group title="Document" fields={[:title, :operator]}>
+    <Entry field={:title} label="Test title" is_wide/>
+    <Entry field={:operator} label="Grid operator" is_wide/>
+    <Entry field={:connection} label="Connection point" is_wide is_optional/>
+    <Entry field={:reference} label="Reference" is_wide is_optional/>
+    <Entry field={:author} label="Prepared by" is_wide is_optional/>
+    <Entry field={:phone} label="Phone during the test" is_wide is_optional/>
+  </Group>
+}
+
+// The fields are too narrow to hold a sentence, so their mistakes are listed below them all.
+view Group(title: Str, fields: [Field], children: view(), tools: view()) {
+  <section class="group">
+    <header><h2>{title}</h2> tools()</header>
+    <div class="fields">children()</div>
+    for field in fields {
+      if is_faulty(field) {
+        <p class="problem" role="alert" id="problem-{field.name}">
+          {advice.for_field(field, workspace.typed)}
+        </p>
+      }
+    }
+  </section>
+}
+
+fn is_faulty(field: Field) -> Bool { workspace.current.faulty_fields.has(field) }
+
+view Input(field: Field, ...input) {
+  <input
+    id="field-{field.name}"
+    autocomplete="off"
+    value={workspace.typed.text_of(field)}
+    aria-invalid={is_faulty(field)}
+    aria-describedby="problem-{field.name}"
+    on.input={workspace.apply(:enter(field, value))}
+    ...
+  />
+}
+
+view Entry(
+  field: Field,
+  label: Str,
+  unit: Str = "",
+  is_wide: Bool = false,
+  is_optional: Bool = false,
+) {
+  <label class.long={is_wide}>
+    {label}
+    if unit.is_empty() {
+      <Input field={field} placeholder={if is_optional { "Optional" } else { "" }}/>
+    } else {
+      <span class="input">
+        <Input field={field} inputmode="decimal" aria-label="{label} in {unit}"/>
+        {unit}
+      </span>
+    }
+  </label>
+}
+
+view DateEntry() {
+  <label class="long">"Date" <Input field={:start_date} type="date"/></label>
+}
+
+view ZoneEntry() {
+  live offered = zones_matching(workspace.typed.zone)
+
+  <label class="long">
+    "Time zone"
+    <Combobox
+      id="field-zone"
+      aria-label="Time zone"
+      aria-invalid={is_faulty(:zone)}
+      aria-describedby="problem-zone"
+      mode={:auto_highlight}
+      text={workspace.typed.zone}
+      options={@offered}
+      no_options="Try the nearest large city."
+      on.input={workspace.apply(:enter(:zone, value))}
+      on.pick={workspace.apply(:enter(:zone, value))}
+    >
+      view row(name) { {name} }
+    </Combobox>
+  </label>
+}
+
+fn zones_matching(search: Str) -> List<Text> {
+  wanted = search.trim().replace(" ", "_")
+  var names = zone_names.filter(name => text_search.contains(name, wanted))
+  names.truncate(max_zones_offered)
+  names
+}
+
+view SlipButtons() {
+  <div class="slips" role="group" aria-label="Move the whole test">
+    <span class="muted">"Slip by"</span>
+    for minutes in [-60, -15, 15, 60] {
+      amount = units.duration(minutes.abs())
+      <button
+        class="small"
+        aria-label="Start {amount} {if minutes < 0 { "earlier" } else { "later" }}"
+        disabled={workspace.typed.start() is none}
+        on.click={workspace.apply(:slip(minutes))}
+      >
+        "{if minutes < 0 { "−" } else { "+" }}{amount}"
+      </button>
+    }
+  </div>
+}

@@ -1,0 +1,48 @@
+import test_tabs { open_blank_tab, role }
+import ./page_fixtures { open_sample }
+
+with test_tabs
+
+test "a first visit shows the sample, in the reader's time zone" {
+  tab = open_blank_tab()
+  tab.set_time_zone("Asia/Tokyo")
+  tab.visit("/")
+  expect tab.value("Site name") == "Harrow Fen Storage" and tab.value("Time zone") == "Asia/Tokyo"
+}
+
+test "a mistake is flagged and kept as it was typed, even after a reload" {
+  tab = open_sample()
+  tab.type("Capacity in MWh", "1,00")
+  tab.reload()
+  expect tab.value("Capacity in MWh") == "1,00"
+  expect tab.attribute("Capacity in MWh", "aria-invalid") == "true"
+  expect tab.texts(role(:alert))
+    == ["Enter a capacity from 0.001 to 100000 MWh, with up to three decimals."]
+  tab.type("Capacity in MWh", "100")
+  expect tab.count(role(:alert)) == 0
+}
+
+test "slipping carries the date past midnight and back" {
+  tab = open_sample()
+  tab.type("Time", "23:10")
+  tab.click("Start 1 h later")
+  expect tab.value("Date") == "2027-01-16" and tab.value("Time") == "00:10"
+  tab.click("Start 15 min earlier")
+  expect tab.value("Date") == "2027-01-15" and tab.value("Time") == "23:55"
+  tab.type("Time", "23:")
+  expect tab.is_disabled("Start 1 h later")
+}
+
+test "a start that the clocks skip is explained" {
+  tab = open_sample()
+  tab.type("Date", "2027-03-28")
+  tab.type("Time", "01:30")
+  expect tab.texts(role(:alert)) == ["The clocks go forward over that start time. Choose another."]
+}
+
+test "a time zone is found by its city" {
+  tab = open_sample()
+  tab.type("Time zone", "new york")
+  tab.press("enter")
+  expect tab.value("Time zone") == "America/New_York"
+}
