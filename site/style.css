@@ -2,10 +2,25 @@
 
 @palette { color: #0f6b66; gray: cool }
 
-:root { --spacing: 3.5px }
+:root {
+  --spacing: 3.5px;
+  --charging: light-dark(#0d7a70, #4fd1c0);
+  --discharging: light-dark(#b45f06, #f2ac57);
+  --resting: light-dark(#64748b, #9aa8bb);
+}
 
 .editor { display: grid; grid-template-columns: minmax(0, 1fr); gap: 1.5rem; padding: 1rem 1.25rem 3rem }
 .group { display: grid; grid-template-columns: minmax(0, 1fr); gap: 0.5rem }
 .group > header { display: flex; flex-wrap: wrap; align-items: center; justify-content: space-between; gap: 0.5rem }
 .group h2 { margin: 0; font-size: 1rem }
 .problem { margin: 0; color: var(--destructive); font-size: 0.8125rem; font-weight: 500 }
+
+/* A kind of step has the same color in the editor, the chart and the document. */
+.kind-charge_to, .kind-charge_for, .kind-charge { --kind: var(--charging) }
+.kind-discharge_to, .kind-discharge_for, .kind-discharge { --kind: var(--discharging) }
+.kind-rest, .kind-wait_until { --kind: var(--resting) }
+.flagged { --kind: var(--destructive) }
+
+/* The sortable list draws these rows, each with its handle and then a step. */
+.steps > li { padding: 0.5rem 0.625rem 0.375rem 0.125rem; border: 1px solid var(--border); border-radius: var(--radius); background: var(--card) }
+.steps > li:has(.flagged) { border-color: var(--destructive); background: var(--destructive-soft) }

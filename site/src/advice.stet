@@ -1,8 +1,11 @@
 // Says what's wrong with a field or a step, and how to put it right.
-import ./battery
-import ./draft { Draft, Field }
+import ./battery { Obstacle }
+import ./draft { Draft, Field, Step, StepField }
 import ./entry
+import ./plan { Problem, Timing }
 import ./reading
+import ./schedule { Schedule }
+import ./units
 
 const max_mw = battery.max_kilowatts / 1000
 const max_mwh = battery.max_kilowatt_hours / 1000
@@ -22,5 +25,56 @@ pub fn for_field(field: Field, typed: Draft) -> Text {
     :start_time => "Enter a 24-hour start time, such as 19:30."
     :zone => "Choose a time zone from the list, such as Europe/London."
     :reference | :connection | :author | :phone => panic("an optional field is never at fault")
+  }
+}
+
+// `timing` ends where the flagged step would begin.
+pub fn for_step(problem: Problem, step: Step, timing: Timing?) -> Text {
+  match problem {
+    :unreadable(fields) => fields.map(for_step_field).join(" ")
+    :skipped_time => "The clocks go forward over that time. Choose another."
+    :impossible(obstacle) => {
+      so_far = timing else panic("a step is only tried once the site has been read")
+      for_obstacle(obstacle, step.kind is :charge_to | :charge_for, so_far.schedule)
+    }
+  }
+}
+
+fn for_step_field(field: StepField) -> Text {
+  match field {
+    :level => "Enter a level from 0 to 100%, with up to one decimal."
+    :minutes => "Enter a whole number of minutes, from 1 to {battery.max_minutes}."
+    :until => "Enter a 24-hour time, such as 06:00."
+    :power => "Enter a power from 0.001 MW, with up to three decimals, or leave it blank for the site's limit."
+    :note => panic("a note is never at fault")
+  }
+}
+
+fn for_obstacle(obstacle: Obstacle, is_charging: Bool, so_far: Schedule) -> Text {
+  level = units.level(so_far.finish.charge, so_far.battery)
+  (verb, side, end) = if is_charging {
+    ("charge", "above", "full")
+  } else {
+    ("discharge", "below", "empty")
+  }
+
+  match obstacle {
+    :over_power_limit =>
+      "That's more than the site's limit of {units.power(so_far.battery.power_limit)}."
+    :level_passed =>
+      "The battery is already at {level} here, so it can only {verb} to a level {side} that."
+    :out_of_room(0) =>
+      "The battery is at {level} here, which is too {end} to {verb} for even a minute."
+    :out_of_room(minutes) => "The battery would be {end} before then. From {level}, it can {verb} for {minutes} min at this power."
+    :too_slow => "That would take more than a year at this power."
+  }
+}
+
+// The fields to mark, since changing them is the likeliest cure.
+pub fn fields_to_mend(problem: Problem, step: Step) -> List<StepField> {
+  match problem {
+    :unreadable(fields) => fields
+    :impossible(:over_power_limit | :too_slow) => [:power]
+    :impossible(:level_passed | :out_of_room(_)) | :skipped_time => [step.kind.amount]
   }
 }

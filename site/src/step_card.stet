@@ -1,0 +1,139 @@
+// One step in the editor: its fields, and either its times or what's wrong with it.
+import icons { Icon }
+import widgets/menus { Menu, MenuItem }
+import ./advice
+import ./battery { Leg }
+import ./draft { Change, Kind, Step, StepChange, StepField }
+import ./plan { Timing, Verdict }
+import ./units
+import ./wording
+import ./workspace
+
+pub data Row { position: Size, step: Step, verdict: Verdict }
+
+fn Row.name(self) -> Text { "step {wording.step_number(@position)}" }
+
+fn change(row: Row, step_change: StepChange) { workspace.apply(:step(row.step.id, step_change)) }
+
+// Makes a change that adds a step, and puts the cursor in that step.
+pub fn add(addition: Change) {
+  id = workspace.typed.next_id()
+  workspace.apply(addition)
+  Window.focus("step-{id}-amount")
+}
+
+pub view StepCard(row: Row) {
+  <div class="step kind-{row.step.kind.name}" class.flagged={row.verdict is :flagged(_)}>
+    <span class="step-number">{wording.step_number(row.position)}</span>
+    <Instruction row={row}/>
+    <StepMenu row={row}/>
+    match row.verdict {
+      :timed(leg) => if workspace.current.timing is some(timing) {
+        <Outcome leg={leg} timing={timing}/>
+      }
+      :flagged(problem) => <p class="outcome problem" role="alert" id="step-{row.step.id}-problem">
+        {advice.for_step(problem, row.step, workspace.current.timing)}
+      </p>
+      :waiting => <p class="outcome muted">"Not timed until the problem above is fixed."</p>
+    }
+    <Input
+      row={row}
+      field={:note}
+      class="note"
+      aria-label="Note for {row.name()}"
+      placeholder="Add a note"
+    />
+  </div>
+}
+
+// The fields read as a sentence, such as "Charge to 100 % at 50 MW".
+view Instruction(row: Row) {
+  kind = row.step.kind
+  (label, unit) = match kind.amount {
+    :level => ("Level", "%")
+    :minutes => ("Minutes", "min")
+    else => ("Time", "")
+  }
+
+  <div class="instruction">
+    <select
+      aria-label="Kind of {row.name()}"
+      value={kind}
+      on.change={change(row, :set_kind(value))}
+    >
+      for choice in Kind.all { <option value={choice.name}>{choice.label}</option> }
+    </select>
+    <span class="input">
+      <Input
+        row={row}
+        field={kind.amount}
+        id="step-{row.step.id}-amount"
+        inputmode="decimal"
+        aria-label="{label} for {row.name()}"
+      />
+      {unit}
+    </span>
+    if kind.uses_power {
+      <span class="power">
+        <span class="muted">"at"</span>
+        <span class="input">
+          <Input
+            row={row}
+            field={:power}
+            id="step-{row.step.id}-power"
+            inputmode="decimal"
+            aria-label="Power for {row.name()}"
+            placeholder={workspace.typed.power_limit}
+          />
+          "MW"
+        </span>
+      </span>
+    }
+  </div>
+}
+
+view Input(row: Row, field: StepField, ...input) {
+  <input
+    autocomplete="off"
+    value={row.step.text_of(field)}
+    aria-invalid={
+      row.verdict is :flagged(problem) and advice.fields_to_mend(problem, row.step).has(field)
+    }
+    aria-describedby="step-{row.step.id}-problem"
+    on.input={change(row, :enter(field, value))}
+    ...
+  />
+}
+
+view Outcome(leg: Leg, timing: Timing) {
+  (clock, site) = (timing.clock, timing.schedule.battery)
+  (from, to) = (leg.start, leg.finish)
+
+  <p class="outcome">
+    <span class="times">
+      <b>"{clock.time(from.minute)} → {clock.time(to.minute)}"</b>
+      if clock.date(to.minute) != clock.date(timing.schedule.start.minute) {
+        " "
+        <span class="badge">{clock.day(to.minute)}</span>
+      }
+    </span>
+    <span class="duration muted">{units.duration(leg.minutes())}</span>
+    <span class="levels">"{units.level(from.charge, site)} → {units.level(to.charge, site)}"</span>
+    <span class="gauge" aria-hidden="true">
+      <span class="kept" style.width="{min(from.charge, to.charge) * 100 / site.full()}%"></span>
+      <span
+        class="moved"
+        style.width="{(to.charge - from.charge).abs() * 100 / site.full()}%"
+      ></span>
+    </span>
+  </p>
+}
+
+view StepMenu(row: Row) {
+  <Menu class="ghost icon small" aria-label="More for {row.name()}">
+    view label() { <Icon name={icons.ellipsis}/> }
+    <MenuItem on.click={add(:step(row.step.id, :add_after(:rest)))}>"Insert a step below"</MenuItem>
+    <MenuItem on.click={add(:step(row.step.id, :duplicate))}>"Duplicate"</MenuItem>
+    <MenuItem on.click={change(row, :remove)}>"Remove"</MenuItem>
+  </Menu>
+}

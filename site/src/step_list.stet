@@ -1,0 +1,53 @@
+// The list of steps, with the buttons that add to it.
+import icons { Icon }
+import extra/sortable { Sortable }
+import ./draft { Kind }
+import ./step_card { Row, StepCard }
+import ./wording
+import ./workspace
+
+const usual_kinds: List<(Kind, Text)> = [
+  (:charge_to, "Charge"),
+  (:discharge_to, "Discharge"),
+  (:rest, "Rest"),
+  (:wait_until, "Wait until"),
+]
+
+pub view StepList() {
+  live rows = List.filled_by(workspace.typed.steps.size, position => Row {
+    position,
+    step: workspace.typed.steps[position],
+    verdict: workspace.current.verdicts[position],
+  })
+
+  <section class="group">
+    <header><h2>"Steps"</h2></header>
+    if @rows.is_empty() {
+      <p class="empty">"There are no steps yet. Most tests begin with a charge."</p>
+    }
+    <Sortable
+      class="steps"
+      label="Steps"
+      tabindex="-1"
+      items={@rows}
+      id={row => row.step.id}
+      name={row => "step {wording.step_number(row.position)}"}
+      by_handle_only
+      on.move={workspace.apply(:step(value.id, :move(value.to.index)))}
+    >
+      view row(row) { <StepCard row={row}/> }
+    </Sortable>
+    <div class="adders">
+      for (kind, label) in usual_kinds key kind {
+        <button
+          id="add-{kind.name}"
+          aria-label="Add step: {label}"
+          on.click={step_card.add(:add(kind))}
+        >
+          <Icon name={icons.plus}/>
+          {label}
+        </button>
+      }
+    </div>
+  </section>
+}

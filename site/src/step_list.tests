@@ -1,0 +1,81 @@
+import test_tabs { css, role }
+import ./page_fixtures { open_sample }
+
+with test_tabs
+
+test "each step shows its times and levels, with the day once that has changed" {
+  tab = open_sample()
+  expect tab.texts(css(".step .times")) == [
+    "19:00 → 20:19",
+    "20:19 → 21:19",
+    "21:19 → 23:07",
+    "23:07 → 23:37",
+    "23:37 → 01:22 Sat 16 Jan",
+  ]
+  expect tab.texts(css(".step .duration"))
+    == ["1 h 19 min", "1 h", "1 h 48 min", "30 min", "1 h 45 min"]
+  expect tab.texts(css(".step .levels"))
+    == ["40% → 100%", "100% → 100%", "100% → 10%", "10% → 10%", "10% → 50%"]
+}
+
+test "an impossible step is flagged where it stands, and keeps what was typed" {
+  tab = open_sample()
+  tab.type("Level for step 3.1", "30.0")
+  expect tab.texts(css(".outcome"))[..2] == [
+    "The battery is already at 40% here, so it can only charge to a level above that.",
+    "Not timed until the problem above is fixed.",
+  ]
+  expect tab.value("Level for step 3.1") == "30.0" and tab.is_focused("Level for step 3.1")
+  expect tab.attribute("Level for step 3.1", "aria-invalid") == "true"
+
+  tab.type("Starting charge in %", "20")
+  expect tab.count(role(:alert)) == 0 and tab.value("Level for step 3.1") == "30.0"
+}
+
+test "lowering the power limit flags only a step that names a higher power" {
+  tab = open_sample()
+  tab.type("Power limit in MW", "20")
+  expect tab.texts(role(:alert)) == ["That's more than the site's limit of 20 MW."]
+  expect tab.attribute("Power for step 3.5", "aria-invalid") == "true"
+}
+
+test "a timed step that's too long says how long it could be" {
+  tab = open_sample()
+  tab.type("Kind of step 3.4", "Discharge for")
+  expect tab.texts(role(:alert)) == [
+    "The battery would be empty before then. From 10%, it can discharge for 12 min at this power.",
+  ]
+  tab.type("Minutes for step 3.4", "12")
+  expect tab.texts(css(".step .levels"))[3..] == ["10% → 0%", "0% → 50%"]
+}
+
+test "a new step gets the cursor, and moves the ones after it" {
+  tab = open_sample()
+  tab.click("More for step 3.3")
+  tab.click("Insert a step below")
+  expect tab.is_focused("Minutes for step 3.4")
+  expect tab.texts(css(".step .times")).last() == "00:07 → 01:52 Sat 16 Jan"
+  tab.click("Add step: Wait until")
+  expect tab.is_focused("Time for step 3.7")
+  expect tab.texts(css(".step .times")).last() == "01:52 → 06:00 Sat 16 Jan"
+}
+
+test "a duplicated discharge is flagged until one of the two is removed" {
+  tab = open_sample()
+  tab.click("More for step 3.3")
+  tab.click("Duplicate")
+  expect tab.texts(role(:alert))
+    == ["The battery is already at 10% here, so it can only discharge to a level below that."]
+  tab.click("More for step 3.3")
+  tab.click("Remove")
+  expect tab.count(role(:alert)) == 0 and tab.count(css(".step .times")) == 5
+}
+
+test "a step that's moved takes its note along, and the times follow" {
+  tab = open_sample()
+  tab.press_in("Move step 3.2", "space")
+  tab.press("down")
+  tab.press("space")
+  expect tab.value("Note for step 3.3") == "Log cell voltages and temperatures."
+  expect tab.texts(css(".step .times"))[1..3] == ["20:19 → 22:07", "22:07 → 23:07"]
+}
