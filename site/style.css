@@ -1,4 +1,5 @@
 @import "stet/look";
+@import "./paper.css";
 
 @palette { color: #0f6b66; gray: cool }
 
@@ -9,7 +10,29 @@
   --resting: light-dark(#64748b, #9aa8bb);
 }
 
-.editor { display: grid; grid-template-columns: minmax(0, 1fr); gap: 1.5rem; padding: 1rem 1.25rem 3rem }
+@media screen {
+  .app { display: grid; grid-template: auto minmax(0, 1fr) / minmax(0, 1fr); height: 100dvh }
+  .app > main { display: flex; flex-direction: column }
+  .app > main > [role=tablist] { flex: none; padding-inline: 1rem }
+  .one-side { flex: 1; min-height: 0; margin: 0; padding: 0 }
+  .one-side.showing-editor .preview, .one-side.showing-preview .editor { display: none }
+}
+
+.top-bar { display: flex; align-items: center; gap: 0.5rem; min-height: 3rem; padding: 0.25rem 1rem; border-bottom: 1px solid var(--border); background: var(--card) }
+.app-name { display: flex; flex: 1; align-items: center; gap: 0.5rem; font-weight: 700; line-height: 1.15 }
+.app-name svg { width: 1.5rem; height: 1.5rem; color: var(--primary-text) }
+
+.editor {
+  position: relative;
+  display: grid;
+  grid-template-columns: minmax(0, 1fr);
+  align-content: start;
+  gap: 1.375rem;
+  height: 100%;
+  padding: 1rem 1rem 3rem;
+  overflow: auto;
+}
+
 .group { display: grid; grid-template-columns: minmax(0, 1fr); gap: 0.5rem }
 .group > header { display: flex; flex-wrap: wrap; align-items: center; justify-content: space-between; gap: 0.5rem }
 .group h2 { margin: 0; font-size: 1rem }

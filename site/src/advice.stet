@@ -2,10 +2,11 @@
 import ./battery { Obstacle }
 import ./draft { Draft, Field, Step, StepField }
 import ./entry
-import ./plan { Problem, Timing }
+import ./plan { Plan, Problem, Timing }
 import ./reading
 import ./schedule { Schedule }
 import ./units
+import ./wording
 
 const max_mw = battery.max_kilowatts / 1000
 const max_mwh = battery.max_kilowatt_hours / 1000
@@ -77,4 +78,14 @@ pub fn fields_to_mend(problem: Problem, step: Step) -> List<StepField> {
     :impossible(:over_power_limit | :too_slow) => [:power]
     :impossible(:level_passed | :out_of_room(_)) | :skipped_time => [step.kind.amount]
   }
+}
+
+// Names everything that stands between a plan and its issue.
+pub fn to_make_fit(current: Plan) -> Text {
+  var places = current.faulty_fields.map(field => field.label.lower_ascii())
+  for position, verdict in current.verdicts {
+    if verdict is :flagged(_) { places.push("step {wording.step_number(position)}") }
+  }
+
+  if places.is_empty() { "Add a step." } else { "Fix: {places.join(", ")}." }
 }

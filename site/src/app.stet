@@ -1,11 +1,73 @@
+// An editor for a battery site's test procedure, beside the formal plan that it produces.
+import icons { Icon }
+import extra/panes { Pane, Panes }
+import widgets/tabs
+import ./preview { Preview }
 import ./site_form { DocumentFields, SiteFields, StartFields }
 import ./step_list { StepList }
 
+const side_by_side = [
+  Pane { label: "Editor", size: 590, least: 400 },
+  Pane { label: "Preview", least: 400 },
+]
+
+table Side | label: Str {
+  editor   | "Edit"
+  preview  | "Preview"
+}
+
+fn has_room_for_both() -> Bool { Window.size().0 >= 1000 }
+
+var is_wide = has_room_for_both()
+
+task follow_window {
+  loop {
+    await Window.wait_for(["resize"])
+    @is_wide = has_room_for_both()
+  }
+}
+
 view Page() {
-  <main class="editor">
+  <div class="app">
+    <header class="top-bar">
+      <span class="app-name"><Icon name={icons.battery_charging}/>"Battery Test Plan Writer"</span>
+    </header>
+    <main>
+      if @is_wide {
+        <Panes panes={side_by_side}>
+          view pane(index) {
+            if index == 0 { <Editor/> } else { <Preview/> }
+          }
+        </Panes>
+      } else {
+        <OneSideAtATime/>
+      }
+    </main>
+  </div>
+}
+
+// Both sides are always drawn, and the styles hide one, so that the plan can be printed from
+// either.
+view OneSideAtATime() {
+  var shown = Side.editor
+
+  <tabs.Tabs
+    id="sides"
+    aria-label="Views"
+    items={Side.all}
+    selected={@shown}
+    on.select={@shown = value}
+  >
+    view label(side) { {side.label} }
+  </tabs.Tabs>
+  <tabs.Panel id="sides" class="one-side showing-{@shown.name}"><Editor/><Preview/></tabs.Panel>
+}
+
+view Editor() {
+  <div class="editor">
     <SiteFields/>
     <StartFields/>
     <StepList/>
     <DocumentFields/>
-  </main>
+  </div>
 }

@@ -4,21 +4,22 @@ import json { Json }
 import zone { LocalTime }
 import ./entry
 
-pub type Field =
-  | site_name
-  | capacity
-  | power_limit
-  | losses
-  | start_date
-  | start_time
-  | zone
-  | start_level
-  | title
-  | reference
-  | operator
-  | connection
-  | author
-  | phone
+pub table Field | label: Str {
+  site_name     | "Site name"
+  capacity      | "Capacity"
+  power_limit   | "Power limit"
+  losses        | "Charging losses"
+  start_date    | "Date"
+  start_time    | "Time"
+  zone          | "Time zone"
+  start_level   | "Starting charge"
+  title         | "Test title"
+  reference     | "Reference"
+  operator      | "Grid operator"
+  connection    | "Connection point"
+  author        | "Prepared by"
+  phone         | "Phone during the test"
+}
 
 pub type StepField = level | minutes | until | power | note
 

@@ -24,6 +24,12 @@ pub fn Plan.is_fit_to_issue(self) -> Bool {
   @faulty_fields.is_empty() and not @verdicts.is_empty() and @verdicts.all(it => it is :timed(_))
 }
 
+// The timing, if it covers every step. Only then does its end say when the test will finish.
+pub fn Plan.whole_timing(self) -> read Timing? {
+  timing = try @timing
+  if timing.schedule.legs.size == @verdicts.size > 0 { timing } else { none }
+}
+
 pub fn Plan.new(typed: Draft) -> Plan {
   spec steps = typed.steps
   claim result.verdicts.size == steps.size

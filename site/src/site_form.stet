@@ -12,10 +12,10 @@ const max_zones_offered = 30
 
 pub view SiteFields() {
   <Group title="Site" fields={[:site_name, :capacity, :power_limit, :losses]}>
-    <Entry field={:site_name} label="Site name" is_wide/>
-    <Entry field={:capacity} label="Capacity" unit="MWh"/>
-    <Entry field={:power_limit} label="Power limit" unit="MW"/>
-    <Entry field={:losses} label="Charging losses" unit="%"/>
+    <Entry field={:site_name} is_wide/>
+    <Entry field={:capacity} unit="MWh"/>
+    <Entry field={:power_limit} unit="MW"/>
+    <Entry field={:losses} unit="%"/>
   </Group>
 }
 
@@ -23,20 +23,20 @@ pub view StartFields() {
   <Group title="Start" fields={[:start_date, :start_time, :zone, :start_level]}>
     view tools() { <SlipButtons/> }
     <DateEntry/>
-    <Entry field={:start_time} label="Time"/>
+    <Entry field={:start_time}/>
     <ZoneEntry/>
-    <Entry field={:start_level} label="Starting charge" unit="%"/>
+    <Entry field={:start_level} unit="%"/>
   </Group>
 }
 
 pub view DocumentFields() {
   <Group title="Document" fields={[:title, :operator]}>
-    <Entry field={:title} label="Test title" is_wide/>
-    <Entry field={:operator} label="Grid operator" is_wide/>
-    <Entry field={:connection} label="Connection point" is_wide is_optional/>
-    <Entry field={:reference} label="Reference" is_wide is_optional/>
-    <Entry field={:author} label="Prepared by" is_wide is_optional/>
-    <Entry field={:phone} label="Phone during the test" is_wide is_optional/>
+    <Entry field={:title} is_wide/>
+    <Entry field={:operator} is_wide/>
+    <Entry field={:connection} is_wide is_optional/>
+    <Entry field={:reference} is_wide is_optional/>
+    <Entry field={:author} is_wide is_optional/>
+    <Entry field={:phone} is_wide is_optional/>
   </Group>
 }
 
@@ -69,21 +69,15 @@ view Input(field: Field, ...input) {
   />
 }
 
-view Entry(
-  field: Field,
-  label: Str,
-  unit: Str = "",
-  is_wide: Bool = false,
-  is_optional: Bool = false,
-) {
+view Entry(field: Field, unit: Str = "", is_wide: Bool = false, is_optional: Bool = false) {
   <label class.long={is_wide}>
-    {label}
+    {field.label}
     if unit.is_empty() {
       <Input field={field} placeholder={if is_optional { "Optional" } else { "" }}/>
     } else {
       <span class="input">
-        <Input field={field} inputmode="decimal" aria-label="{label} in {unit}"/>
-        {unit}
+        <Input field={field} inputmode="decimal" aria-label="{field.label} in {unit}"/>
+        <span>{unit}</span>
       </span>
     }
   </label>

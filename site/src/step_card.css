@@ -19,7 +19,7 @@
 .instruction, .power { display: flex; align-items: center; gap: 0.375rem }
 .instruction { flex-wrap: wrap }
 .instruction select { width: 9.25rem; font-weight: 600 }
-.instruction .input { width: 6rem }
+.instruction .input { width: 6.5rem }
 input { width: 100%; min-width: 0 }
 
 .outcome, .note { grid-column: 2 / -1; font-size: 0.8125rem }

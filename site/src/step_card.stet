@@ -71,7 +71,7 @@ view Instruction(row: Row) {
         inputmode="decimal"
         aria-label="{label} for {row.name()}"
       />
-      {unit}
+      <span>{unit}</span>
     </span>
     if kind.uses_power {
       <span class="power">
@@ -85,7 +85,7 @@ view Instruction(row: Row) {
             aria-label="Power for {row.name()}"
             placeholder={workspace.typed.power_limit}
           />
-          "MW"
+          <span>"MW"</span>
         </span>
       </span>
     }

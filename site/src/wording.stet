@@ -1,4 +1,83 @@
 // The sentences of the formal document.
+import ./battery { Leg }
+import ./draft { Draft, Step }
+import ./plan { Plan, Timing }
+import ./units
 
 // The procedure is the document's third section, and a step goes by its clause's number everywhere.
 pub fn step_number(position: Int) -> Text { "3.{position + 1}" }
+
+pub fn title(typed: Draft) -> Text { or_gap(typed.title, "Test title") }
+pub fn site_name(typed: Draft) -> Text { or_gap(typed.site_name, "Site name") }
+pub fn operator(typed: Draft) -> Text { or_gap(typed.operator, "Grid operator") }
+
+fn or_gap(text: Str, name: Str) -> Text {
+  if text.is_blank() { "[{name}]" } else { text.trim() }
+}
+
+pub fn summary(typed: Draft, current: Plan) -> List<Text> {
+  purpose = "This plan sets out a test of the battery at {site_name(typed)}, and gives {operator(typed)} notice of the power that the test will draw and deliver."
+  timing = current.whole_timing()
+    else return [purpose, "The test can't yet be timed from start to finish."]
+  (clock, site) = (timing.clock, timing.schedule.battery)
+  (start, finish) = (timing.schedule.start, timing.schedule.finish)
+  [
+    purpose,
+    "The test starts at {clock.in_full(start.minute)} with the battery at {units.level(start.charge, site)}. "
+      + "It takes {units.duration(finish.minute - start.minute)}, "
+      + "and finishes at {clock.in_full(finish.minute)} with the battery at {units.level(finish.charge, site)}.",
+  ]
+}
+
+pub fn basis(current: Plan) -> List<Text> {
+  timing = current.timing else return ["The figures for the site or the start are incomplete."]
+  site = timing.schedule.battery
+  [
+    "The usable capacity is {units.energy(site.full())}, and the power limit at the grid connection is {units.power(site.power_limit)} in either direction.",
+    "Of the energy drawn while charging, {units.percent(site.loss)} is lost. None is lost at rest or while discharging.",
+    "Power is constant throughout each step, and a step's duration is rounded up to a whole minute.",
+    clock_note(timing),
+  ]
+}
+
+// Says whose clock the times are by, and warns of any change to it during the test.
+pub fn clock_note(timing: Timing) -> Text {
+  (clock, start) = (timing.clock, timing.schedule.start.minute)
+  var note = "Times are by the site's 24-hour clock ({clock.zone_name}, {clock.offset(start)})."
+  for minute in clock.changes(start, timing.schedule.finish.minute) {
+    note += " The clocks change during the test: from {clock.in_full(minute)}, they are at {clock.offset(minute)}."
+  }
+
+  note
+}
+
+pub fn instruction(step: Step, leg: Leg, timing: Timing) -> Text {
+  :run(flow, goal) = leg.action else {
+    if step.kind == :wait_until { return "Wait until {timing.clock.time(leg.finish.minute)}." }
+    return "Rest for {units.duration(leg.minutes())}."
+  }
+
+  verb = if flow.direction == :charge { "Charge" } else { "Discharge" }
+  extent: Text = match goal {
+    :level(1000) => "to full"
+    :level(0) => "to empty"
+    :level(level) => "to {units.percent(level)}"
+    :minutes(minutes) => "for {units.duration(minutes)}"
+  }
+
+  "{verb} {extent} at {units.power(flow.power)}."
+}
+
+// A step that hasn't been worked out is quoted as it was typed.
+pub fn instruction_as_typed(step: Step) -> Text {
+  amount = or_gap(step.text_of(step.kind.amount), "blank")
+  unit = match step.kind.amount {
+    :level => "%"
+    :minutes => " min"
+    else => ""
+  }
+
+  names_power = step.kind.uses_power and not step.power.is_blank()
+  power = if names_power { " at {step.power.trim()} MW" } else { "" }
+  "{step.kind.label} {amount}{unit}{power}."
+}

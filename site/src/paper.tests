@@ -1,0 +1,71 @@
+import test_tabs { css }
+import ./page_fixtures { open_sample }
+
+with test_tabs
+
+test "the document words each step, with its start, finish and expected charge" {
+  tab = open_sample()
+  expect tab.texts(css("#procedure .clause-number")) == ["3.1", "3.2", "3.3", "3.4", "3.5"]
+  expect tab.texts(css("#procedure b")) == [
+    "Charge to full at 50 MW.",
+    "Rest for 1 h.",
+    "Discharge to 10% at 50 MW.",
+    "Rest for 30 min.",
+    "Charge to 50% at 25 MW.",
+  ]
+  expect tab.texts(css("#clause-2 p")) == ["Rest for 1 h. Log cell voltages and temperatures."]
+  tab.type("Capacity in MWh", "92")
+  expect tab.texts(css("#clause-5 dd"))
+    == ["23:22 GMT Fri 15 Jan 2027", "00:58 GMT Sat 16 Jan 2027", "1 h 36 min", "50% 46 MWh"]
+}
+
+test "the summary and the basis follow the fields" {
+  tab = open_sample()
+  tab.click("Start 1 h later")
+  expect tab.texts(css("#summary p"))[1]
+    == "The test starts at 20:00 GMT on Fri 15 Jan 2027 with the battery at 40%. It takes 6 h 22 min, and finishes at 02:22 GMT on Sat 16 Jan 2027 with the battery at 50%."
+  expect tab.texts(css("#basis p"))[..2] == [
+    "The usable capacity is 100 MWh, and the power limit at the grid connection is 50 MW in either direction.",
+    "Of the energy drawn while charging, 8% is lost. None is lost at rest or while discharging.",
+  ]
+}
+
+test "a clock change moves the finish, and is spelled out" {
+  tab = open_sample()
+  tab.type("Date", "2027-03-27")
+  expect tab.texts(css("#clause-5 dd"))[1..3] == ["02:22 BST Sun 28 Mar 2027", "1 h 45 min"]
+  expect tab.texts(css("#basis p"))[3]
+    == "Times are by the site's 24-hour clock (Europe/London, UTC+00:00). The clocks change during the test: from 02:00 BST on Sun 28 Mar 2027, they are at UTC+01:00."
+}
+
+test "the preview is unfit to issue until an impossible step is fixed" {
+  tab = open_sample()
+  tab.type("Level for step 3.5", "5")
+  expect tab.texts(css("#fitness")) == ["Unfit to issue. Fix: step 3.5."]
+  expect tab.is_visible(css("header .stamp"))
+  expect tab.texts(css("#clause-5 p")) == [
+    "Charge to 5% at 25 MW.",
+    "The battery is already at 10% here, so it can only charge to a level above that.",
+  ]
+  expect tab.texts(css("#summary p"))[1] == "The test can't yet be timed from start to finish."
+
+  tab.type("Level for step 3.5", "55")
+  expect tab.texts(css("#fitness")) == ["Fit to issue."] and tab.count(css(".stamp")) == 0
+}
+
+test "no times are shown while a figure of the site can't be read" {
+  tab = open_sample()
+  tab.type("Charging losses in %", "")
+  tab.type("Grid operator", "")
+  expect tab.texts(css("#fitness")) == ["Unfit to issue. Fix: charging losses, grid operator."]
+  expect tab.count(css(".figures")) == 0 and tab.count(css("#procedure .gap")) == 5
+}
+
+test "a phone shows one side at a time, and each fits" {
+  tab = open_sample()
+  tab.resize(390, 800)
+  expect not tab.is_visible(css(".paper")) and not tab.overflows_horizontally(css(".editor"))
+  tab.click("Preview")
+  expect tab.is_visible(css(".paper")) and not tab.overflows_horizontally(css(".desk"))
+  expect not tab.overflows_horizontally(css("html"))
+}

@@ -1,0 +1,18 @@
+.status-bar {
+  display: flex;
+  align-items: center;
+  gap: 0.5rem;
+  min-height: 2.75rem;
+  padding: 0.25rem 1rem;
+  border-bottom: 1px solid var(--border);
+  background: var(--success-soft);
+  color: var(--success);
+}
+
+.status-bar.unfit { background: var(--destructive-soft); color: var(--destructive) }
+.status-bar p { flex: 1; margin: 0 }
+
+@media screen {
+  .preview { display: grid; grid-template: auto minmax(0, 1fr) / minmax(0, 1fr); height: 100% }
+  .desk { position: relative; overflow: auto; padding: clamp(0.5rem, 2vw, 1.75rem); background: var(--accent) }
+}
