@@ -52,6 +52,11 @@
 .signatures { display: grid; grid-template-columns: 3fr 3fr 2fr; gap: 1rem; margin-top: 2.5rem }
 .signatures span { border-top: 1px solid }
 
+#notice { margin-top: 2rem; border-top: 2px solid }
+#notice .facts { margin: 0.75rem 0 1rem 2.5rem }
+#notice .periods { margin: 0.75rem 0 1rem 2.5rem; font: 0.875rem / 1.35 var(--font-sans) }
+#notice .periods b { color: var(--kind) }
+
 .stamp {
   float: right;
   padding: 0.25rem 0.75rem;

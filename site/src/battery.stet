@@ -36,6 +36,10 @@ pub data Leg { action: Action, start: Point, finish: Point, grid_energy: Int }
 // Why an action is impossible.
 pub type Obstacle = over_power_limit | level_passed | out_of_room(minutes_left: Int) | too_slow
 
+pub fn nearest_kwh(watt_minutes: Int) -> Int {
+  (watt_minutes + watt_minutes_per_kwh / 2) / watt_minutes_per_kwh
+}
+
 pub fn Leg.minutes(self) -> Int { @finish.minute - @start.minute }
 
 pub fn Battery.full(self) -> Int { @capacity * watt_minutes_per_kwh }

@@ -1,14 +1,17 @@
 // What the grid operator is told. It's always derived from the schedule, and never stored.
-import ./battery { Direction, Flow, Leg }
+import ./battery { Direction, Flow, Leg, watt_minutes_per_kwh }
 import ./schedule { Schedule }
 
 // A time in which the site draws or delivers power. `step` is the position of the step behind it.
-pub data Period { step: Size, flow: Flow, from: Int, until: Int, energy: Int }
+// The energy is rounded here, so that the totals are what the operator gets by adding up the rows.
+pub data Period { step: Size, flow: Flow, from: Int, until: Int, kwh: Int }
 
 spec fn describes(period: Period, leg: Leg) -> Bool {
   :run(flow, _) = leg.action else return false
   has_its_times = period.from == leg.start.minute and period.until == leg.finish.minute
-  has_its_times and period.flow == flow and period.energy == leg.grid_energy
+  rounding = period.kwh * watt_minutes_per_kwh - leg.grid_energy
+  has_its_energy = -watt_minutes_per_kwh < 2 * rounding <= watt_minutes_per_kwh
+  has_its_times and has_its_energy and period.flow == flow
 }
 
 pub fn periods(timetable: Schedule) -> List<Period> {
@@ -33,14 +36,14 @@ pub fn periods(timetable: Schedule) -> List<Period> {
   for step, leg in timetable.legs {
     :run(flow, _) = leg.action else continue
     (from, until) = (leg.start.minute, leg.finish.minute)
-    found.push(Period { step, flow, from, until, energy: leg.grid_energy })
+    found.push(Period { step, flow, from, until, kwh: battery.nearest_kwh(leg.grid_energy) })
   }
 
   found
 }
 
-pub fn total_energy(listed: [Period], direction: Direction) -> Int {
-  listed.filter(period => period.flow.direction == direction).sum(period => period.energy)
+pub fn total_kwh(listed: [Period], direction: Direction) -> Int {
+  listed.filter(period => period.flow.direction == direction).sum(period => period.kwh)
 }
 
 // Returns none if no period goes in this direction.

@@ -3,6 +3,7 @@ import ./advice
 import ./battery { Leg }
 import ./clauses { Clause, Clauses, Facts, Section }
 import ./draft { Draft, Step }
+import ./notice_section { NoticeSection }
 import ./plan { Plan, Timing }
 import ./units
 import ./wording
@@ -36,6 +37,7 @@ pub view Paper(typed: Draft, current: Plan) {
       }
     </Section>
     <Approval/>
+    <NoticeSection typed={typed} current={current}/>
   </article>
 }
 

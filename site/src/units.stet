@@ -10,10 +10,9 @@ fn thousands(count: Int) -> Text { Thousandths.units(count).text().without_trail
 
 pub fn power(kilowatts: Int) -> Text { "{thousands(kilowatts)} MW" }
 
-// To the nearest kWh.
-pub fn energy(watt_minutes: Int) -> Text {
-  "{thousands(nearest(watt_minutes, battery.watt_minutes_per_kwh))} MWh"
-}
+pub fn kilowatt_hours(kwh: Int) -> Text { "{thousands(kwh)} MWh" }
+
+pub fn energy(watt_minutes: Int) -> Text { kilowatt_hours(battery.nearest_kwh(watt_minutes)) }
 
 pub fn percent(tenths: Int) -> Text { "{Tenths.units(tenths).text().without_trailing_zeros()}%" }
 

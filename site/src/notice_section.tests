@@ -1,0 +1,54 @@
+import test_tabs { BrowserTab, css }
+import ./draft { Change }
+import ./page_fixtures { open_sample }
+
+with test_tabs
+
+fn rows(tab: BrowserTab) -> List<Text> {
+  cells = tab.texts(css("#notice tbody :is(td, th)"))
+  List.filled_by(cells.size / 6, row => cells[row * 6..row * 6 + 6].join(" | "))
+}
+
+test "the notice lists each period of power, with totals that its rows add up to" {
+  tab = open_sample()
+  expect rows(tab) == [
+    "3.1 | Draw | 19:00 GMT Fri 15 Jan 2027 | 20:19 GMT Fri 15 Jan 2027 | 50 MW | 65.217 MWh",
+    "3.3 | Deliver | 21:19 GMT Fri 15 Jan 2027 | 23:07 GMT Fri 15 Jan 2027 | 50 MW | 90 MWh",
+    "3.5 | Draw | 23:37 GMT Fri 15 Jan 2027 | 01:22 GMT Sat 16 Jan 2027 | 25 MW | 43.478 MWh",
+  ]
+  expect tab.texts(css("#notice p"))[1]
+    == "In all, the site will draw 108.695 MWh at up to 50 MW, and deliver 90 MWh at up to 50 MW."
+  expect tab.texts(css("#notice dd"))
+    == ["Eastern Grid Control", "Harrow Fen Storage", "Harrow Fen 132 kV", "HF-COM-014"]
+}
+
+test "the notice follows a slip into the new year" {
+  tab = open_sample()
+  tab.type("Date", "2027-12-31")
+  tab.click("Start 1 h later")
+  expect rows(tab)[1..] == [
+    "3.3 | Deliver | 22:19 GMT Fri 31 Dec 2027 | 00:07 GMT Sat 1 Jan 2028 | 50 MW | 90 MWh",
+    "3.5 | Draw | 00:37 GMT Sat 1 Jan 2028 | 02:22 GMT Sat 1 Jan 2028 | 25 MW | 43.478 MWh",
+  ]
+}
+
+test "a notice that stops at a flagged step says so, and gives no totals" {
+  tab = open_sample()
+  tab.type("Power for step 3.3", "60")
+  expect rows(tab).size == 1 and tab.is_visible(css("#notice .stamp"))
+  expect tab.texts(css("#notice p")) == [
+    "This notice is incomplete, and must not be sent. It has only the steps that could be timed.",
+  ]
+}
+
+test "a test that only rests says that no power will flow" {
+  tab = open_sample(changes: [:step(1, :remove), :step(3, :remove), :step(5, :remove)])
+  expect rows(tab).is_empty()
+  expect tab.is_visible("Harrow Fen Storage will neither draw nor deliver power during this test.")
+}
+
+test "a long notice has every period" {
+  cycle: List<Change> = [:add(:discharge_to), :add(:charge_to)]
+  tab = open_sample(changes: List.filled(40, cycle).flat_map(it => it))
+  expect rows(tab).size == 83
+}

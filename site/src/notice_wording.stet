@@ -1,0 +1,91 @@
+// The words of the notice to the grid operator. It's sent by itself, so it repeats what it needs
+// from the rest of the document.
+import fields
+import ./battery { Direction }
+import ./draft { Draft }
+import ./notice { Period }
+import ./plan { Plan, Timing }
+import ./units
+import ./wording
+
+pub const title = "Notice to the grid operator"
+
+pub data When { time: Text, date: Text }
+
+// A period, ready to be shown.
+pub data Line {
+  step: Text,
+  direction: Direction,
+  from: When,
+  until: When,
+  power: Text,
+  energy: Text,
+}
+
+pub Line is fields.Fields
+
+pub table flow(direction: Direction) -> Str {
+  :charge    => "Draw"
+  :discharge => "Deliver"
+}
+
+pub fn addresses(typed: Draft) -> List<(Text, Text)> {
+  [
+    ("To", wording.operator(typed)),
+    ("Site", wording.site_name(typed)),
+    ("Connection point", typed.connection),
+    ("Reference", typed.reference),
+  ]
+}
+
+pub fn lines(current: Plan) -> List<Line> {
+  timing = current.timing else return []
+  notice.periods(timing.schedule).map(period => Line {
+    step: wording.step_number(period.step),
+    direction: period.flow.direction,
+    from: when(period.from, timing),
+    until: when(period.until, timing),
+    power: units.power(period.flow.power),
+    energy: units.kilowatt_hours(period.kwh),
+  })
+}
+
+fn when(minute: Int, timing: Timing) -> When {
+  When { time: timing.clock.zoned_time(minute), date: timing.clock.date(minute) }
+}
+
+pub fn opening(typed: Draft, current: Plan) -> Text {
+  if current.whole_timing() is none {
+    "This notice is incomplete, and must not be sent. It has only the steps that could be timed."
+  } else if lines(current).is_empty() {
+    "{wording.site_name(typed)} will neither draw nor deliver power during this test."
+  } else {
+    "During this test, {wording.site_name(typed)} will draw power from the grid or deliver power to it in these periods, and at no other time."
+  }
+}
+
+// An incomplete notice has no totals, since they would be too low.
+pub fn closing(typed: Draft, current: Plan) -> List<Text> {
+  timing = current.whole_timing() else return []
+  periods = notice.periods(timing.schedule)
+  var clauses: List<Text> = [
+    "In all, the site will draw {total(periods, :charge)}, and deliver {total(periods, :discharge)}.",
+    "{wording.clock_note(timing)} Power may stop during a period's last minute, once its energy has been reached.",
+  ]
+  if contact(typed) is some(sentence) { clauses.push(sentence) }
+  clauses
+}
+
+fn total(periods: [Period], direction: Direction) -> Text {
+  peak = notice.peak_power(periods, direction) else return "nothing"
+  "{units.kilowatt_hours(notice.total_kwh(periods, direction))} at up to {units.power(peak)}"
+}
+
+fn contact(typed: Draft) -> Text? {
+  match (typed.author.trim(), typed.phone.trim()) {
+    ("", "") => none
+    (author, "") => "During the test, contact {author}."
+    ("", phone) => "During the test, call {phone}."
+    (author, phone) => "During the test, contact {author} on {phone}."
+  }
+}
