@@ -1,5 +1,6 @@
 /* The formal document. Several files draw its parts, so these rules aren't tied to any one. */
 .paper {
+  --background: white;
   container-type: inline-size;
   background: white;
   color: #1b2327;
@@ -55,6 +56,11 @@
 #notice { margin-top: 2rem; border-top: 2px solid }
 #notice .facts { margin: 0.75rem 0 1rem 2.5rem }
 #notice .periods { margin: 0.75rem 0 1rem 2.5rem; font: 0.875rem / 1.35 var(--font-sans) }
+
+@container (width < 38rem) {
+  #notice .periods { margin-left: 0; font-size: 0.8125rem }
+}
+
 #notice .periods b { color: var(--kind) }
 
 .stamp {

@@ -8,7 +8,7 @@ import ./step_list { StepList }
 
 const side_by_side = [
   Pane { label: "Editor", size: 590, least: 400 },
-  Pane { label: "Preview", least: 400 },
+  Pane { label: "Preview", least: 640 },
 ]
 
 table Side | label: Str {
@@ -16,7 +16,7 @@ table Side | label: Str {
   preview  | "Preview"
 }
 
-fn has_room_for_both() -> Bool { Window.size().0 >= 1000 }
+fn has_room_for_both() -> Bool { Window.size().0 >= 1100 }
 
 var is_wide = has_room_for_both()
 

@@ -26,10 +26,10 @@ view Periods(lines: List<Line>) {
     data_table.column("power", "Power", sortable: false, numeric: true),
     data_table.column("energy", "Energy", sortable: false, numeric: true),
   ]
-  live table = data_table.table(lines, line => line.step, @columns, is_paged: false)
+  live table = data_table.table(lines, line => line.step, @columns)
 
   <data_table.Table table={@table} label="Periods of power" class="periods">
-    // The table's own body draws only the rows that are in view, and a document needs them all.
+    // The table's own body draws one page of rows, and a document needs them all.
     view body() {
       for index in 0..lines.size {
         row = @table.row_at(index) else continue

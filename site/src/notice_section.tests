@@ -52,3 +52,12 @@ test "a long notice has every period" {
   tab = open_sample(changes: List.filled(40, cycle).flat_map(it => it))
   expect rows(tab).size == 83
 }
+
+test "no column of the notice is cut off" {
+  tab = open_sample()
+  for width in [1440, 1100, 700, 390] {
+    tab.resize(width, 900)
+    if width == 700 { tab.click(test_tabs.role(:tab, "Preview")) }
+    expect not tab.overflows_horizontally(css(".periods"))
+  }
+}
