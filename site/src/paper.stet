@@ -1,6 +1,7 @@
 // The formal document, as it will be printed.
 import ./advice
 import ./battery { Leg }
+import ./chart { Chart }
 import ./clauses { Clause, Clauses, Facts, Section }
 import ./draft { Draft, Step }
 import ./notice_section { NoticeSection }
@@ -26,6 +27,7 @@ pub view Paper(typed: Draft, current: Plan) {
     </header>
     <Section id="summary" number={1} title="Summary">
       <Clauses section={1} texts={wording.summary(typed, current)}/>
+      <Chart current={current}/>
     </Section>
     <Section id="basis" number={2} title="Basis of calculation">
       <Clauses section={2} texts={wording.basis(current)}/>

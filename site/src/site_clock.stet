@@ -61,7 +61,7 @@ fn SiteClock.format(self, pattern: Str, minute: Int) -> Text {
 }
 
 pub fn SiteClock.time(self, minute: Int) -> Text { @format("%H:%M", minute) }
-pub fn SiteClock.day(self, minute: Int) -> Text { @format("%a %-d %b", minute) }
+pub fn SiteClock.day(self, minute: Int) -> Text { @format("%-d %b", minute) }
 pub fn SiteClock.date(self, minute: Int) -> Text { @format("%a %-d %b %Y", minute) }
 pub fn SiteClock.offset(self, minute: Int) -> Text { @format("UTC%:z", minute) }
 

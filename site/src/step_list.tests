@@ -5,13 +5,8 @@ with test_tabs
 
 test "each step shows its times and levels, with the day once that has changed" {
   tab = open_sample()
-  expect tab.texts(css(".step .times")) == [
-    "19:00 → 20:19",
-    "20:19 → 21:19",
-    "21:19 → 23:07",
-    "23:07 → 23:37",
-    "23:37 → 01:22 Sat 16 Jan",
-  ]
+  expect tab.texts(css(".step .times"))
+    == ["19:00 → 20:19", "20:19 → 21:19", "21:19 → 23:07", "23:07 → 23:37", "23:37 → 01:22 16 Jan"]
   expect tab.texts(css(".step .duration"))
     == ["1 h 19 min", "1 h", "1 h 48 min", "30 min", "1 h 45 min"]
   expect tab.texts(css(".step .levels"))
@@ -54,10 +49,10 @@ test "a new step gets the cursor, and moves the ones after it" {
   tab.click("More for step 3.3")
   tab.click("Insert a step below")
   expect tab.is_focused("Minutes for step 3.4")
-  expect tab.texts(css(".step .times")).last() == "00:07 → 01:52 Sat 16 Jan"
+  expect tab.texts(css(".step .times")).last() == "00:07 → 01:52 16 Jan"
   tab.click("Add step: Wait until")
   expect tab.is_focused("Time for step 3.7")
-  expect tab.texts(css(".step .times")).last() == "01:52 → 06:00 Sat 16 Jan"
+  expect tab.texts(css(".step .times")).last() == "01:52 → 06:00 16 Jan"
 }
 
 test "a duplicated discharge is flagged until one of the two is removed" {

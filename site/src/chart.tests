@@ -1,0 +1,39 @@
+import test_tabs { BrowserTab, css }
+import ./page_fixtures { open_sample }
+
+with test_tabs
+
+fn bar(tab: BrowserTab, band: Str) -> List<Text?> {
+  ["x", "width", "y", "height"].map(name => tab.attribute(css(".plot {band} rect"), name))
+}
+
+// The sample takes 382 minutes. It discharges from minute 139 to 247, and last charges from 277.
+test "the chart draws each step's charge and power to scale" {
+  tab = open_sample()
+  expect tab.texts(css(".band-number")) == ["3.1", "3.2", "3.3", "3.4", "3.5"]
+  expect tab.count(css(".plot rect")) == 3
+  expect tab.attribute(css(".plot .kind-discharge polyline"), "points") == "363,0 646,900"
+  expect bar(tab, ".kind-discharge") == ["36.3%", "28.3%", "152", "26"]
+  expect tab.attribute(css(".plot g:last-of-type polyline"), "points") == "725,900 1000,500"
+  expect bar(tab, "g:last-of-type") == ["72.5%", "27.5%", "178", "13"]
+}
+
+test "the axis marks round times, and names the day at midnight" {
+  tab = open_sample(changes: [:slip(15)])
+  expect tab.texts(css(".tick")).join(" ") == "20:00 15 Jan 21:00 22:00 23:00 00:00 16 Jan 01:00"
+}
+
+test "a test of several weeks is marked in days" {
+  tab = open_sample(changes: [:step(2, :enter(:minutes, "43200"))])
+  expect tab.texts(css(".tick.day"))
+    == ["16 Jan", "21 Jan", "26 Jan", "31 Jan", "5 Feb", "10 Feb", "15 Feb"]
+}
+
+test "a chart that has no length is still drawn, and says where it stops" {
+  tab = open_sample(changes: [
+    :step(1, :set_kind(:wait_until)),
+    :step(1, :enter(:until, "19:00")),
+    :step(2, :enter(:minutes, "")),
+  ])
+  expect tab.has_text(css("figcaption"), "It stops at the first flagged step.")
+}
