@@ -1,10 +1,12 @@
 // An editor for a battery site's test procedure, beside the formal plan that it produces.
-import icons { Icon }
 import extra/panes { Pane, Panes }
 import widgets/tabs
+import widgets/tooltips
 import ./preview { Preview }
 import ./site_form { DocumentFields, SiteFields, StartFields }
 import ./step_list { StepList }
+import ./toolbar { Toolbar }
+import ./workspace
 
 const side_by_side = [
   Pane { label: "Editor", size: 590, least: 400 },
@@ -28,10 +30,8 @@ task follow_window {
 }
 
 view Page() {
-  <div class="app">
-    <header class="top-bar">
-      <span class="app-name"><Icon name={icons.battery_charging}/>"Battery Test Plan Writer"</span>
-    </header>
+  <div class="app" on.keydown={toolbar.press(event)}>
+    <Toolbar/>
     <main>
       if @is_wide {
         <Panes panes={side_by_side}>
@@ -43,6 +43,7 @@ view Page() {
         <OneSideAtATime/>
       }
     </main>
+    <tooltips.Tooltips/>
   </div>
 }
 
@@ -64,7 +65,7 @@ view OneSideAtATime() {
 }
 
 view Editor() {
-  <div class="editor">
+  <div class="editor" on.focusout={workspace.finish_typing()}>
     <SiteFields/>
     <StartFields/>
     <StepList/>

@@ -2,6 +2,7 @@
 import locale
 import storage
 import time { Date }
+import extra/undo
 import ./draft { Change, Draft }
 import ./plan { Plan }
 import ./sample
@@ -9,13 +10,49 @@ import ./sample
 // A new plan is for about a week's time.
 var usual_date: Date = time.date(Clock.now() + 24h * 7)
 
-live store = storage.slot("draft", sample_draft())
+var history = undo.History<Draft>.new()
+
+// Whether the last change was typed in the field that still has the focus.
+var is_typing = false
+
+live store = storage.slot("draft", sample_draft(), on.outside_change: forget_history())
 
 pub live typed = @store.value
 pub live current = Plan(@typed)
+pub live can_undo = @history.can_undo()
+pub live can_redo = @history.can_redo()
 
 fn own_zone() -> Text { locale.zone_name() else "UTC" }
 
 fn sample_draft() -> Draft { sample.capacity_test(@usual_date, own_zone()) }
 
-pub fn apply(change: Change) { @store.change(it => it.apply(change)) }
+// All that's typed during one visit to a field is undone together.
+pub fn apply(change: Change) {
+  before = copy @typed
+  @store.change(it => it.apply(change))
+  if @typed == before { return }
+
+  is_keystroke = change is :enter(_, _) | :step(_, :enter(_, _))
+  if not (is_keystroke and @is_typing) { @history.record(before) }
+  @is_typing = is_keystroke
+}
+
+pub fn finish_typing() { @is_typing = false }
+
+pub fn go_back() {
+  var version = copy @typed
+  if @history.undo(edit version) { @store.set(version) }
+  finish_typing()
+}
+
+pub fn go_forward() {
+  var version = copy @typed
+  if @history.redo(edit version) { @store.set(version) }
+  finish_typing()
+}
+
+// Once another tab has changed the plan, an undo here would erase its work.
+fn forget_history() {
+  @history.clear()
+  finish_typing()
+}
