@@ -84,3 +84,22 @@
 
   .paper.unfit { outline: 2px solid var(--destructive) }
 }
+
+@page {
+  margin: 18mm;
+  @bottom-center { content: "Page " counter(page) " of " counter(pages); font: 8pt sans-serif }
+}
+
+/* Only the document is printed, and the boxes that it scrolls in let it run over the sheets. */
+@media print {
+  body :not(.paper, .paper *, :has(.paper)) { display: none !important }
+
+  body :has(.paper) {
+    display: block !important;
+    min-width: 0 !important;
+    height: auto !important;
+    overflow: visible !important;
+  }
+
+  #notice { margin-top: 0; border-top: 0; break-before: page }
+}

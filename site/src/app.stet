@@ -1,6 +1,7 @@
 // An editor for a battery site's test procedure, beside the formal plan that it produces.
 import extra/panes { Pane, Panes }
 import widgets/tabs
+import widgets/toasts
 import widgets/tooltips
 import ./preview { Preview }
 import ./site_form { DocumentFields, SiteFields, StartFields }
@@ -43,6 +44,7 @@ view Page() {
         <OneSideAtATime/>
       }
     </main>
+    <toasts.ToastList/>
     <tooltips.Tooltips/>
   </div>
 }

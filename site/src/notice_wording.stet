@@ -89,3 +89,23 @@ fn contact(typed: Draft) -> Text? {
     (author, phone) => "During the test, contact {author} on {phone}."
   }
 }
+
+// The whole notice as plain text, for an email. Nothing would mark that as unfit once it had been
+// pasted, so there's none unless the plan is fit to issue.
+pub fn as_text(typed: Draft, current: Plan) -> Text? {
+  claim (result is not none) == current.is_fit_to_issue()
+
+  if not current.is_fit_to_issue() { return none }
+  known = addresses(typed).filter(((_, fact)) => not fact.is_blank())
+  paragraphs: List<Text> = [
+    "{title}: {wording.title(typed)}",
+    known.map(((name, fact)) => "{name}: {fact.trim()}").join("\n"),
+    opening(typed, current),
+  ]
+  (paragraphs + lines(current).map(sentence_for) + closing(typed, current)).join("\n\n")
+}
+
+fn sentence_for(line: Line) -> Text {
+  span = "from {line.from.time} on {line.from.date} until {line.until.time} on {line.until.date}"
+  "Step {line.step}: {flow(line.direction)} {line.power} {span} ({line.energy})."
+}

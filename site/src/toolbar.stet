@@ -1,6 +1,7 @@
 // The bar along the top of the page, and the keys that do the same things.
 import icons { Icon }
 import widgets/shortcuts
+import ./issuing { IssueButtons }
 import ./workspace
 
 type Command = undo | redo
@@ -40,5 +41,6 @@ pub view Toolbar() {
     >
       <Icon name={icons.redo_2}/>
     </button>
+    <IssueButtons/>
   </header>
 }
