@@ -22,6 +22,14 @@
 .app-name { display: flex; flex: 1; align-items: center; gap: 0.5rem; font-weight: 700; line-height: 1.15 }
 .app-name svg { width: 1.5rem; height: 1.5rem; color: var(--primary-text) }
 
+@media (width < 48rem) {
+  .top-bar { gap: 0.125rem; padding-inline: 0.75rem 0.5rem }
+  .top-bar button { min-width: 2.125rem; padding-inline: 0.375rem }
+  .top-bar button.icon { width: 2.125rem }
+  .app-name { font-size: 0.8125rem }
+  .app-name svg { display: none }
+}
+
 .editor {
   position: relative;
   display: grid;

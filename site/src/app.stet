@@ -68,6 +68,11 @@ view OneSideAtATime() {
 
 view Editor() {
   <div class="editor" on.focusout={workspace.finish_typing()}>
+    if workspace.was_unreadable {
+      <p class="alert warning">
+        "The plan that this browser had kept couldn't be read, so this is the sample."
+      </p>
+    }
     <SiteFields/>
     <StartFields/>
     <StepList/>

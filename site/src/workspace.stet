@@ -19,12 +19,14 @@ live store = storage.slot("draft", sample_draft(), on.outside_change: forget_his
 
 pub live typed = @store.value
 pub live current = Plan(@typed)
+pub live was_unreadable = @store.is_unreadable
 pub live can_undo = @history.can_undo()
 pub live can_redo = @history.can_redo()
 
 fn own_zone() -> Text { locale.zone_name() else "UTC" }
 
-fn sample_draft() -> Draft { sample.capacity_test(@usual_date, own_zone()) }
+pub fn blank_draft() -> Draft { sample.blank(@usual_date, own_zone()) }
+pub fn sample_draft() -> Draft { sample.capacity_test(@usual_date, own_zone()) }
 
 // All that's typed during one visit to a field is undone together.
 pub fn apply(change: Change) {
@@ -35,6 +37,12 @@ pub fn apply(change: Change) {
   is_keystroke = change is :enter(_, _) | :step(_, :enter(_, _))
   if not (is_keystroke and @is_typing) { @history.record(before) }
   @is_typing = is_keystroke
+}
+
+pub fn replace_draft(other: Draft) {
+  @history.record(@typed)
+  @store.set(other)
+  finish_typing()
 }
 
 pub fn finish_typing() { @is_typing = false }

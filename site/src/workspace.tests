@@ -52,3 +52,12 @@ test "typing is kept on the page when the browser can't save it" {
   expect tab.value("Site name") == "A site with a much longer name"
   expect tab.value("Capacity in MWh") == "120"
 }
+
+test "the page says so if the kept plan can't be read" {
+  tab = open_sample()
+  tab.store(:local, "draft", "damaged")
+  tab.reload()
+  expect tab.is_visible(
+    "The plan that this browser had kept couldn't be read, so this is the sample."
+  )
+}

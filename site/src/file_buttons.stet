@@ -1,0 +1,53 @@
+// Starts another plan, or saves this one to a file.
+import browser
+import icons { Icon }
+import uploads { FileButton }
+import widgets/menus { Menu, MenuItem }
+import widgets/toasts
+import ./draft { Draft }
+import ./plan_file
+import ./workspace
+
+fn switch_to(other: Draft, name: Str) {
+  workspace.replace_draft(other)
+  toasts.show("Opened {name}. Undo brings back the plan that you had.")
+}
+
+action open(file: File) {
+  queue if running
+
+  text = await Files.read_text(file)
+  if text is some(contents) and plan_file.decode(contents) is some(opened) {
+    switch_to(opened, "the file")
+  } else {
+    toasts.show("That file isn't a plan that was saved from this page.", kind: :error)
+  }
+}
+
+pub fn save() {
+  Files.download(File([plan_file.encode(workspace.typed)], plan_file.name(workspace.typed)))
+}
+
+pub view FileButtons() {
+  <Menu class="ghost" aria-label="New">
+    view label() {
+      <Icon name={icons.file_plus}/> <span class="wide-only">"New"</span>
+    }
+    <MenuItem on.click={switch_to(workspace.blank_draft(), "a blank plan")}>"Blank plan"</MenuItem>
+    <MenuItem on.click={switch_to(workspace.sample_draft(), "the sample")}>"Sample test"</MenuItem>
+  </Menu>
+  <FileButton
+    class="ghost"
+    aria-label="Open"
+    accept=".json"
+    multiple={false}
+    on.files={for file in value { open(file) }}
+  >
+    <Icon name={icons.folder_open}/>
+    <span class="wide-only">"Open"</span>
+  </FileButton>
+  <button class="ghost" aria-label="Save file" on.click={save()}>
+    <Icon name={icons.download}/>
+    <span class="wide-only">"Save file"</span>
+  </button>
+}

@@ -1,0 +1,52 @@
+import test_tabs { BrowserTab, css }
+import ./page_fixtures { open_sample }
+
+with test_tabs
+
+fn open_text(tab: BrowserTab, contents: [u8]) {
+  tab.add_file("plan.json", "application/json", contents)
+  tab.type(css("input[type=file]"), "plan.json")
+}
+
+test "a plan can be written from a blank page" {
+  tab = open_sample()
+  tab.click("New")
+  tab.click("Blank plan")
+  for field in ["Site name", "Test title", "Grid operator"] { tab.type(field, "Kestrel") }
+  tab.type("Capacity in MWh", "4")
+  tab.type("Power limit in MW", "2.5")
+  tab.type("Charging losses in %", "20")
+  expect tab.texts(css("#fitness")) == ["Unfit to issue. Add a step."]
+  tab.click("Add step: Charge")
+  expect tab.texts(css("#fitness")) == ["Fit to issue."]
+  expect tab.texts(css(".step .times")) == ["09:00 → 10:00"]
+  expect tab.is_visible("In all, the site will draw 2.5 MWh at up to 2.5 MW, and deliver nothing.")
+}
+
+test "a saved file opens as it was, mistakes and all, and opening it can be undone" {
+  tab = open_sample()
+  tab.type("Level for step 3.3", "ten")
+  tab.click("Save file")
+  saved = tab.downloads()[0]
+  expect saved.name == "HF-COM-014.json"
+  tab.click("New")
+  tab.click("Sample test")
+  open_text(tab, saved.body)
+  expect tab.value("Level for step 3.3") == "ten" and tab.value("Date") == "2027-01-15"
+  tab.click("Undo")
+  expect tab.value("Level for step 3.3") == "10"
+}
+
+test "a file that isn't a plan changes nothing" {
+  tab = open_sample()
+  open_text(tab, each(`{}`, `{"steps": [{"id": 1, "kind": "explode"}]}`, "hello").bytes)
+  expect tab.is_visible("That file isn't a plan that was saved from this page.")
+  expect tab.count(css(".step")) == 5
+}
+
+test "steps that share an id in a file are still edited one at a time" {
+  tab = open_sample()
+  open_text(tab, `{"steps": [{"id": 7, "kind": "rest"}, {"id": 7, "kind": "rest"}]}`.bytes)
+  tab.type("Minutes for step 3.2", "5")
+  expect tab.value("Minutes for step 3.1") == "" and tab.value("Minutes for step 3.2") == "5"
+}
