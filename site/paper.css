@@ -82,6 +82,8 @@
     box-shadow: 0 1px 3px #0002, 0 8px 28px #0001;
   }
 
+  .procedure-step.attended:not(.flagged) { background: color-mix(in srgb, var(--kind) 9%, white) }
+  .paper, .paper > section { scroll-margin-top: 1.75rem }
   .paper.unfit { outline: 2px solid var(--destructive) }
 }
 

@@ -3,6 +3,7 @@ import extra/panes { Pane, Panes }
 import widgets/tabs
 import widgets/toasts
 import widgets/tooltips
+import ./attention { Side }
 import ./preview { Preview }
 import ./site_form { DocumentFields, SiteFields, StartFields }
 import ./step_list { StepList }
@@ -13,11 +14,6 @@ const side_by_side = [
   Pane { label: "Editor", size: 590, least: 400 },
   Pane { label: "Preview", least: 640 },
 ]
-
-table Side | label: Str {
-  editor   | "Edit"
-  preview  | "Preview"
-}
 
 fn has_room_for_both() -> Bool { Window.size().0 >= 1100 }
 
@@ -52,18 +48,24 @@ view Page() {
 // Both sides are always drawn, and the styles hide one, so that the plan can be printed from
 // either.
 view OneSideAtATime() {
-  var shown = Side.editor
-
   <tabs.Tabs
     id="sides"
     aria-label="Views"
     items={Side.all}
-    selected={@shown}
-    on.select={@shown = value}
+    selected={attention.side}
+    on.select={attention.show(value)}
   >
-    view label(side) { {side.label} }
+    view label(side) {
+      {side.label}
+      if side == :preview and not workspace.current.is_fit_to_issue() {
+        " "
+        <span class="badge danger">"Unfit"</span>
+      }
+    }
   </tabs.Tabs>
-  <tabs.Panel id="sides" class="one-side showing-{@shown.name}"><Editor/><Preview/></tabs.Panel>
+  <tabs.Panel id="sides" class="one-side showing-{attention.side.name}">
+    <Editor/><Preview/>
+  </tabs.Panel>
 }
 
 view Editor() {

@@ -8,6 +8,10 @@ polygon { fill: var(--kind); opacity: 0.16 }
 polyline { fill: none; stroke: var(--kind); stroke-width: 2.25; stroke-linecap: round; vector-effect: non-scaling-stroke }
 rect { fill: var(--kind); opacity: 0.85 }
 
+@media screen {
+  .attended polygon { opacity: 0.4 }
+}
+
 text { fill: var(--muted-foreground); font: 11px var(--font-sans); text-anchor: middle }
 .scale { text-anchor: end }
 .day { fill: currentColor; font-weight: 700 }

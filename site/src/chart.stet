@@ -14,7 +14,7 @@ const axis = power_zero + power_height
 // A narrower step, in thousandths of the width, has no room for its number.
 const least_labeled_width = 60
 
-pub view Chart(current: Plan) {
+pub view Chart(current: Plan, attended: Size?) {
   timing = current.timing else return
 
   if timing.schedule.legs.is_empty() { return }
@@ -38,7 +38,7 @@ pub view Chart(current: Plan) {
         }
       }
       for position, band in chart_layout.bands(timing.schedule) key position {
-        <StepBand band={band} position={position}/>
+        <StepBand band={band} position={position} is_attended={position == attended}/>
       }
     </svg>
     <figcaption id="chart-caption">
@@ -55,12 +55,12 @@ view Rule(y: Int, label: Str) {
   </g>
 }
 
-view StepBand(band: Band, position: Int) {
+view StepBand(band: Band, position: Int, is_attended: Bool) {
   (left, right) = (band.left, band.right)
   slope = "{left},{1000 - band.start_level} {right},{1000 - band.finish_level}"
   height = (band.power * power_height).ceil_div(1000)
 
-  <g class="kind-{band.direction?.name else "rest"}">
+  <g class="kind-{band.direction?.name else "rest"}" class.attended={is_attended}>
     <svg
       y={charge_top}
       width="100%"

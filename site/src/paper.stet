@@ -9,10 +9,11 @@ import ./plan { Plan, Timing }
 import ./units
 import ./wording
 
-pub view Paper(typed: Draft, current: Plan) {
+// `attended` is the position of a step to highlight on the screen.
+pub view Paper(typed: Draft, current: Plan, attended: Size?) {
   is_fit = current.is_fit_to_issue()
 
-  <article class="paper light" class.unfit={not is_fit} aria-label="Test plan">
+  <article id="paper" class="paper light" class.unfit={not is_fit} aria-label="Test plan">
     <header>
       if not is_fit { <strong class="stamp">"Unfit to issue"</strong> }
       <p class="kicker">"Battery test plan"</p>
@@ -27,7 +28,7 @@ pub view Paper(typed: Draft, current: Plan) {
     </header>
     <Section id="summary" number={1} title="Summary">
       <Clauses section={1} texts={wording.summary(typed, current)}/>
-      <Chart current={current}/>
+      <Chart current={current} attended={attended}/>
     </Section>
     <Section id="basis" number={2} title="Basis of calculation">
       <Clauses section={2} texts={wording.basis(current)}/>
@@ -35,7 +36,12 @@ pub view Paper(typed: Draft, current: Plan) {
     <Section id="procedure" number={3} title="Procedure">
       if typed.steps.is_empty() { <p class="gap">"No steps have been entered."</p> }
       for position, step in typed.steps {
-        <StepClause position={position} step={step} current={current}/>
+        <StepClause
+          position={position}
+          step={step}
+          current={current}
+          is_attended={position == attended}
+        />
       }
     </Section>
     <Approval/>
@@ -43,13 +49,14 @@ pub view Paper(typed: Draft, current: Plan) {
   </article>
 }
 
-view StepClause(position: Size, step: Step, current: Plan) {
+view StepClause(position: Size, step: Step, current: Plan, is_attended: Bool) {
   verdict = current.verdicts.get(position) else return
 
   <Clause
     number={wording.step_number(position)}
     id="clause-{step.id}"
     class="procedure-step kind-{step.kind.name}"
+    class.attended={is_attended}
     class.flagged={verdict is :flagged(_)}
   >
     if verdict is :timed(leg) and current.timing is some(timing) {

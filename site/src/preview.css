@@ -10,7 +10,13 @@
 }
 
 .status-bar.unfit { background: var(--destructive-soft); color: var(--destructive) }
-.status-bar p { flex: 1; margin: 0 }
+.status-bar p { margin: 0 }
+.status-bar .link { flex: none; color: inherit; text-decoration: underline }
+nav { display: flex; margin-inline-start: auto }
+
+@media (width < 48rem) {
+  .unfit nav { display: none }
+}
 
 @media screen {
   .preview { display: grid; grid-template: auto minmax(0, 1fr) / minmax(0, 1fr); height: 100% }

@@ -1,14 +1,17 @@
 // The document, under a bar that says whether it's fit to issue.
 import icons { Icon }
 import ./advice
+import ./attention
 import ./paper { Paper }
 import ./workspace
 
 pub view Preview() {
+  live attended = workspace.typed.steps.find_where(step => step.id == attention.step)
+
   <div class="preview">
     <Status/>
     <div class="desk" tabindex="0" role="region" aria-label="Preview of the plan">
-      <Paper typed={workspace.typed} current={workspace.current}/>
+      <Paper typed={workspace.typed} current={workspace.current} attended={@attended}/>
     </div>
   </div>
 }
@@ -26,5 +29,13 @@ view Status() {
         " {advice.to_make_fit(workspace.current)}"
       }
     </p>
+    if not is_fit {
+      <button class="link" on.click={attention.go_to_first_problem()}>"Show me"</button>
+    }
+    <nav aria-label="Sections">
+      <button class="ghost small" on.click={Window.scroll_to("paper")}>"Summary"</button>
+      <button class="ghost small" on.click={Window.scroll_to("procedure")}>"Procedure"</button>
+      <button class="ghost small" on.click={Window.scroll_to("notice")}>"Notice"</button>
+    </nav>
   </div>
 }

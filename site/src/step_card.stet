@@ -2,6 +2,7 @@
 import icons { Icon }
 import widgets/menus { Menu, MenuItem }
 import ./advice
+import ./attention
 import ./battery { Leg }
 import ./draft { Change, Kind, Step, StepChange, StepField }
 import ./plan { Timing, Verdict }
@@ -23,7 +24,12 @@ pub fn add(addition: Change) {
 }
 
 pub view StepCard(row: Row) {
-  <div class="step kind-{row.step.kind.name}" class.flagged={row.verdict is :flagged(_)}>
+  <div
+    class="step kind-{row.step.kind.name}"
+    class.flagged={row.verdict is :flagged(_)}
+    on.focusin={attention.set_step(row.step.id)}
+    on.focusout={attention.set_step(none)}
+  >
     <span class="step-number">{wording.step_number(row.position)}</span>
     <Instruction row={row}/>
     <StepMenu row={row}/>

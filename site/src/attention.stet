@@ -1,0 +1,34 @@
+// Where the engineer is looking. None of this is part of the plan.
+import ./advice
+import ./workspace
+
+pub table Side | label: Str {
+  editor       | "Edit"
+  preview      | "Preview"
+}
+
+// The side that's shown when the window only has room for one.
+pub var side = Side.editor
+
+// The id of the step that has the focus, which the document highlights.
+pub var step: Int? = none
+
+pub fn show(chosen: Side) { @side = chosen }
+
+pub fn set_step(id: Int?) { @step = id }
+
+pub fn go_to_first_problem() {
+  @side = :editor
+  if workspace.current.faulty_fields.first() is some(field) {
+    return Window.focus("field-{field.name}")
+  }
+
+  for position, verdict in workspace.current.verdicts {
+    :flagged(problem) = verdict else continue
+    flagged = workspace.typed.steps[position]
+    part = if advice.fields_to_mend(problem, flagged) == [:power] { "power" } else { "amount" }
+    return Window.focus("step-{flagged.id}-{part}")
+  }
+
+  Window.focus("add-charge_to")
+}
