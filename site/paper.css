@@ -1,6 +1,5 @@
 /* The formal document. Several files draw its parts, so these rules aren't tied to any one. */
 .paper {
-  --background: white;
   container-type: inline-size;
   background: white;
   color: #1b2327;
@@ -33,11 +32,12 @@
 
 .procedure-step { margin: 0.125rem -0.5rem 0; padding: 0.5rem; border-radius: 4px; scroll-margin: 2rem }
 .procedure-step .clause-number { color: var(--kind); font-weight: 700 }
+.procedure-step p { white-space: pre-line }
 .procedure-step.flagged { background: var(--destructive-soft) }
 
 .paper .figures {
   display: grid;
-  grid-template-columns: repeat(4, 1fr);
+  grid-template-columns: 1fr 1fr 0.85fr 1.15fr;
   gap: 0.375rem 0.75rem;
   margin-top: 0.375rem;
   padding-top: 0.375rem;
@@ -45,7 +45,7 @@
   font: 0.875rem / 1.35 var(--font-sans);
 }
 
-@container (width < 32rem) {
+@container (width < 30rem) {
   .paper .figures { grid-template-columns: 1fr 1fr }
 }
 
@@ -61,6 +61,7 @@
   #notice .periods { margin-left: 0; font-size: 0.8125rem }
 }
 
+#notice .periods :is(th, td) { background: white }
 #notice .periods b { color: var(--kind) }
 
 .stamp {

@@ -31,6 +31,7 @@
 }
 
 .editor {
+  container-type: inline-size;
   position: relative;
   display: grid;
   grid-template-columns: minmax(0, 1fr);
@@ -44,6 +45,7 @@
 .group { display: grid; grid-template-columns: minmax(0, 1fr); gap: 0.5rem }
 .group > header { display: flex; flex-wrap: wrap; align-items: center; justify-content: space-between; gap: 0.5rem }
 .group h2 { margin: 0; font-size: 1rem }
+.input:has([aria-invalid=true]) { border-color: var(--destructive); outline-color: var(--destructive) }
 .problem { margin: 0; color: var(--destructive); font-size: 0.8125rem; font-weight: 500 }
 
 /* A kind of step has the same color in the editor, the chart and the document. */

@@ -46,7 +46,7 @@ fn for_step_field(field: StepField) -> Text {
     :level => "Enter a level from 0 to 100%, with up to one decimal."
     :minutes => "Enter a whole number of minutes, from 1 to {battery.max_minutes}."
     :until => "Enter a 24-hour time, such as 06:00."
-    :power => "Enter a power from 0.001 MW, with up to three decimals, or leave it blank for the site's limit."
+    :power => "Enter a power from 0.001 MW to the site's limit, or leave it blank for full power."
     :note => panic("a note is never at fault")
   }
 }

@@ -11,11 +11,11 @@ import ./toolbar { Toolbar }
 import ./workspace
 
 const side_by_side = [
-  Pane { label: "Editor", size: 590, least: 400 },
+  Pane { label: "Editor", size: 590, least: 380 },
   Pane { label: "Preview", least: 640 },
 ]
 
-fn has_room_for_both() -> Bool { Window.size().0 >= 1100 }
+fn has_room_for_both() -> Bool { Window.size().0 >= 1024 }
 
 var is_wide = has_room_for_both()
 

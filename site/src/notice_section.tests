@@ -55,7 +55,7 @@ test "a long notice has every period" {
 
 test "no column of the notice is cut off" {
   tab = open_sample()
-  for width in [1440, 1100, 700, 390] {
+  for width in [1440, 1100, 1024, 700, 390] {
     tab.resize(width, 900)
     if width == 700 { tab.click(test_tabs.role(:tab, "Preview")) }
     expect not tab.overflows_horizontally(css(".periods"))

@@ -26,9 +26,25 @@ input { width: 100%; min-width: 0 }
 .outcome { display: flex; flex-wrap: wrap; align-items: center; gap: 0.125rem 0.625rem; min-height: 1.5rem; margin: 0 }
 .levels { margin-inline-start: auto }
 
-.note { height: 1.625rem; min-height: 0; margin-inline-start: -0.3rem; padding: 0 0.25rem; color: var(--muted-foreground) }
+.note {
+  min-height: 0;
+  margin-inline-start: -0.3rem;
+  padding: 0.125rem 0.25rem;
+  color: var(--muted-foreground);
+  resize: none;
+}
+
 .note:not(:hover, :focus) { border-color: transparent; background: none; box-shadow: none }
 
 .gauge { display: flex; width: 3.5rem; height: 0.875rem; padding: 1px; border: 1px solid var(--input); border-radius: 3px }
 .kept { background: color-mix(in srgb, var(--resting) 35%, transparent) }
 .moved { background: var(--kind) }
+
+@container (width < 33rem) {
+  .step { align-items: start }
+  .step-number { margin-top: 0.2rem }
+  .instruction select { width: 100% }
+  .instruction .input { width: 5.5rem }
+  .outcome, .note { grid-column: 1 / -1 }
+  .gauge { display: none }
+}

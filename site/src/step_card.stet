@@ -42,13 +42,14 @@ pub view StepCard(row: Row) {
       </p>
       :waiting => <p class="outcome muted">"Not timed until the problem above is fixed."</p>
     }
-    <Input
-      row={row}
-      field={:note}
+    <textarea
       class="note"
+      rows="1"
       aria-label="Note for {row.name()}"
       placeholder="Add a note"
-    />
+      value={row.step.note}
+      on.input={change(row, :enter(:note, value))}
+    ></textarea>
   </div>
 }
 
@@ -74,7 +75,7 @@ view Instruction(row: Row) {
         row={row}
         field={kind.amount}
         id="step-{row.step.id}-amount"
-        inputmode="decimal"
+        inputmode={if kind.amount == :until { "text" } else { "decimal" }}
         aria-label="{label} for {row.name()}"
       />
       <span>{unit}</span>
