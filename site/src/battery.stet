@@ -114,6 +114,9 @@ pub fn Battery.perform(self, action: Action, start: Point) -> Leg fails Obstacle
   claim if succeeds { result.action == action and result.start == start }
   claim if succeeds { does_as_asked(self, result) }
   claim if succeeds { does_no_harm(self, result) }
+  claim if succeeds and action is :run(flow, _) and flow.direction == :charge {
+    result.grid_energy == @drawn_to_store(result.finish.charge - start.charge)
+  }
 
   match action {
     :rest(minutes) => {

@@ -1,0 +1,54 @@
+import test_tabs { BrowserTab, css }
+import ./page_fixtures { open_sample }
+
+with test_tabs
+
+// Reads the specification's rules back from what the page shows.
+fn expect_rules(tab: BrowserTab) {
+  starts = tab.texts(css(".figures > :nth-child(1) dd"))
+  finishes = tab.texts(css(".figures > :nth-child(2) dd"))
+  for i in 1..starts.size { expect starts[i] == finishes[i - 1] }
+
+  powered = ".procedure-step:not(.kind-rest):not(.kind-wait_until) .figures"
+  expect tab.texts(css(".periods tbody tr > :nth-child(3)"))
+    == tab.texts(css("{powered} > :nth-child(1) dd"))
+  expect tab.texts(css(".periods tbody tr > :nth-child(4)"))
+    == tab.texts(css("{powered} > :nth-child(2) dd"))
+
+  is_unfit = tab.count(css(".editor .problem")) > 0 or tab.count(css(".step")) == 0
+  expect tab.count(css(".stamp")) == if is_unfit { 2 } else { 0 }
+}
+
+test "the rules hold through a random session" {
+  set_time_limit(120s)
+  tab = open_sample()
+  expect tab.count(css(".periods tbody tr > :nth-child(3)")) == 3
+  for _ in 0..15 {
+    tab.run_random_steps(3)
+    expect_rules(tab)
+  }
+}
+
+test "every kind of step is worded, and agrees with the notice through a repeated hour" {
+  tab = open_sample(changes: [:enter(:start_date, "2027-10-30")])
+  tab.type("Level for step 3.3", "0")
+  tab.type("Kind of step 3.4", "Wait until")
+  tab.type("Time for step 3.4", "0145")
+  tab.type("Kind of step 3.5", "Charge for")
+  tab.type("Minutes for step 3.5", "30")
+  expect_rules(tab)
+  expect tab.texts(css("#procedure b"))[2..]
+    == ["Discharge to empty at 50 MW.", "Wait until 01:45.", "Charge for 30 min at 25 MW."]
+  expect tab.texts(css("#clause-5 dd"))
+    == ["01:45 BST Sun 31 Oct 2027", "01:15 GMT Sun 31 Oct 2027", "30 min", "11.5% 11.5 MWh"]
+}
+
+test "the largest site, with nearly all of its charging lost, is worked out exactly" {
+  tab = open_sample()
+  tab.type("Capacity in MWh", "100000")
+  tab.type("Power limit in MW", "10000")
+  tab.type("Charging losses in %", "99.9")
+  expect tab.texts(css("#clause-1 dd"))[2..] == ["6000 h", "100% 100000 MWh"]
+  expect tab.texts(css(".periods tbody tr > :last-child")) == ["60000000 MWh", "90000 MWh"]
+  expect tab.texts(css(".step .problem")) == ["That would take more than a year at this power."]
+}
