@@ -21,6 +21,7 @@ test "the chart draws each step's charge and power to scale" {
 test "the axis marks round times, and names the day at midnight" {
   tab = open_sample(changes: [:slip(15)])
   expect tab.texts(css(".tick")).join(" ") == "20:00 15 Jan 21:00 22:00 23:00 00:00 16 Jan 01:00"
+  expect tab.attribute(css(".tick", text: "00:00"), "x") == "74.6%"  // That's minute 285.
 }
 
 test "a test of several weeks is marked in days" {

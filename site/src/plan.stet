@@ -41,6 +41,10 @@ pub fn Plan.new(typed: Draft) -> Plan {
     }
   }
 
+  claim if result.timing is some(timing) {
+    every i in 0..timing.schedule.legs.size { result.verdicts[i] is :timed(_) }
+  }
+
   claim if result.timing is some(timing) { follows(timing, steps) }
 
   // The schedule only stops short at a step that can't be done, and that step is flagged.

@@ -74,3 +74,9 @@ test "a step that's moved takes its note along, and the times follow" {
   expect tab.value("Note for step 3.3") == "Log cell voltages and temperatures."
   expect tab.texts(css(".step .times"))[1..3] == ["20:19 → 22:07", "22:07 → 23:07"]
 }
+
+test "a step's gauge shows the charge that stays and the charge that moves" {
+  tab = open_sample()
+  expect tab.attribute(css(".kind-discharge_to .kept"), "style") == "width: 10%;"
+  expect tab.attribute(css(".kind-discharge_to .moved"), "style") == "width: 90%;"
+}
