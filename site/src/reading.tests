@@ -8,6 +8,11 @@ type Megawatts = Int where 10 <= it <= 52
 type Percent = Int where 0 <= it <= 40
 data Request { kind: Kind, amount: Amount, power: Megawatts }
 
+// The model starts in London at 19:00 on 27 March 2027, six hours before the clocks go from 01:00
+// to 02:00. No step lasts over a day, so these plans end before they go back in October.
+type Requests = List<Request> where it.size <= 200
+const clocks_go_forward = 6 * 60
+
 // The sample's battery, run a minute at a time. A minute at 1 MW is 100 units of charge.
 data Model { minute_of_day: Int = 19 * 60, elapsed: Int = 0, charge: Int = 40 * one_percent }
 const one_percent = 6000
@@ -16,6 +21,7 @@ const watt_minutes_per_unit = 10_000
 fn Model.tick(edit self, gain: Int) {
   @minute_of_day = (@minute_of_day + 1) % 1440
   @elapsed += 1
+  if @elapsed == clocks_go_forward { @minute_of_day += 60 }
   @charge += gain
 }
 
@@ -39,7 +45,11 @@ fn Model.run(edit self, request: Request, loss: Int) -> Bool {
     :charge_for => for _ in 0..request.amount { @tick(up) }
     :discharge_for => for _ in 0..request.amount { @tick(-down) }
     :rest => for _ in 0..request.amount { @tick(0) }
-    :wait_until => while @minute_of_day != request.amount % 24 * 60 { @tick(0) }
+    :wait_until => {
+      hour = request.amount % 24
+      if hour == 1 and @elapsed < clocks_go_forward { return false }
+      while @minute_of_day != hour * 60 { @tick(0) }
+    }
   }
 
   0 <= @charge <= 100 * one_percent
@@ -51,11 +61,9 @@ fn typed_step(id: Int, request: Request) -> Step {
   Step { id, kind: request.kind, level: amount, minutes: amount, until, power: "{request.power}" }
 }
 
-test "a plan matches a battery that's run a minute at a time" (
-  requests: List<Request>,
-  loss: Percent,
-) {
-  var typed = Draft { ..sample_with([]), losses: "{loss}", steps: [] }
+test "a plan matches a battery that's run a minute at a time" (requests: Requests, loss: Percent) {
+  set_time_limit(120s)
+  var typed = Draft { ..sample_with([]), start_date: "2027-03-27", losses: "{loss}", steps: [] }
   var model = Model {}
   for id, request in requests {
     typed.steps.push(typed_step(id, request))
@@ -65,7 +73,14 @@ test "a plan matches a battery that's run a minute at a time" (
       model = next
       expect made.is_fit_to_issue()
     } else {
-      expect made.verdicts.last() is some(:flagged(:impossible(_))) and not made.is_fit_to_issue()
+      some(:flagged(problem)) = made.verdicts.last() else panic("the step wasn't flagged")
+      expect if request.kind == :wait_until {
+        problem is :skipped_time
+      } else {
+        problem is :impossible(_)
+      }
+
+      expect not made.is_fit_to_issue()
       typed.steps.pop()
     }
 

@@ -37,6 +37,7 @@ test "a wait ends the next time that the clock shows its time" {
 
 test "a wait counts real minutes when the clocks change" {
   expect london().minutes_until(of_day("06:00"), utc("2027-03-28T00:00")) == 300
+  expect london().minutes_until(of_day("02:00"), utc("2027-03-28T00:00")) == 60
   expect london().minutes_until(of_day("01:30"), utc("2027-03-28T00:45")) is none
   expect london().minutes_until(of_day("01:30"), utc("2027-03-28T01:10")) == 23 * 60 + 20
   expect london().minutes_until(of_day("06:00"), utc("2027-10-30T23:00")) == 420
