@@ -1,4 +1,5 @@
 import test_tabs { css }
+import ./draft { Change }
 import ./page_fixtures { open_sample }
 
 with test_tabs
@@ -68,4 +69,31 @@ test "a phone shows one side at a time, and each fits" {
   tab.click("Preview")
   expect tab.is_visible(css(".paper")) and not tab.overflows_horizontally(css(".desk"))
   expect not tab.overflows_horizontally(css("html"))
+}
+
+// The browser's own Print can't be disabled, so on paper the stamps are the only warning.
+test "an unfit plan is printed with a stamp on the plan and on the notice" {
+  tab = open_sample(changes: [each(Change.step(5, :enter(:level, "5")), :enter(:title, ""))])
+  tab.resize(each(1440, 390), 900)
+  tab.set_printing(true)
+  for part in [".paper > header", "#notice"] {
+    stamp = css("{part} .stamp")
+    expect tab.is_visible(stamp)
+    expect tab.texts(stamp).map(text => text.lower_ascii()) == ["unfit to issue"]
+    expect tab.bounding_box(stamp).overlaps(tab.bounding_box(css(part)))
+  }
+}
+
+test "the whole document is printed, and nothing else, even from a phone's editor" {
+  tab = open_sample()
+  tab.resize(1440, 900)
+  on_screen = tab.texts(css(".paper"))
+  tab.resize(each(1440, 390), 900)
+  tab.set_printing(true)
+  expect tab.texts(css("body")) == on_screen
+  expect tab.is_visible(css(".plot")) and not tab.overflows_horizontally(css(".periods"))
+
+  // A box that kept the window's height would cut the document off after its first sheet.
+  sheets = tab.bounding_box(css(".paper"))
+  for box in tab.bounding_boxes(css("body :has(.paper)")) { expect box.height >= sheets.height }
 }
