@@ -4,11 +4,20 @@ import widgets/tabs
 import widgets/toasts
 import widgets/tooltips
 import ./attention { Side }
+import ./issuing { BrowserPrinter, Printer }
+import ./notice_wording
 import ./preview { Preview }
 import ./site_form { DocumentFields, SiteFields, StartFields }
 import ./step_list { StepList }
 import ./toolbar { Toolbar }
 import ./workspace
+
+with Printer = BrowserPrinter {}
+
+// Whichever button does it, the page only copies the notice of a plan that's fit to issue.
+claim before Clipboard.write(text) {
+  any notice_wording.as_text(_, _) returned notice { notice == text }
+}
 
 const side_by_side = [
   Pane { label: "Editor", size: 590, least: 380 },

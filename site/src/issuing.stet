@@ -4,6 +4,21 @@ import widgets/toasts
 import ./notice_wording
 import ./workspace
 
+// A page test can't see the browser's print dialog, so it puts a fake in this port's place.
+pub port Printer {
+  print()
+}
+
+pub data BrowserPrinter {}
+
+pub BrowserPrinter is Printer {
+  fn print(self) {
+    claim Window.print.calls.size == 1
+
+    Window.print()
+  }
+}
+
 action copy_notice() {
   skip if running
 
@@ -22,7 +37,7 @@ pub view IssueButtons() {
     <Icon name={icons.clipboard_copy}/>
     <span class="wide-only">"Copy notice"</span>
   </button>
-  <button class="primary" aria-label="Print plan" disabled={is_unfit} on.click={Window.print()}>
+  <button class="primary" aria-label="Print plan" disabled={is_unfit} on.click={Printer.print()}>
     <Icon name={icons.printer}/>
     <span class="wide-only">"Print plan"</span>
   </button>

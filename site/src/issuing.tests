@@ -31,6 +31,21 @@ test "the copied notice stands by itself, and has the latest times" {
     """
 }
 
+type FakePrinter {}
+
+FakePrinter is Printer {
+  fn print(self) {}
+}
+
+test "Print plan only prints, and Copy notice only copies" with Printer = FakePrinter {} {
+  tab = open_sample()
+  expect Printer.print.calls.size == 0
+  tab.click("Print plan")
+  expect Printer.print.calls.size == 1 and tab.copied() is none
+  tab.click("Copy notice")
+  expect Printer.print.calls.size == 1 and tab.copied() is not none
+}
+
 test "an unfit plan can't be copied or printed until it's fixed" {
   tab = open_sample()
   tab.type("Level for step 3.1", "40")
