@@ -111,9 +111,70 @@ pub type StepChange =
   | move(to: Size)
   | remove
 
+spec fn is_rewritten(field: Field, change: Change) -> Bool {
+  match change {
+    :enter(entered, _) => field == entered
+    :slip(_) => field is :start_date | :start_time
+    :add(_) | :step(_, _) => false
+  }
+}
+
+// There's one more step, of this kind and at this position, and the others are as they were.
+spec fn has_gained(kind: Kind, position: Int, was: [Step], now: [Step]) -> Bool {
+  0 <= position < now.size and now[position].kind == kind and now.without(position) == was
+}
+
+// The change has been made to the step at this position, and all else is as it was, in order.
+spec fn is_only_change(change: StepChange, position: Int, was: [Step], now: [Step]) -> Bool {
+  step = was.get(position) else return false
+  others = was.without(position)
+  match change {
+    :enter(entered, text) => has_gained(step.kind, position, others, now)
+      and now[position].id == step.id
+      and every field: StepField {
+        now[position].text_of(field) == if field == entered { text } else { step.text_of(field) }
+      }
+    :set_kind(kind) => now == was.with_item_at(position, Step { ..step, kind })
+    :add_after(kind) => has_gained(kind, position + 1, was, now)
+    :duplicate => has_gained(step.kind, position + 1, was, now)
+      and Step { ..now[position + 1], id: step.id } == step
+    :move(to) => {
+      place = min(to, others.size)
+      now.get(place) == step and now.without(place) == others
+    }
+    :remove => now == others
+  }
+}
+
+pub spec fn have_own_ids(steps: [Step]) -> Bool {
+  every later in 0..steps.size {
+    every earlier in 0..later { steps[earlier].id != steps[later].id }
+  }
+}
+
 pub fn Draft.apply(edit self, change: Change) {
   // Whatever is typed is kept as it is, even if it's wrong.
-  claim if change is :enter(field, text) { @text_of(field) == text and @steps == old @steps }
+  claim if change is :enter(field, text) { @text_of(field) == text }
+
+  // Nothing else that was typed is touched.
+  claim every field: Field {
+    is_rewritten(field, change) or @text_of(field) == (old self).text_of(field)
+  }
+
+  claim match change {
+    :enter(_, _) | :slip(_) => @steps == old @steps
+    :add(kind) => has_gained(kind, old @steps.size, old @steps, @steps)
+    :step(id, step_change) => match (old @steps).find_where(step => step.id == id) {
+      some(position) => is_only_change(step_change, position, old @steps, @steps)
+      none => @steps == old @steps
+    }
+  }
+
+  // A slip doesn't write over a start that's half typed.
+  claim if change is :slip(_) and (old self).start() is none { identical(self, old self) }
+
+  // Steps never come to share an id, which would send one's typing to the other.
+  claim if have_own_ids(old @steps) { have_own_ids(@steps) }
 
   match change {
     :enter(field, text) => @text_of(field) = text
@@ -129,7 +190,7 @@ pub fn Draft.apply(edit self, change: Change) {
 
 fn Draft.change_step(edit self, position: Size, change: StepChange) {
   require position < @steps.size
-  claim if change is :enter(field, text) { @steps[position].text_of(field) == text }
+  claim is_only_change(change, position, old @steps, @steps)
 
   match change {
     :enter(field, text) => @steps[position].text_of(field) = text

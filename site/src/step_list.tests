@@ -66,6 +66,18 @@ test "a duplicated discharge is flagged until one of the two is removed" {
   expect tab.count(role(:alert)) == 0 and tab.count(css(".step .times")) == 5
 }
 
+test "a duplicate runs at its original's power, and has its note and its unused fields" {
+  tab = open_sample()
+  tab.type("Kind of step 3.5", "Charge for")
+  tab.type("Minutes for step 3.5", "45")
+  tab.type("Note for step 3.5", "Watch the inverter.")
+  tab.click("More for step 3.5")
+  tab.click("Duplicate")
+  expect tab.texts(css("#clause-6 p")) == ["Charge for 45 min at 25 MW. Watch the inverter."]
+  tab.type("Kind of step 3.6", "Charge to")
+  expect tab.value("Level for step 3.6") == "50" and tab.value("Minutes for step 3.5") == "45"
+}
+
 test "a step that's moved takes its note along, and the times follow" {
   tab = open_sample()
   tab.press_in("Move step 3.2", "space")
