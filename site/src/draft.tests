@@ -1,3 +1,4 @@
+import time
 import ./fixtures { sample_with }
 
 fn ids_after(change: Change) -> List<Int> { sample_with([change]).steps.map(step => step.id) }
@@ -28,4 +29,13 @@ test "a slip carries the date over midnight, either way" {
 
 test "a slip leaves a half-typed start alone" {
   expect sample_with([:enter(:start_time, "19:"), :slip(60)]).start_time == "19:"
+}
+
+type Slip = Int where -100_000 <= it <= 100_000
+
+test "slips move the start by just their minutes" (first: Slip, second: Slip) {
+  slipped = sample_with([:slip(first), :slip(second)])
+  start = time.parse("2027-01-15T19:00:00Z") else panic("not a time")
+  expect time.parse("{slipped.start_date}T{slipped.start_time}:00Z")
+    == start + 1m * (first + second)
 }

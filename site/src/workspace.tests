@@ -1,4 +1,7 @@
+import json
 import test_tabs { css, open_tab }
+import ./draft { Field, Step, StepField }
+import ./fixtures { sample_with }
 import ./page_fixtures { open_sample }
 
 with test_tabs
@@ -60,4 +63,39 @@ test "the page says so if the kept plan can't be read" {
   expect tab.is_visible(
     "The plan that this browser had kept couldn't be read, so this is the sample."
   )
+}
+
+// Each control is given its own label as its text, so a mix-up shows. The spaces have to be kept.
+test "every control keeps its typing in a place of its own, and shows it after a reload" {
+  var expected = Draft {
+    ..sample_with([]),
+    site_name: " Site name ",
+    capacity: " Capacity in MWh ",
+    power_limit: " Power limit in MW ",
+    losses: " Charging losses in % ",
+    start_time: " Time ",
+    zone: " Time zone ",
+    start_level: " Starting charge in % ",
+    title: " Test title ",
+    reference: " Reference ",
+    operator: " Grid operator ",
+    connection: " Connection point ",
+    author: " Prepared by ",
+    phone: " Phone during the test ",
+  }
+
+  expected.steps[0].level = " Level for step 3.1 "
+  expected.steps[1].minutes = " Minutes for step 3.2 "
+  expected.steps[2].power = " Power for step 3.3 "
+  expected.steps[3] = Step { ..expected.steps[3], kind: :wait_until, until: " Time for step 3.4 " }
+  expected.steps[4].note = " Note for step 3.5 "
+  var texts = Field.all.map(field => expected.text_of(field))
+  for step in expected.steps { texts += StepField.all.map(field => step.text_of(field)) }
+  texts.retain(text => text.starts_with(" "))
+
+  tab = open_sample(changes: [:step(4, :set_kind(:wait_until))])
+  for text in texts { tab.type(text.trim(), text) }
+  tab.reload()
+  for text in texts { expect tab.value(text.trim()) == text }
+  expect tab.stored(:local, "draft") == json.encode(expected)
 }

@@ -1,0 +1,7 @@
+test "any draft reads back from its file as it was typed" (typed: Draft) {
+  var numbered = copy typed
+  for position in 0..typed.steps.size { numbered.steps[position].id = position + 1 }
+  expect decode(encode(typed)) == numbered
+}
+
+expect name(Draft { reference: " ", steps: [] }) == "battery-test-plan.json"
