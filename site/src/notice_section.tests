@@ -61,3 +61,13 @@ test "no column of the notice is cut off" {
     expect not tab.overflows_horizontally(css(".periods"))
   }
 }
+
+test "the notice gives only the contact details that were filled in" {
+  blank = each("", "\u{A0}", "\u{200B}")
+  tab = open_sample(changes: [:enter(:author, blank)])
+  expect tab.texts(css("#notice p"))[3..] == ["During the test, call 01632 960 214."]
+  tab.type("Phone during the test", blank)
+  expect tab.count(css("#notice p")) == 3
+  tab.type("Prepared by", " Maya ")
+  expect tab.texts(css("#notice p"))[3..] == ["During the test, contact Maya."]
+}

@@ -82,11 +82,11 @@ fn total(periods: [Period], direction: Direction) -> Text {
 }
 
 fn contact(typed: Draft) -> Text? {
-  match (typed.author.trim(), typed.phone.trim()) {
-    ("", "") => none
-    (author, "") => "During the test, contact {author}."
-    ("", phone) => "During the test, call {phone}."
-    (author, phone) => "During the test, contact {author} on {phone}."
+  match (wording.filled_in(typed.author), wording.filled_in(typed.phone)) {
+    (none, none) => none
+    (some(author), none) => "During the test, contact {author}."
+    (none, some(phone)) => "During the test, call {phone}."
+    (some(author), some(phone)) => "During the test, contact {author} on {phone}."
   }
 }
 

@@ -1,5 +1,4 @@
 // What the typed fields of a draft mean, and which of them can't be read.
-import unicode
 import ./battery { Action, Battery, Direction, Flow, Goal }
 import ./draft { Draft, Field, Step, StepField }
 import ./entry
@@ -54,7 +53,7 @@ pub fn faulty_step_fields(step: Step) -> List<StepField> {
 
 pub fn faulty_fields(typed: Draft) -> List<Field> {
   Field.all.filter(field => match field {
-    :site_name | :title | :operator => unicode.trim(typed.text_of(field)).is_empty()
+    :site_name | :title | :operator => typed.text_of(field).is_blank()
     :capacity => entry.capacity(typed.capacity) is none
     :power_limit => entry.power(typed.power_limit) is none
     :losses => entry.loss(typed.losses) is none

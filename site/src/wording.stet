@@ -11,8 +11,11 @@ pub fn title(typed: Draft) -> Text { or_gap(typed.title, "Test title") }
 pub fn site_name(typed: Draft) -> Text { or_gap(typed.site_name, "Site name") }
 pub fn operator(typed: Draft) -> Text { or_gap(typed.operator, "Grid operator") }
 
-fn or_gap(text: Str, name: Str) -> Text {
-  if text.is_blank() { "[{name}]" } else { text.trim() }
+fn or_gap(text: Str, name: Str) -> Text { filled_in(text) else "[{name}]" }
+
+// Returns none if there's nothing to see, even if a paste has left an invisible space.
+pub fn filled_in(text: Str) -> Text? {
+  if text.is_blank() { none } else { text.trim() }
 }
 
 pub fn summary(typed: Draft, current: Plan) -> List<Text> {
