@@ -54,6 +54,24 @@ test "the preview is unfit to issue until an impossible step is fixed" {
   expect tab.texts(css("#fitness")) == ["Fit to issue."] and tab.count(css(".stamp")) == 0
 }
 
+test "steps that can't be timed are quoted as they were typed" {
+  tab = open_sample(changes: [
+    :step(1, :enter(:level, "30%")),
+    :step(2, :enter(:minutes, "")),
+    :step(3, :enter(:level, "ten")),
+    :step(4, :set_kind(:wait_until)),
+    :step(4, :enter(:until, "6:")),
+    :step(4, :enter(:power, "5")),
+  ])
+  expect tab.texts(css("#procedure b")) == [
+    "Charge to 30%.",
+    "Rest for [blank] min.",
+    "Discharge to ten%.",
+    "Wait until 6:.",
+    "Charge to 50% at 25 MW.",
+  ]
+}
+
 test "no times are shown while a figure of the site can't be read" {
   tab = open_sample()
   tab.type("Charging losses in %", "")

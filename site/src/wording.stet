@@ -75,7 +75,7 @@ pub fn instruction(step: Step, leg: Leg, timing: Timing) -> Text {
 pub fn instruction_as_typed(step: Step) -> Text {
   amount = or_gap(step.text_of(step.kind.amount), "blank")
   unit = match step.kind.amount {
-    :level => "%"
+    :level if not amount.ends_with("%") => "%"
     :minutes => " min"
     else => ""
   }
