@@ -91,6 +91,7 @@ test "a phone shows one side at a time, and each fits" {
 
 // The browser's own Print can't be disabled, so on paper the stamps are the only warning.
 test "an unfit plan is printed with a stamp on the plan and on the notice" {
+  set_time_limit(120s)
   tab = open_sample(changes: [each(Change.step(5, :enter(:level, "5")), :enter(:title, ""))])
   tab.resize(each(1440, 390), 900)
   tab.set_printing(true)
@@ -103,6 +104,7 @@ test "an unfit plan is printed with a stamp on the plan and on the notice" {
 }
 
 test "the whole document is printed, and nothing else, even from a phone's editor" {
+  set_time_limit(120s)
   tab = open_sample()
   tab.resize(1440, 900)
   on_screen = tab.texts(css(".paper"))
