@@ -42,7 +42,11 @@ pub fn nearest_kwh(watt_minutes: Int) -> Int {
 
 pub fn Leg.minutes(self) -> Int { @finish.minute - @start.minute }
 
-pub fn Battery.full(self) -> Int { @capacity * watt_minutes_per_kwh }
+pub fn Battery.full(self) -> Int {
+  claim result == @capacity * 1000 * 60
+
+  @capacity * watt_minutes_per_kwh
+}
 
 pub fn Battery.charge_at(self, level: Level) -> Int {
   claim result * 1000 == @full() * level
@@ -52,6 +56,10 @@ pub fn Battery.charge_at(self, level: Level) -> Int {
 
 // The energy that a minute of this flow adds to the battery, or takes from it.
 pub fn Battery.rate(self, flow: Flow) -> Int {
+  spec metered = flow.power * 1000
+  spec lost = if flow.direction == :charge { metered * @loss / 1000 } else { 0 }
+  claim result == metered - lost and result > 0
+
   match flow.direction {
     :charge => flow.power * (1000 - @loss)
     :discharge => flow.power * 1000
@@ -108,12 +116,47 @@ pub spec fn does_no_harm(battery: Battery, leg: Leg) -> Bool {
   }
 }
 
+// The meter sees the stated power in every minute but perhaps the last, and all of that energy
+// reaches the battery, less the site's losses. This doesn't use `rate`, so it checks that too.
+pub spec fn is_metered_truly(battery: Battery, leg: Leg) -> Bool {
+  :run(flow, _) = leg.action else return true
+  elapsed = leg.finish.minute - leg.start.minute
+  moved = (leg.finish.charge - leg.start.charge).abs()
+  kept = if flow.direction == :charge { 1000 - battery.loss } else { 1000 }
+  flow.power * 1000 * (elapsed - 1) < leg.grid_energy <= flow.power * 1000 * elapsed
+    and (leg.grid_energy - 1) * kept < moved * 1000 <= leg.grid_energy * kept
+}
+
+// The reason that's given for refusing an action is a true one.
+pub spec fn stands_in_way(
+  obstacle: Obstacle,
+  battery: Battery,
+  charge: Int,
+  action: Action,
+) -> Bool {
+  :run(flow, goal) = action else return false
+  sign = if flow.direction == :charge { 1 } else { -1 }
+  gain = sign * battery.rate(flow)
+  match obstacle {
+    :over_power_limit => flow.power > battery.power_limit
+    :level_passed => goal is :level(level) and sign * (battery.charge_at(level) - charge) <= 0
+    :too_slow => goal is :level(level)
+      and sign * (battery.charge_at(level) - charge) > battery.rate(flow) * max_minutes
+    :out_of_room(left) => goal is :minutes(minutes)
+      and 0 <= left < minutes
+      and 0 <= charge + gain * left <= battery.full()
+      and not (0 <= charge + gain * (left + 1) <= battery.full())
+  }
+}
+
 pub fn Battery.perform(self, action: Action, start: Point) -> Leg fails Obstacle {
   require 0 <= start.charge <= @full()
   claim succeeds == is_possible(self, start.charge, action)
+  claim if fails obstacle { stands_in_way(obstacle, self, start.charge, action) }
   claim if succeeds { result.action == action and result.start == start }
   claim if succeeds { does_as_asked(self, result) }
   claim if succeeds { does_no_harm(self, result) }
+  claim if succeeds { is_metered_truly(self, result) }
   claim if succeeds and action is :run(flow, _) and flow.direction == :charge {
     result.grid_energy == @drawn_to_store(result.finish.charge - start.charge)
   }

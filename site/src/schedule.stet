@@ -17,6 +17,7 @@ pub type Schedule {
   }
   claim every leg in @legs { battery.does_as_asked(@battery, leg) }
   claim every leg in @legs { battery.does_no_harm(@battery, leg) }
+  claim every leg in @legs { battery.is_metered_truly(@battery, leg) }
   claim 0 <= @finish.charge <= @battery.full()
   // The site is never asked to do two things at once.
   claim every later in 0..@legs.size {
@@ -34,6 +35,10 @@ pub fn Schedule.new(site: Battery, minute: Int, level: Level) -> Schedule {
 
 pub fn Schedule.add(edit self, action: Action) fails Obstacle {
   claim succeeds == battery.is_possible(@battery, old @finish.charge, action)
+  claim if fails obstacle {
+    battery.stands_in_way(obstacle, @battery, @finish.charge, action)
+  }
+
   claim if fails { identical(self, old self) }
   claim if succeeds {
     @legs.size == old @legs.size + 1 and @legs[@legs.size - 1].action == action
