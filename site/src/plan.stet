@@ -45,6 +45,12 @@ pub fn Plan.new(typed: Draft) -> Plan {
     every i in 0..timing.schedule.legs.size { result.verdicts[i] is :timed(_) }
   }
 
+  // The schedule has the zone, the site, the start and the steps that were typed.
+  claim if result.timing is some(timing) {
+    SiteClock.named(typed.zone.trim()) == timing.clock
+      and reading.starts_as_typed(timing.schedule, typed, timing.clock)
+  }
+
   claim if result.timing is some(timing) { follows(timing, steps) }
 
   // The schedule only stops short at a step that can't be done, and that step is flagged.
@@ -57,6 +63,15 @@ pub fn Plan.new(typed: Draft) -> Plan {
   // complete one held back.
   spec is_complete = result.timing is some(timing) and timing.schedule.legs.size == steps.size > 0
   claim result.is_fit_to_issue() == (is_complete and reading.faulty_fields(typed).is_empty())
+
+  // The fields that are marked are the faulty ones, and a plan that has no times has one marked.
+  claim result.faulty_fields == reading.faulty_fields(typed)
+  claim if result.timing is none { not result.faulty_fields.is_empty() }
+
+  // A plan is never issued without saying what it is, where it is and who is to be told.
+  claim if result.is_fit_to_issue() {
+    not (typed.title.is_blank() or typed.site_name.is_blank() or typed.operator.is_blank())
+  }
 
   var timing = Timing.at_start(typed)
   var stopped_by: Problem? = none
@@ -88,6 +103,8 @@ fn Timing.at_start(typed: Draft) -> Timing? {
 fn Timing.add_all(edit self, steps: [Step]) -> Problem? {
   require @schedule.legs.is_empty()
   claim follows(self, steps)
+  claim identical(@clock, old @clock)
+  claim @schedule.battery == old @schedule.battery and @schedule.start == old @schedule.start
   claim (result is none) == (@schedule.legs.size == steps.size)
   claim result is none or not can_come_next(self, steps[@schedule.legs.size])
 

@@ -1,5 +1,6 @@
 // What the typed fields of a draft mean, and which of them can't be read.
-import ./battery { Action, Battery, Direction, Flow, Goal }
+import zone { LocalTime }
+import ./battery { Action, Battery, Direction, Flow, Goal, Minutes }
 import ./draft { Draft, Field, Step, StepField }
 import ./entry
 import ./schedule { Schedule }
@@ -7,9 +8,23 @@ import ./site_clock { SiteClock }
 
 pub fn clock_of(typed: Draft) -> SiteClock? { SiteClock.named(typed.zone.trim()) }
 
+// The schedule has the site, the start and the starting charge that were typed.
+pub spec fn starts_as_typed(timetable: Schedule, typed: Draft, clock: SiteClock) -> Bool {
+  (site, start) = (timetable.battery, timetable.start)
+  date = entry.date(typed.start_date) else return false
+  time = entry.time_of_day(typed.start_time) else return false
+  level = entry.level(typed.start_level) else return false
+  entry.capacity(typed.capacity) == site.capacity
+    and entry.power(typed.power_limit) == site.power_limit
+    and entry.loss(typed.losses) == site.loss
+    and clock.minute_of(LocalTime { date, time }) == start.minute
+    and start.charge * 1000 == site.full() * level
+}
+
 // The battery at the start of the test, before any step has been added.
 pub fn empty_schedule(typed: Draft, clock: SiteClock) -> Schedule? {
   claim if result is some(timetable) { timetable.legs.is_empty() }
+  claim if result is some(timetable) { starts_as_typed(timetable, typed, clock) }
 
   site = Battery {
     capacity: try entry.capacity(typed.capacity),
@@ -20,9 +35,50 @@ pub fn empty_schedule(typed: Draft, clock: SiteClock) -> Schedule? {
   Schedule(site, try clock.minute_of(try typed.start()), try entry.level(typed.start_level))
 }
 
+// The action goes in the direction, to the goal and at the power that were typed.
+pub spec fn is_as_typed(
+  action: Action,
+  step: Step,
+  site: Battery,
+  clock: SiteClock,
+  now: Int,
+) -> Bool {
+  match action {
+    :rest(minutes) if step.kind == :wait_until => wait_of(step, clock, now) == minutes
+    :rest(minutes) => step.kind == :rest and entry.minutes(step.minutes) == minutes
+    :run(flow, goal) => {
+      has_direction = (flow.direction == :charge) == (step.kind is :charge_to | :charge_for)
+      has_goal = match goal {
+        :level(level) =>
+          step.kind is :charge_to | :discharge_to and entry.level(step.level) == level
+        :minutes(minutes) =>
+          step.kind is :charge_for | :discharge_for and entry.minutes(step.minutes) == minutes
+      }
+
+      has_power = if step.power.is_blank() {
+        flow.power == site.power_limit
+      } else {
+        entry.power(step.power) == flow.power
+      }
+
+      has_direction and has_goal and has_power
+    }
+  }
+}
+
+spec fn wait_of(step: Step, clock: SiteClock, now: Int) -> Minutes? {
+  Minutes.of(try clock.minutes_until(try entry.time_of_day(step.until), now))
+}
+
 // What a step asks of the battery if it begins at `now`. Returns none if it can't be read, or waits
 // for a time that the clocks skip.
 pub fn action_of(step: Step, site: Battery, clock: SiteClock, now: Int) -> Action? {
+  claim if result is some(action) { is_as_typed(action, step, site, clock, now) }
+
+  // A step is refused just when one of its fields is marked, or the clock can't time its wait.
+  spec is_skipped = step.kind == :wait_until and wait_of(step, clock, now) is none
+  claim (result is none) == (is_skipped or not faulty_step_fields(step).is_empty())
+
   match step.kind {
     :charge_to => run(step, site, :charge, :level(try entry.level(step.level)))
     :discharge_to => run(step, site, :discharge, :level(try entry.level(step.level)))
@@ -31,7 +87,7 @@ pub fn action_of(step: Step, site: Battery, clock: SiteClock, now: Int) -> Actio
     :rest => :rest(try entry.minutes(step.minutes))
     :wait_until => {
       minutes = try clock.minutes_until(try entry.time_of_day(step.until), now)
-      :rest(try battery.Minutes.of(minutes))
+      :rest(try Minutes.of(minutes))
     }
   }
 }
@@ -42,6 +98,17 @@ fn run(step: Step, site: Battery, direction: Direction, goal: Goal) -> Action? {
 }
 
 pub fn faulty_step_fields(step: Step) -> List<StepField> {
+  claim every field: StepField {
+    result.has(field) == match (field, step.kind) {
+      (:level, :charge_to | :discharge_to) => entry.level(step.level) is none
+      (:minutes, :charge_for | :discharge_for | :rest) => entry.minutes(step.minutes) is none
+      (:until, :wait_until) => entry.time_of_day(step.until) is none
+      (:power, :charge_to | :discharge_to | :charge_for | :discharge_for) =>
+        not step.power.is_blank() and entry.power(step.power) is none
+      else => false
+    }
+  }
+
   StepField.all.filter(field => match field {
     :level => step.kind.amount == field and entry.level(step.level) is none
     :minutes => step.kind.amount == field and entry.minutes(step.minutes) is none
@@ -51,7 +118,30 @@ pub fn faulty_step_fields(step: Step) -> List<StepField> {
   })
 }
 
+// What a field has to hold before a plan can be issued.
+pub spec fn is_acceptable(field: Field, typed: Draft) -> Bool {
+  text = typed.text_of(field)
+  match field {
+    :site_name | :title | :operator => not text.is_blank()
+    :capacity => entry.capacity(text) is not none
+    :power_limit => entry.power(text) is not none
+    :losses => entry.loss(text) is not none
+    :start_level => entry.level(text) is not none
+    :start_date => entry.date(text) is not none
+    :start_time => {
+      time = entry.time_of_day(text) else return false
+      date = entry.date(typed.start_date) else return true
+      clock = SiteClock.named(typed.zone.trim()) else return true
+      clock.minute_of(LocalTime { date, time }) is not none
+    }
+    :zone => SiteClock.named(text.trim()) is not none
+    :reference | :connection | :author | :phone => true
+  }
+}
+
 pub fn faulty_fields(typed: Draft) -> List<Field> {
+  claim every field: Field { result.has(field) == not is_acceptable(field, typed) }
+
   Field.all.filter(field => match field {
     :site_name | :title | :operator => typed.text_of(field).is_blank()
     :capacity => entry.capacity(typed.capacity) is none
