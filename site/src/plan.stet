@@ -59,6 +59,19 @@ pub fn Plan.new(typed: Draft) -> Plan {
     result.verdicts[stop] is :flagged(_) and not can_come_next(timing, steps[stop])
   }
 
+  // No step is blamed falsely, and no typing mistake hides behind an earlier flag.
+  claim every i, verdict in result.verdicts {
+    match verdict {
+      :flagged(:unreadable(fields)) =>
+        not fields.is_empty() and fields == reading.faulty_step_fields(steps[i])
+      :flagged(problem) => result.timing is some(timing)
+        and i == timing.schedule.legs.size
+        and is_reason(problem, timing, steps[i])
+      :waiting => reading.faulty_step_fields(steps[i]).is_empty()
+      :timed(_) => true
+    }
+  }
+
   // A plan is never issued with a step that its schedule, and so its notice, leaves out. Nor is a
   // complete one held back.
   spec is_complete = result.timing is some(timing) and timing.schedule.legs.size == steps.size > 0
@@ -107,6 +120,7 @@ fn Timing.add_all(edit self, steps: [Step]) -> Problem? {
   claim @schedule.battery == old @schedule.battery and @schedule.start == old @schedule.start
   claim (result is none) == (@schedule.legs.size == steps.size)
   claim result is none or not can_come_next(self, steps[@schedule.legs.size])
+  claim if result is some(problem) { is_reason(problem, self, steps[@schedule.legs.size]) }
 
   for step in steps {
     action = reading.action_of(step, @schedule.battery, @clock, @schedule.finish.minute) else {
@@ -132,4 +146,17 @@ spec fn can_come_next(timing: Timing, step: Step) -> Bool {
   (site, now) = (timing.schedule.battery, timing.schedule.finish)
   action = reading.action_of(step, site, timing.clock, now.minute) else return false
   battery.is_possible(site, now.charge, action)
+}
+
+// The problem really does stop this step from coming next.
+spec fn is_reason(problem: Problem, timing: Timing, step: Step) -> Bool {
+  (site, now) = (timing.schedule.battery, timing.schedule.finish)
+  action = reading.action_of(step, site, timing.clock, now.minute)
+  faulty = reading.faulty_step_fields(step)
+  match problem {
+    :unreadable(fields) => not fields.is_empty() and fields == faulty
+    :skipped_time => step.kind == :wait_until and faulty.is_empty() and action is none
+    :impossible(obstacle) =>
+      action is some(asked) and battery.stands_in_way(obstacle, site, now.charge, asked)
+  }
 }

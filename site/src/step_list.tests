@@ -44,6 +44,20 @@ test "a timed step that's too long says how long it could be" {
   expect tab.texts(css(".step .levels"))[3..] == ["10% → 0%", "0% → 50%"]
 }
 
+test "a timed charge of a full battery is explained" {
+  tab = open_sample(changes: [:step(2, :set_kind(:charge_for))])
+  expect tab.texts(role(:alert))
+    == ["The battery is at 100% here, which is too full to charge for even a minute."]
+  expect tab.attribute("Minutes for step 3.2", "aria-invalid") == "true"
+}
+
+test "a wait for a time that the clocks skip is explained" {
+  tab = open_sample(changes: [:enter(:start_date, "2027-03-27"), :step(2, :set_kind(:wait_until))])
+  tab.type("Time for step 3.2", "01:30")
+  expect tab.texts(role(:alert)) == ["The clocks go forward over that time. Choose another."]
+  expect tab.attribute("Time for step 3.2", "aria-invalid") == "true"
+}
+
 test "a new step gets the cursor, and moves the ones after it" {
   tab = open_sample()
   tab.click("More for step 3.3")
