@@ -45,3 +45,26 @@ pub fn time_of_day(text: Str) -> TimeOfDay? {
   digits = try typed.parse_digits(10)
   TimeOfDay.of(digits / 100, digits % 100, 0)
 }
+
+// Every figure in range can be entered, and is read in its own unit: 1.250 MW is 1,250 kW.
+pub proof fn reads_figures(text: Str) {
+  claim every kwh: KilowattHours {
+    if text == fixed_point_text(kwh, 3) { capacity(text) == kwh }
+  }
+
+  claim every kw: Kilowatts {
+    if text == fixed_point_text(kw, 3) { power(text) == kw }
+  }
+
+  claim every tenths: Level {
+    if text == fixed_point_text(tenths, 1) { level(text) == tenths }
+  }
+
+  claim every tenths: Loss {
+    if text == fixed_point_text(tenths, 1) { loss(text) == tenths }
+  }
+
+  claim every count: Minutes {
+    if count > 0 and text == "{count}" { minutes(text) == count }
+  }
+}

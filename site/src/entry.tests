@@ -23,8 +23,19 @@ test "a time may be written in three ways" {
   expect time_of_day(each("08:30", "8:30", " 0830 ")) == TimeOfDay.of(8, 30, 0)
 }
 
+test "every minute of the day is read, in each of those ways" {
+  for hour in 0..24 {
+    for minute in 0..60 {
+      for start in ["{hour.zero_pad(2)}:", "{hour}:", hour.zero_pad(2)] {
+        expect time_of_day("{start}{minute.zero_pad(2)}") == TimeOfDay.of(hour, minute, 0)
+      }
+    }
+  }
+}
+
 test "a half-typed or impossible time is refused" {
   expect time_of_day(each("", "8", "8:", "8:3", ":30", "830", "24:00", "0860", "08:30:15")) is none
+  expect time_of_day("00830") is none
 }
 
 test "a half-typed or impossible date is refused" {
