@@ -32,8 +32,19 @@ pub fn periods(timetable: Schedule) -> List<Period> {
   claim every i in 1..result.size { result[i - 1].until <= result[i].from }
   claim every period in result { period.flow.power <= timetable.battery.power_limit }
 
+  // A period's power over its time, less part of the last minute, comes to its energy, give or take
+  // half a kWh. A kWh is 60 kW for a minute.
+  claim every period in result {
+    (power, minutes) = (period.flow.power, period.until - period.from)
+    power * (minutes - 1) - 30 < period.kwh * 60 <= power * minutes + 30
+  }
+
+  claim adds_up(result, legs, :charge) and adds_up(result, legs, :discharge)
+
   var found = List<Period>()
   for step, leg in timetable.legs {
+    invariant adds_up(found, legs[..step], :charge) and adds_up(found, legs[..step], :discharge)
+
     :run(flow, _) = leg.action else continue
     (from, until) = (leg.start.minute, leg.finish.minute)
     found.push(Period { step, flow, from, until, kwh: battery.nearest_kwh(leg.grid_energy) })
@@ -42,14 +53,50 @@ pub fn periods(timetable: Schedule) -> List<Period> {
   found
 }
 
+spec fn kwh_going(direction: Direction, period: Period) -> Int {
+  if period.flow.direction == direction { period.kwh } else { 0 }
+}
+
+spec fn energy_going(direction: Direction, leg: Leg) -> Int {
+  if leg.action is :run(flow, _) and flow.direction == direction { leg.grid_energy } else { 0 }
+}
+
+// The periods' total is what the meter will see, to within half a kWh for each period.
+spec fn adds_up(listed: [Period], legs: [Leg], direction: Direction) -> Bool {
+  told = listed.sum(period => kwh_going(direction, period)) * watt_minutes_per_kwh
+  metered = legs.sum(leg => energy_going(direction, leg))
+  2 * (told - metered).abs() <= listed.size * watt_minutes_per_kwh
+}
+
 pub fn total_kwh(listed: [Period], direction: Direction) -> Int {
+  claim result == listed.sum(period => kwh_going(direction, period))
+
   listed.filter(period => period.flow.direction == direction).sum(period => period.kwh)
 }
 
 // Returns none if no period goes in this direction.
 pub fn peak_power(listed: [Period], direction: Direction) -> Int? {
+  claim every period in listed {
+    if period.flow.direction == direction { result is some(peak) and period.flow.power <= peak }
+  }
+
+  claim if result is some(peak) {
+    any period in listed {
+      period.flow.direction == direction and period.flow.power == peak
+    }
+  }
+
   listed
     .filter(period => period.flow.direction == direction)
     .map(period => Int(period.flow.power))
     .max()
+}
+
+// No step runs above the peak that the operator is told of.
+pub proof fn peak_covers_every_step(timetable: Schedule) {
+  claim every leg in timetable.legs {
+    if leg.action is :run(flow, _) {
+      peak_power(periods(timetable), flow.direction) is some(peak) and flow.power <= peak
+    }
+  }
 }

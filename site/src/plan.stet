@@ -53,6 +53,11 @@ pub fn Plan.new(typed: Draft) -> Plan {
 
   claim if result.timing is some(timing) { follows(timing, steps) }
 
+  // The operator is never told of a period that ends as it begins.
+  claim every verdict in result.verdicts {
+    if verdict is :timed(leg) and leg.action is :run(_, _) { leg.start.minute < leg.finish.minute }
+  }
+
   // The schedule only stops short at a step that can't be done, and that step is flagged.
   claim if result.timing is some(timing) and timing.schedule.legs.size < steps.size {
     stop = timing.schedule.legs.size
@@ -108,6 +113,10 @@ fn untimed(step: Step, problem: Problem?) -> Verdict {
 }
 
 fn Timing.at_start(typed: Draft) -> Timing? {
+  claim (result is none) == any field: Field {
+    field is not :site_name | :title | :operator and not reading.is_acceptable(field, typed)
+  }
+
   clock = try reading.clock_of(typed)
   Timing { clock, schedule: try reading.empty_schedule(typed, clock) }
 }
@@ -116,6 +125,10 @@ fn Timing.at_start(typed: Draft) -> Timing? {
 fn Timing.add_all(edit self, steps: [Step]) -> Problem? {
   require @schedule.legs.is_empty()
   claim follows(self, steps)
+  claim every leg in @schedule.legs {
+    leg.action is :rest(_) or leg.start.minute < leg.finish.minute
+  }
+
   claim identical(@clock, old @clock)
   claim @schedule.battery == old @schedule.battery and @schedule.start == old @schedule.start
   claim (result is none) == (@schedule.legs.size == steps.size)

@@ -74,6 +74,7 @@ spec fn wait_of(step: Step, clock: SiteClock, now: Int) -> Minutes? {
 // for a time that the clocks skip.
 pub fn action_of(step: Step, site: Battery, clock: SiteClock, now: Int) -> Action? {
   claim if result is some(action) { is_as_typed(action, step, site, clock, now) }
+  claim if result is some(:run(_, :minutes(minutes))) { minutes > 0 }
 
   // A step is refused just when one of its fields is marked, or the clock can't time its wait.
   spec is_skipped = step.kind == :wait_until and wait_of(step, clock, now) is none
