@@ -53,3 +53,10 @@ test "an unfit plan can't be copied or printed until it's fixed" {
   tab.type("Level for step 3.1", "41")
   expect not tab.is_disabled("Copy notice") and not tab.is_disabled("Print plan")
 }
+
+test "the copied notice leaves out the optional fields that are blank" {
+  tab = open_sample(changes: [:enter(:connection, ""), :enter(:reference, " ")])
+  tab.click("Copy notice")
+  expect (tab.copied() else "").lines()[2..5]
+    == ["To: Eastern Grid Control", "Site: Harrow Fen Storage", ""]
+}
