@@ -1,10 +1,11 @@
+import ./clock_fixtures { ModelClock, Night, date_on, time_on, utc }
+
 // In 2027, London's clocks go from 01:00 to 02:00 on 28 March, and from 02:00 to 01:00 on 31
 // October.
 fn london() -> SiteClock {
   SiteClock.named("Europe/London") else panic("London is a zone")
 }
 
-fn utc(text: Str) -> Int { to_minute(time.parse("{text}:00Z") else panic("not a time")) }
 fn of_day(text: Str) -> TimeOfDay { TimeOfDay.parse(text) else panic("not a time of day") }
 
 fn wall(date: Str, text: Str) -> LocalTime {
@@ -49,4 +50,25 @@ test "clock changes are found only within the span" {
   expect london().changes(change - 60, change) == [change]
   expect london().changes(change - 60, change - 1).is_empty()
   expect london().changes(change, change + 60).is_empty()
+}
+
+// These are on both sides of each edge of a skipped or repeated time, and of a day.
+const minutes_from_change = [
+  -1441, -1440, -1400, -300, -61, -60, -59, -31, -30, -29, -1, 0, 1, 29, 30, 31, 59, 60, 61, 1400,
+]
+
+test "times, starts and waits match a clock that's watched a minute at a time" (night: Night) {
+  clock = SiteClock.named(night.zone) else panic("each night is in a zone")
+  model = ModelClock(night)
+  for distance in minutes_from_change {
+    (now, face) = (model.from + distance, model.face_at_change() + distance)
+    expect clock.in_full(now) == model.in_full(now)
+    expect clock.minute_of(wall("{date_on(face)}", time_on(face))) == model.first_showing(face)
+    for wanted in minutes_from_change.map(other => model.face_at_change() + other) {
+      expect clock.minutes_until(of_day(time_on(wanted)), now) == model.wait(wanted, now)
+    }
+  }
+
+  both: List<Int> = if night == :new_year { [] } else { [model.from, model.until] }
+  expect clock.changes(model.from - 1, model.until) == both
 }
