@@ -1,75 +1,144 @@
-// Compares whole plans, from typed text to verdicts, with a model that shares none of their code.
+// Compares whole plans, from typed text to the copied notice, with a model that shares none of
+// their code.
+import ./clock_fixtures { ModelClock, Night, date_on, time_on }
 import ./draft { Kind }
 import ./fixtures { sample_with }
+import ./notice_wording
 import ./plan { Plan }
 
-type Amount = Int where 1 <= it <= 100
-type Megawatts = Int where 10 <= it <= 52
-type Percent = Int where 0 <= it <= 40
-data Request { kind: Kind, amount: Amount, power: Megawatts }
-
-// The model starts in London at 19:00 on 27 March 2027, six hours before the clocks go from 01:00
-// to 02:00. No step lasts over a day, so these plans end before they go back in October.
+// These bounds keep a plan quick to run, and within the year that a Night covers.
+type PowerLimit = Int where 1 <= it <= 10_000_000
+type MinutesOfStorage = Int where 5 <= it <= 240
+type TenthsLost = Int where 0 <= it <= 500
+type ThousandthsOfLimit = Int where 200 <= it <= 1040
 type Requests = List<Request> where it.size <= 200
-const clocks_go_forward = 6 * 60
 
-// The sample's battery, run a minute at a time. A minute at 1 MW is 100 units of charge.
-data Model { minute_of_day: Int = 19 * 60, elapsed: Int = 0, charge: Int = 40 * one_percent }
-const one_percent = 6000
-const watt_minutes_per_unit = 10_000
+type TenthsFull = Int where 0 <= it <= 1000
+type Length = Int where 1 <= it <= 100
+type MinutesFromChange = Int where -720 <= it < 720
+type MinutesBeforeChange = Int where -90 <= it <= 400
 
-fn Model.tick(edit self, gain: Int) {
-  @minute_of_day = (@minute_of_day + 1) % 1440
-  @elapsed += 1
-  if @elapsed == clocks_go_forward { @minute_of_day += 60 }
-  @charge += gain
+data Site { limit: PowerLimit, storage: MinutesOfStorage, loss: TenthsLost }
+data Setting { site: Site, night: Night, lead: MinutesBeforeChange, level: TenthsFull }
+
+data Request {
+  kind: Kind,
+  level: TenthsFull = 0,
+  minutes: Length = 1,
+  until: MinutesFromChange = 0,
+  share: ThousandthsOfLimit? = none,
+}
+
+fn Site.kwh(self) -> Int { (@limit * @storage).ceil_div(60) }
+
+fn Site.kilowatts(self, request: Request) -> Int {
+  min(10_000_000, (@limit * (request.share else 1000)).ceil_div(1000))
+}
+
+fn in_thousands(count: Int) -> Text {
+  "{count / 1000}.{(count % 1000).zero_pad(3)}".without_trailing_zeros()
+}
+
+data Tally { kwh: Int = 0, peak: Int = 0 }
+
+fn Tally.in_words(self) -> Text {
+  if @peak == 0 { "nothing" } else { "{in_thousands(@kwh)} MWh at up to {in_thousands(@peak)} MW" }
+}
+
+// A battery that's run a minute at a time. Its charge is in watt-minutes.
+data Model {
+  site: Site,
+  clock: ModelClock,
+  minute: Int,
+  charge: Int,
+  drawn: Tally = Tally {},
+  delivered: Tally = Tally {},
+  sentences: List<Text> = [],
 }
 
 // Returns false if the step can't be done.
-fn Model.run(edit self, request: Request, loss: Int) -> Bool {
-  (up, down) = (request.power * (100 - loss), request.power * 100)
-  target = request.amount * one_percent
-  if request.kind is not :rest and request.kind is not :wait_until and request.power > 50 {
-    return false
-  }
-
+fn Model.run(edit self, request: Request, number: Int) -> Bool {
   match request.kind {
-    :charge_to => {
-      if @charge >= target { return false }
-      while @charge < target { @tick(min(up, target - @charge)) }
-    }
-    :discharge_to => {
-      if @charge <= target { return false }
-      while @charge > target { @tick(max(-down, target - @charge)) }
-    }
-    :charge_for => for _ in 0..request.amount { @tick(up) }
-    :discharge_for => for _ in 0..request.amount { @tick(-down) }
-    :rest => for _ in 0..request.amount { @tick(0) }
+    :rest => @minute += request.minutes
     :wait_until => {
-      hour = request.amount % 24
-      if hour == 1 and @elapsed < clocks_go_forward { return false }
-      while @minute_of_day != hour * 60 { @tick(0) }
+      wait = @clock.wait(@clock.face_at_change() + request.until, @minute) else return false
+      @minute += wait
+    }
+    else => return @use_grid(request, number)
+  }
+
+  true
+}
+
+fn Model.use_grid(edit self, request: Request, number: Int) -> Bool {
+  is_charging = request.kind is :charge_to | :charge_for
+  (kilowatts, full) = (@site.kilowatts(request), @site.kwh() * 60_000)
+  (sign, kept) = if is_charging { (1, 1000 - @site.loss) } else { (-1, 1000) }
+  (began, had) = (@minute, @charge)
+  if request.kind is :charge_to | :discharge_to {
+    target = full * request.level / 1000
+    while sign * (target - @charge) > 0 {
+      @charge += sign * min(kilowatts * kept, (target - @charge).abs())
+      @minute += 1
+    }
+  } else {
+    for _ in 0..request.minutes {
+      @charge += sign * kilowatts * kept
+      @minute += 1
     }
   }
 
-  0 <= @charge <= 100 * one_percent
+  kwh = (((@charge - had).abs() * 1000).ceil_div(kept) + 30_000) / 60_000
+  edit tally = if is_charging { @drawn } else { @delivered }
+  tally.kwh += kwh
+  tally.peak = max(tally.peak, kilowatts)
+  flow = "{if is_charging { "Draw" } else { "Deliver" }} {in_thousands(kilowatts)} MW"
+  span = "from {@clock.in_full(began)} until {@clock.in_full(@minute)}"
+  @sentences.push("Step 3.{number}: {flow} {span} ({in_thousands(kwh)} MWh).")
+  @minute > began and kilowatts <= @site.limit and 0 <= @charge <= full
 }
 
-fn typed_step(id: Int, request: Request) -> Step {
-  amount = "{request.amount}"
-  until = "{request.amount % 24}:00"
-  Step { id, kind: request.kind, level: amount, minutes: amount, until, power: "{request.power}" }
+fn typed_site(setting: Setting, start: Int) -> Draft {
+  Draft {
+    ..sample_with([]),
+    capacity: in_thousands(setting.site.kwh()),
+    power_limit: in_thousands(setting.site.limit),
+    losses: in_thousands(setting.site.loss * 100),
+    start_date: "{date_on(start)}",
+    start_time: time_on(start),
+    zone: setting.night.zone,
+    start_level: in_thousands(setting.level * 100),
+    steps: [],
+  }
 }
 
-test "a plan matches a battery that's run a minute at a time" (requests: Requests, loss: Percent) {
-  set_time_limit(120s)
-  var typed = Draft { ..sample_with([]), start_date: "2027-03-27", losses: "{loss}", steps: [] }
-  var model = Model {}
+fn typed_step(id: Int, request: Request, site: Site, clock: ModelClock) -> Step {
+  Step {
+    id,
+    kind: request.kind,
+    level: in_thousands(request.level * 100),
+    minutes: "{request.minutes}",
+    until: time_on(clock.face_at_change() + request.until),
+    power: if request.share is none { "" } else { in_thousands(site.kilowatts(request)) },
+  }
+}
+
+// Adds each step to both, and takes it out again if it's refused. Returns the notice's periods.
+fn expect_to_match_model(setting: Setting, requests: [Request]) -> List<Text> {
+  (site, clock) = (setting.site, ModelClock(setting.night))
+  start = clock.face_at_change() - setting.lead
+  var typed = typed_site(setting, start)
+  minute = clock.first_showing(start) else {
+    expect Plan(typed).faulty_fields == [:start_time]
+    return []
+  }
+
+  var model = Model { site, clock, minute, charge: site.kwh() * 60 * setting.level }
   for id, request in requests {
-    typed.steps.push(typed_step(id, request))
+    typed.steps.push(typed_step(id, request, site, clock))
     made = Plan(typed)
     var next = copy model
-    if next.run(request, loss) {
+    if next.run(request, typed.steps.size) {
       model = next
       expect made.is_fit_to_issue()
     } else {
@@ -80,12 +149,46 @@ test "a plan matches a battery that's run a minute at a time" (requests: Request
         problem is :impossible(_)
       }
 
-      expect not made.is_fit_to_issue()
+      expect not made.is_fit_to_issue() and notice_wording.as_text(typed, made) is none
       typed.steps.pop()
     }
 
-    timetable = (made.timing else panic("the sample's site can be read")).schedule
-    expect timetable.finish.minute - timetable.start.minute == model.elapsed
-    expect timetable.finish.charge == model.charge * watt_minutes_per_unit
+    finish = (made.timing else panic("the site can be read")).schedule.finish
+    expect (finish.minute, finish.charge) == (model.minute, model.charge)
+  }
+
+  if typed.steps.is_empty() { return [] }
+  copied = notice_wording.as_text(typed, Plan(typed)) else panic("the plan is fit to issue")
+  totals = "draw {model.drawn.in_words()}, and deliver {model.delivered.in_words()}"
+  announced = copied.lines().filter(line => line.starts_with("Step "))
+  expect announced.map(line => copy line) == model.sentences
+  expect copied.contains("In all, the site will {totals}.")
+  model.sentences
+}
+
+test "a plan matches a battery that's run a minute at a time" (
+  setting: Setting,
+  requests: Requests,
+) {
+  set_time_limit(120s)
+  _ = expect_to_match_model(setting, requests)
+}
+
+// A generated plan only crosses the change by chance. This one is slid across it, so that each of
+// its steps does.
+test "every kind of step matches the model through every change of the clocks" (night: Night) {
+  set_time_limit(120s)
+  site = Site { limit: 49_950, storage: 71, loss: 83 }
+  requests = [
+    Request { kind: :charge_to, level: 975 },
+    Request { kind: :rest, minutes: 25 },
+    Request { kind: :discharge_for, minutes: 35, share: 333 },
+    Request { kind: :charge_for, minutes: 20, share: 250 },
+    Request { kind: :discharge_to, level: 125 },
+    Request { kind: :wait_until, until: 75 },
+    Request { kind: :charge_to, level: 500 },
+  ]
+  for lead in 1..300 by 13 {
+    expect expect_to_match_model(Setting { site, night, lead, level: 405 }, requests).size == 5
   }
 }
