@@ -15,8 +15,18 @@ fn expect_rules(tab: BrowserTab) {
   expect tab.texts(css(".periods tbody tr > :nth-child(4)"))
     == tab.texts(css("{powered} > :nth-child(2) dd"))
 
+  cells = tab.texts(css(".periods tbody tr > *"))
+  clauses = ".procedure-step:not(.kind-rest):not(.kind-wait_until)"
+  (numbers, orders) = (tab.texts(css("{clauses} .clause-number")), tab.texts(css("{clauses} b")))
+  for row in 0..cells.size / 6 {
+    (number, flow, power) = (cells[row * 6], cells[row * 6 + 1], cells[row * 6 + 4])
+    expect number == numbers[row] and orders[row].ends_with(" at {power}.")
+    expect flow == if orders[row].starts_with("Charge") { "Draw" } else { "Deliver" }
+  }
+
   is_unfit = tab.count(css(".editor .problem")) > 0 or tab.count(css(".step")) == 0
   expect tab.count(css(".stamp")) == if is_unfit { 2 } else { 0 }
+  expect tab.is_disabled("Copy notice") == is_unfit and tab.is_disabled("Print plan") == is_unfit
 }
 
 test "the rules hold through a random session" {

@@ -37,6 +37,13 @@ test "a saved file opens as it was, mistakes and all, and opening it can be undo
   expect tab.value("Level for step 3.3") == "10"
 }
 
+test "Ctrl+S saves what's being typed" {
+  tab = open_sample()
+  tab.type("Reference", "HF-15")
+  tab.press("ctrl+s")
+  expect tab.downloads().map(file => file.name) == ["HF-15.json"]
+}
+
 test "a file that isn't a plan changes nothing" {
   tab = open_sample()
   open_text(tab, each(`{}`, `{"steps": [{"id": 1, "kind": "explode"}]}`, "hello").bytes)

@@ -32,6 +32,15 @@ test "the notice follows a slip into the new year" {
   ]
 }
 
+test "the notice tells the two halves of a repeated hour apart, and warns of it" {
+  tab = open_sample(changes: [:enter(:start_date, "2027-10-31"), :enter(:start_time, "00:50")])
+  expect rows(tab)[0]
+    == "3.1 | Draw | 00:50 BST Sun 31 Oct 2027 | 01:09 GMT Sun 31 Oct 2027 | 50 MW | 65.217 MWh"
+  expect tab.texts(css("#notice p"))[2].starts_with(
+    "Times are by the site's 24-hour clock (Europe/London, UTC+01:00). The clocks change during the test: from 01:00 GMT on Sun 31 Oct 2027, they are at UTC+00:00."
+  )
+}
+
 test "a notice that stops at a flagged step says so, and gives no totals" {
   tab = open_sample()
   tab.type("Power for step 3.3", "60")
