@@ -1,4 +1,6 @@
+import json
 import test_tabs { BrowserTab, css }
+import ./fixtures { sample_with }
 import ./page_fixtures { open_sample }
 
 with test_tabs
@@ -33,6 +35,7 @@ test "a saved file opens as it was, mistakes and all, and opening it can be undo
   tab.click("Sample test")
   open_text(tab, saved.body)
   expect tab.value("Level for step 3.3") == "ten" and tab.value("Date") == "2027-01-15"
+  expect tab.stored(:local, "draft") == json.encode(sample_with([:step(3, :enter(:level, "ten"))]))
   tab.click("Undo")
   expect tab.value("Level for step 3.3") == "10"
 }

@@ -185,7 +185,7 @@ test "every kind of step matches the model through every change of the clocks" (
     Request { kind: :discharge_for, minutes: 35, share: 333 },
     Request { kind: :charge_for, minutes: 20, share: 250 },
     Request { kind: :discharge_to, level: 125 },
-    Request { kind: :wait_until, until: 75 },
+    Request { kind: :wait_until, until: each(-20, 75) },  // The first may be a repeated time.
     Request { kind: :charge_to, level: 500 },
   ]
   for lead in 1..300 by 13 {

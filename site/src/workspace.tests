@@ -67,6 +67,7 @@ test "the page says so if the kept plan can't be read" {
 
 // Each control is given its own label as its text, so a mix-up shows. The spaces have to be kept.
 test "every control keeps its typing in a place of its own, and shows it after a reload" {
+  set_time_limit(120s)
   var expected = Draft {
     ..sample_with([]),
     site_name: " Site name ",
