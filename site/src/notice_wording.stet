@@ -75,16 +75,14 @@ fn when(minute: Int, timing: Timing) -> When {
 
 pub fn opening(typed: Draft, current: Plan) -> Text {
   // Nothing is promised until every step is timed, and no power only if every step is a rest.
-  claim match current.timing {
-    some(timing)
-      if timing.schedule.legs.size
-        == current.verdicts.size
-        > 0 => if every leg in timing.schedule.legs { leg.action is :rest(_) } {
-          result.ends_with("will neither draw nor deliver power during this test.")
-        } else {
-          result.ends_with("in these periods, and at no other time.")
-        }
-    else => result.starts_with("This notice is incomplete, and must not be sent.")
+  claim if current.whole_timing() is some(timing) {
+    if every leg in timing.schedule.legs { leg.action is :rest(_) } {
+      result.ends_with("will neither draw nor deliver power during this test.")
+    } else {
+      result.ends_with("in these periods, and at no other time.")
+    }
+  } else {
+    result.starts_with("This notice is incomplete, and must not be sent.")
   }
 
   if current.whole_timing() is none {
@@ -103,15 +101,14 @@ spec fn stated_total(periods: [Period], direction: Direction) -> [u8] {
 
 // An incomplete notice has no totals, since they would be too low.
 pub fn closing(typed: Draft, current: Plan) -> List<Text> {
-  claim match current.timing {
-    some(timing) if timing.schedule.legs.size == current.verdicts.size > 0 => {
-      listed = notice.periods(timing.schedule)
-      (drawn, delivered) = (stated_total(listed, :charge), stated_total(listed, :discharge))
-      result.size >= 2
-        and result[0] == "In all, the site will draw " + drawn + ", and deliver " + delivered + "."
-        and result[1].starts_with(wording.clock_note(timing))
-    }
-    else => result.is_empty()
+  claim if current.whole_timing() is some(timing) {
+    listed = notice.periods(timing.schedule)
+    (drawn, delivered) = (stated_total(listed, :charge), stated_total(listed, :discharge))
+    result.size >= 2
+      and result[0] == "In all, the site will draw " + drawn + ", and deliver " + delivered + "."
+      and result[1].starts_with(wording.clock_note(timing))
+  } else {
+    result.is_empty()
   }
 
   timing = current.whole_timing() else return []

@@ -26,6 +26,9 @@ pub fn Plan.is_fit_to_issue(self) -> Bool {
 
 // The timing, if it covers every step. Only then does its end say when the test will finish.
 pub fn Plan.whole_timing(self) -> read Timing? {
+  spec is_whole = @timing is some(found) and found.schedule.legs.size == @verdicts.size > 0
+  claim if is_whole { identical(result, @timing) } else { result is none }
+
   timing = try @timing
   if timing.schedule.legs.size == @verdicts.size > 0 { timing } else { none }
 }
