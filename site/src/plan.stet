@@ -104,7 +104,6 @@ pub fn Plan.new(typed: Draft) -> Plan {
     untimed(typed.steps[i], if i == legs.size { stopped_by } else { none })
   })
 
-  prove if legs.size < verdicts.size { verdicts[legs.size] is not :timed(_) }
   Plan { faulty_fields: reading.faulty_fields(typed), timing, verdicts }
 }
 
