@@ -24,7 +24,7 @@ The page opens on a sample test. Change it, or choose **New**.
 - **Rounding.** A step's duration is rounded up to a whole minute, so power may stop during its last one, as the notice says. Charge is carried exactly, and shown to 0.1% and 1 kWh. The notice's totals add up its rounded rows.
 - **Impossible steps** are those that aim for a level already reached or passed, exceed the power limit, overfill or overdrain the battery, take over a year, or wait for a time that the clocks skip.
 - **The steps after a flagged one get no times,** since nobody knows where they would begin. Their typing mistakes are still flagged.
-- **A plan is also unfit to issue** with no steps, title, site name or grid operator, or with a field that can't be read. Decimals take a point. A comma is refused, since "1,250" could be two numbers.
+- **A plan is also unfit to issue** with no steps, title, site name or grid operator, or with a field that can't be read. A field with only spaces, even zero-width ones, is blank. Decimals take a point. A comma is refused, since "1,250" could be two numbers.
 - **Clock changes.** Steps last real minutes, and times are shown in the site's zone. The document and the notice both warn of a change during the test. A start in a repeated hour is taken the first time, and a slip goes by the clock's face. The zones' rules are built in, so rebuild the page with newer ones if a country changes its own.
 
 ## The rules, and how they're checked
@@ -32,16 +32,20 @@ The page opens on a sample test. Change it, or choose **New**.
 | Rule | Proved | Only tested |
 |-|-|-|
 | Every step begins at the time and charge where the previous one ended | For every schedule, and no two steps overlap (schedule.stet) | Turning minutes into dates and clock times, including midnight and clock changes |
-| A step does what it says | It lasts its time, or ends in the minute that it reaches its level. The charge stays between empty and full, the power stays within the limit, and no energy is made (battery.stet) | The formula for a minute's charge, the length of a wait, and reading typed text into figures and steps |
-| The notice agrees with the steps | It has one period for each timed step that uses the grid, in order, with that step's times, direction and power, and its energy to the nearest kWh. It has no others (notice.stet, plan.stet) | Its totals and its wording |
-| An impossible step is flagged where it stands | Once the site's figures and the start can be read, steps are timed up to the first that can't be done, and that one is flagged (plan.stet) | The reason that's given |
-| Typing is preserved | Entering text puts exactly that text in the draft (draft.stet) | That the right field shows it, and that it's kept over a reload |
-| The preview is unfit to issue until it's fixed | A plan is fit just when it has steps, all are timed, and no field was found faulty. Only then is there a notice to copy (plan.stet, notice_wording.stet) | Finding the faulty fields, the stamp, and the disabled buttons |
+| The plan is the one that was typed | It has the typed site, zone, start and starting charge. Each timed step has the typed direction, goal and power, or the site's limit if that's blank (reading.stet, plan.stet). A figure in range that's written with all its decimals, such as 1.250 MW, is read exactly (entry.stet) | Other ways to write a figure, and which are refused. Reading a date or a time, the instant that it stands for in the zone, and the length of a wait |
+| A step does what it says | It lasts its time, or ends in the minute that it reaches its level. The meter sees its power in every minute but perhaps the last, and only the charging losses go astray. The charge stays between empty and full, and the power within the limit (battery.stet) | The procedure's sentences and the chart |
+| The notice agrees with the steps | It has one row for each timed step that uses the grid, in order, with that step's number, times, direction and power, and its energy to the nearest kWh. It has no others. Each direction's total is the sum of its rows, and its peak is their highest power. If a step isn't timed, it says that it's incomplete and has no totals (notice.stet, notice_wording.stet) | Writing out a time, a power, an energy or a step's number. Which column shows what, the warning of a clock change, and the contact details |
+| The copied notice is the one on the page | Below its heading it has the same opening, a sentence with each row's figures, and the same closing (notice_wording.stet). The page copies nothing but a fit plan's notice (app.stet) | The heading, and that the button uses the plan that's on the screen |
+| An impossible step is flagged where it stands | Once the site's figures and the start can be read, steps are timed up to the first that can't be done, and that one is flagged for a true reason. A later step is flagged just when a field that it uses can't be read (plan.stet) | The sentence for each reason, and that a wait is refused only for a time that the clocks skip |
+| Typing is preserved | Entering text puts exactly that text in its field. That, a move, an added step, a removal and a change of kind leave all other typing as it was, and the other steps in order. A duplicate has every field of its original. A slip changes only the start's date and time, and nothing if they're half typed (draft.stet). Renumbering an opened file's steps changes no typing (plan_file.stet) | That each control makes the right change and shows the right field. How far a slip moves. Undo, a reload, and writing and reading a file |
+| The preview is unfit to issue until it's fixed | A plan is fit just when it has steps, all are timed, and it has a title, a site name and an operator. A field is listed as faulty just when it's needed and is blank, can't be read, or is a skipped start (plan.stet, reading.stet) | The stamps, on the screen and in print. The disabled buttons, and that Print plan prints |
 
-Nothing that's drawn is proved. Page tests read back the steps, the document, the chart and the notice, and generated plans are compared with a battery that's run a minute at a time. The printed layout has only been checked by eye.
+**Where the proofs stop.** Nothing that's drawn is proved. The claims are about calls that return, and none rules out a panic: the sums and indexes that the compiler can't prove safe are checked as the page runs. The claim about copying rests on Stet's experimental model of a page.
+
+**The tests.** Page tests read back the steps, the document, the chart and the notice. Generated plans are compared, from typed text to copied notice, with a battery that's run a minute at a time (reading.tests). They use decimals, sites from 1 kW to 10 GW, losses up to 50%, and eight nights in five zones, with clocks that go forward and back. In Chromium, the print styles are checked to lay out the whole document, its stamps, and nothing else. Colors and the breaks between sheets have only been checked by eye, so no test would notice a stamp in white or transparent ink.
 
 ## The code
 
-It's all in site/src. A `Draft` is what was typed, and is all that's stored. `reading` and `plan` work it out into a `Schedule`, from which `notice` is derived. `wording`, `notice_wording` and `advice` have the sentences, `workspace` has the state, and `app` puts the views together.
+It's all in site/src. A `Draft` is what was typed, and is all that's stored. `reading` and `plan` work it out into a `Schedule`, from which `notice` is derived. `wording`, `notice_wording` and `advice` have the sentences, `workspace` has the state, and `app` puts the views together. `issuing` prints through a port, so that a test can see it happen.
 
 The page uses Stet's look, icons, panes, sortable list, data table, combobox, menus, tabs, toasts, tooltips, shortcuts and file button. It leaves out the dialog, since removing a step or replacing the plan can be undone, and so needs no question. The chart is drawn by hand, as there's no part for one.
