@@ -46,3 +46,13 @@ test "a time zone is found by its city" {
   tab.press("enter")
   expect tab.value("Time zone") == "America/New_York"
 }
+
+test "Enter doesn't swap what was typed for a zone on another clock" {
+  set_time_limit(120s)
+  tab = open_sample()
+  for typed in ["MST", "EST", "India", "Spain", "GMT+1"] {
+    tab.type("Time zone", typed)
+    tab.press("enter")
+    expect tab.value("Time zone") == typed
+  }
+}
