@@ -1,14 +1,10 @@
 // The fields that describe the site, the start of the test and the document.
-import text_search
-import tzdata
 import widgets/combobox { Combobox }
 import ./advice
 import ./draft { Field }
 import ./units
 import ./workspace
-
-const zone_names = tzdata.names()
-const max_zones_offered = 30
+import ./zone_search
 
 pub view SiteFields() {
   <Group title="Site" fields={[:site_name, :capacity, :power_limit, :losses]}>
@@ -88,7 +84,7 @@ view DateEntry() {
 }
 
 view ZoneEntry() {
-  live offered = zones_matching(workspace.typed.zone)
+  live offered = zone_search.offered(workspace.typed.zone)
 
   <label class="long">
     "Time zone"
@@ -107,13 +103,6 @@ view ZoneEntry() {
       view row(name) { {name} }
     </Combobox>
   </label>
-}
-
-fn zones_matching(search: Str) -> List<Text> {
-  wanted = search.trim().replace(" ", "_")
-  var names = zone_names.filter(name => text_search.contains(name, wanted))
-  names.truncate(max_zones_offered)
-  names
 }
 
 view SlipButtons() {
