@@ -85,6 +85,7 @@ view DateEntry() {
 
 view ZoneEntry() {
   live offered = zone_search.offered(workspace.typed.zone)
+  live is_clear = zone_search.meant(workspace.typed.zone) is not none
 
   <label class="long">
     "Time zone"
@@ -93,7 +94,7 @@ view ZoneEntry() {
       aria-label="Time zone"
       aria-invalid={is_faulty(:zone)}
       aria-describedby="problem-zone"
-      mode={:auto_highlight}
+      mode={if @is_clear { :auto_highlight } else { :suggest }}
       text={workspace.typed.zone}
       options={@offered}
       no_options="Try the nearest large city."

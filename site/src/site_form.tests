@@ -56,3 +56,11 @@ test "Enter doesn't swap what was typed for a zone on another clock" {
     expect tab.value("Time zone") == typed
   }
 }
+
+test "a zone that's only partly named is picked with the arrows" {
+  tab = open_sample()
+  tab.type("Time zone", "amster")
+  tab.press("down")
+  tab.press("enter")
+  expect tab.value("Time zone") == "Europe/Amsterdam"
+}

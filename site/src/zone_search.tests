@@ -14,12 +14,14 @@ test "every city comes before the zones that only contain its letters" {
   }
 }
 
+fn offset_of(name: Str) -> Text {
+  clock = SiteClock.named(name) else panic("only zones are offered")
+  clock.offset(utc("2027-01-15T12:00"))
+}
+
 test "an offset never leads to a zone on the other side of Greenwich" {
   sign = each("+", "-")
   for hours in 1..=14 {
-    for name in offered("GMT{sign}{hours}") {
-      clock = SiteClock.named(name) else panic("only zones are offered")
-      expect clock.offset(utc("2027-01-15T12:00")).starts_with("UTC{sign}")
-    }
+    expect offered("GMT{sign}{hours}").all(name => offset_of(name).starts_with("UTC{sign}"))
   }
 }
