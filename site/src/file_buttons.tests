@@ -60,3 +60,12 @@ test "steps that share an id in a file are still edited one at a time" {
   tab.type("Minutes for step 3.2", "5")
   expect tab.value("Minutes for step 3.1") == "" and tab.value("Minutes for step 3.2") == "5"
 }
+
+test "choosing Blank plan doesn't lose the plan at the next reload" {
+  tab = open_sample()
+  tab.type("Note for step 3.4", "An afternoon's work")
+  tab.click("New")
+  tab.click("Blank plan")
+  tab.reload()
+  expect tab.has_text(css(".paper"), "An afternoon's work")
+}
