@@ -1,5 +1,6 @@
 // An editor for a battery site's test procedure, beside the formal plan that it produces.
 import extra/panes { Pane, Panes }
+import widgets/dialog
 import widgets/tabs
 import widgets/toasts
 import widgets/tooltips
@@ -17,6 +18,12 @@ with Printer = BrowserPrinter {}
 // Whichever button does it, the page only copies the notice of a plan that's fit to issue.
 claim before Clipboard.write(text) {
   any notice_wording.as_text(_, _) returned notice { notice == text }
+}
+
+// The browser keeps one plan, and Undo doesn't outlast the tab. So nothing replaces a plan that has
+// been worked on, unless the engineer has agreed.
+claim before workspace.replace_draft(_) {
+  workspace.is_untouched() returned true or dialog.confirm returned true
 }
 
 const side_by_side = [

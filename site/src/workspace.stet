@@ -28,6 +28,8 @@ fn own_zone() -> Text { locale.zone_name() else "UTC" }
 pub fn blank_draft() -> Draft { sample.blank(@usual_date, own_zone()) }
 pub fn sample_draft() -> Draft { sample.capacity_test(@usual_date, own_zone()) }
 
+pub fn is_untouched() -> Bool { @typed == blank_draft() or @typed == sample_draft() }
+
 // All that's typed during one visit to a field is undone together.
 pub fn apply(change: Change) {
   before = copy @typed
