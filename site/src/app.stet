@@ -56,6 +56,7 @@ view Page() {
         <OneSideAtATime/>
       }
     </main>
+    <dialog.ConfirmDialog/>
     <toasts.ToastList/>
     <tooltips.Tooltips/>
   </div>

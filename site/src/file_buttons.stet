@@ -2,13 +2,25 @@
 import browser
 import icons { Icon }
 import uploads { FileButton }
+import widgets/dialog
 import widgets/menus { Menu, MenuItem }
 import widgets/toasts
 import ./draft { Draft }
 import ./plan_file
 import ./workspace
 
-fn switch_to(other: Draft, name: Str) {
+action switch_to(other: Draft, name: Text) {
+  queue if running
+
+  may_replace = workspace.is_untouched()
+    or await dialog.confirm(
+      "Replace this plan with {name}?",
+      detail: "The browser keeps only one plan, for all its tabs. To keep this one too, save it as a file first.",
+      accept: "Replace",
+      is_destructive: true,
+    )
+  if not may_replace { return }
+
   workspace.replace_draft(other)
   toasts.show("Opened {name}. Undo brings back the plan that you had.")
 }

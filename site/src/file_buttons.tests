@@ -1,5 +1,5 @@
 import json
-import test_tabs { BrowserTab, css }
+import test_tabs { BrowserTab, css, open_tab }
 import ./fixtures { sample_with }
 import ./page_fixtures { open_sample }
 
@@ -14,6 +14,7 @@ test "a plan can be written from a blank page" {
   tab = open_sample()
   tab.click("New")
   tab.click("Blank plan")
+  tab.click("Replace")
   for field in ["Site name", "Test title", "Grid operator"] { tab.type(field, "Kestrel") }
   tab.type("Capacity in MWh", "4")
   tab.type("Power limit in MW", "2.5")
@@ -33,6 +34,7 @@ test "a saved file opens as it was, mistakes and all, and opening it can be undo
   expect saved.name == "HF-COM-014.json"
   tab.click("New")
   tab.click("Sample test")
+  tab.click("Replace")
   open_text(tab, saved.body)
   expect tab.value("Level for step 3.3") == "ten" and tab.value("Date") == "2027-01-15"
   expect tab.stored(:local, "draft") == json.encode(sample_with([:step(3, :enter(:level, "ten"))]))
@@ -57,6 +59,7 @@ test "a file that isn't a plan changes nothing" {
 test "steps that share an id in a file are still edited one at a time" {
   tab = open_sample()
   open_text(tab, `{"steps": [{"id": 7, "kind": "rest"}, {"id": 7, "kind": "rest"}]}`.bytes)
+  tab.click("Replace")
   tab.type("Minutes for step 3.2", "5")
   expect tab.value("Minutes for step 3.1") == "" and tab.value("Minutes for step 3.2") == "5"
 }
@@ -68,4 +71,27 @@ test "choosing Blank plan doesn't lose the plan at the next reload" {
   tab.click("Blank plan")
   tab.reload()
   expect tab.has_text(css(".paper"), "An afternoon's work")
+}
+
+test "opening a file in a second tab asks first, and declining keeps the plan in both" {
+  first = open_sample(changes: [:enter(:title, "Mine")])
+  second = open_tab("/")
+  open_text(second, json.encode(sample_with([:enter(:title, "A colleague's")])).bytes)
+  expect second.is_visible("Replace this plan with the file?")
+  second.click("Cancel")
+  expect first.value("Test title") == "Mine" and second.value("Test title") == "Mine"
+}
+
+test "the sample or a blank plan is replaced without a question, until it's been changed" {
+  tab = open_tab("/")
+  for (choice, site) in [("Blank plan", ""), ("Sample test", "Harrow Fen Storage")] {
+    tab.click("New")
+    tab.click(choice)
+    expect tab.value("Site name") == site
+  }
+
+  tab.type("Note for step 3.4", "x")
+  tab.click("New")
+  tab.click("Blank plan")
+  expect tab.is_visible("Replace this plan with a blank plan?")
 }
