@@ -100,3 +100,11 @@ test "every control keeps its typing in a place of its own, and shows it after a
   for text in texts { expect tab.value(text.trim()) == text }
   expect tab.stored(:local, "draft") == json.encode(expected)
 }
+
+test "the browser asks before typing that it couldn't save is left" {
+  tab = open_sample()
+  tab.set_storage_full(true)
+  tab.type("Site name", "A site with a much longer name")
+  tab.reload()
+  expect tab.browser_messages() == ["Leave site?"]
+}
