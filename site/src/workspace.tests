@@ -108,3 +108,28 @@ test "the browser asks before typing that it couldn't save is left" {
   tab.reload()
   expect tab.browser_messages() == ["Leave site?"]
 }
+
+type Act = typing | slip | add_step | undo | redo
+data Turn { act: Act, is_full: Bool }
+type Turns = List<Turn> where it.size <= 6
+
+test "whenever storage fills up, a reload either keeps the plan or asks first" (turns: Turns) {
+  set_time_limit(120s)
+  tab = open_sample()
+  for i, turn in turns {
+    tab.set_storage_full(turn.is_full)
+    match turn.act {
+      :typing => tab.type("Note for step 3.4", "x".repeat(i + 1))
+      :slip => tab.click("Start 1 h later")
+      :add_step => tab.click("Add step: Rest")
+      :undo => if tab.is_enabled("Undo") { tab.click("Undo") }
+      :redo => if tab.is_enabled("Redo") { tab.click("Redo") }
+    }
+  }
+
+  shown = tab.texts(css(".paper"))
+  tab.reload()
+  was_asked = tab.browser_messages() == ["Leave site?"]
+  expect was_asked or tab.texts(css(".paper")) == shown
+  expect not was_asked or turns.any(turn => turn.is_full)
+}
