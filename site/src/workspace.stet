@@ -1,5 +1,6 @@
 // The page's state: the draft, which is kept in the browser, and the plan that follows from it.
 import locale
+import router
 import storage
 import time { Date }
 import extra/undo
@@ -22,6 +23,12 @@ pub live current = Plan(@typed)
 pub live was_unreadable = @store.is_unreadable
 pub live can_undo = @history.can_undo()
 pub live can_redo = @history.can_redo()
+
+task guard_unsaved_plan {
+  run while @store.has_failed
+
+  await router.ask_before_leaving("This browser couldn't keep the plan. Leave without it?")
+}
 
 fn own_zone() -> Text { locale.zone_name() else "UTC" }
 
