@@ -1,5 +1,5 @@
 import json
-import test_tabs { css, open_tab }
+import test_tabs { BrowserTab, css, open_tab }
 import ./draft { Field, Step, StepField }
 import ./fixtures { sample_with }
 import ./page_fixtures { open_sample }
@@ -110,26 +110,29 @@ test "the browser asks before typing that it couldn't save is left" {
 }
 
 type Act = typing | slip | add_step | undo | redo
-data Turn { act: Act, is_full: Bool }
-type Turns = List<Turn> where it.size <= 6
 
-test "whenever storage fills up, a reload either keeps the plan or asks first" (turns: Turns) {
+fn perform(tab: BrowserTab, act: Act) {
+  match act {
+    :typing => tab.type("Note for step 3.4", "{tab.value("Note for step 3.4")}x")
+    :slip => tab.click("Start 1 h later")
+    :add_step => tab.click("Add step: Rest")
+    :undo => tab.click("Undo")
+    :redo => tab.click("Redo")
+  }
+}
+
+test "after any change that isn't saved, a reload asks first, until a later save keeps both" {
   set_time_limit(120s)
+  (act, stays_full) = (each(Act.all), each(true, false))
   tab = open_sample()
-  for i, turn in turns {
-    tab.set_storage_full(turn.is_full)
-    match turn.act {
-      :typing => tab.type("Note for step 3.4", "x".repeat(i + 1))
-      :slip => tab.click("Start 1 h later")
-      :add_step => tab.click("Add step: Rest")
-      :undo => if tab.is_enabled("Undo") { tab.click("Undo") }
-      :redo => if tab.is_enabled("Redo") { tab.click("Redo") }
-    }
+  for earlier in [Act.slip, :slip, :slip, :slip, :undo, :undo] { perform(tab, earlier) }
+  for is_full in [true, stays_full] {
+    tab.set_storage_full(is_full)
+    perform(tab, act)
   }
 
   shown = tab.texts(css(".paper"))
   tab.reload()
-  was_asked = tab.browser_messages() == ["Leave site?"]
-  expect was_asked or tab.texts(css(".paper")) == shown
-  expect not was_asked or turns.any(turn => turn.is_full)
+  expect tab.browser_messages().has("Leave site?") == stays_full
+  expect stays_full or tab.texts(css(".paper")) == shown
 }
