@@ -93,6 +93,11 @@
   @bottom-center { content: "Page " counter(page) " of " counter(pages); font: 8pt sans-serif }
 }
 
+/* Sheets get separated, so each one of an unfit plan says so. */
+@page unfit {
+  @top-center { content: "UNFIT TO ISSUE"; color: #c51d24; font: 700 11pt sans-serif }
+}
+
 /* Only the document is printed, and the boxes that it scrolls in let it run over the sheets. */
 @media print {
   body :not(.paper, .paper *, :has(.paper)) { display: none !important }
@@ -104,5 +109,6 @@
     overflow: visible !important;
   }
 
+  .paper.unfit { page: unfit }
   #notice { margin-top: 0; border-top: 0; break-before: page }
 }
