@@ -9,9 +9,17 @@ import ./draft { Draft }
 import ./plan_file
 import ./workspace
 
-action switch_to(other: Draft, name: Text) {
-  queue if running
+// A plan that's waiting to take this one's place, and what to call it.
+var offered: (Draft, Text)? = none
 
+fn switch_to(other: Draft, name: Str) { @offered = (other, name) }
+
+// The page asks this itself. Stet declines a question from the file button's handler, because it
+// takes that button to have moved on once the file is chosen.
+task replace_plan {
+  restart on @offered
+
+  (other, name) = copy (@offered else return)
   may_replace = workspace.is_untouched()
     or await dialog.confirm(
       "Replace this plan with {name}?",
@@ -19,10 +27,12 @@ action switch_to(other: Draft, name: Text) {
       accept: "Replace",
       is_destructive: true,
     )
-  if not may_replace { return }
+  if may_replace {
+    workspace.replace_draft(other)
+    toasts.show("Opened {name}. Undo brings back the plan that you had.")
+  }
 
-  workspace.replace_draft(other)
-  toasts.show("Opened {name}. Undo brings back the plan that you had.")
+  @offered = none
 }
 
 action open(file: File) {

@@ -80,6 +80,10 @@ test "opening a file in a second tab asks first, and declining keeps the plan in
   expect second.is_visible("Replace this plan with the file?")
   second.click("Cancel")
   expect first.value("Test title") == "Mine" and second.value("Test title") == "Mine"
+
+  open_text(second, json.encode(sample_with([:enter(:title, "A colleague's")])).bytes)
+  second.click("Replace")
+  expect first.value("Test title") == "A colleague's"
 }
 
 test "the sample or a blank plan is replaced without a question, until it's been changed" {
