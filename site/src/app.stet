@@ -89,7 +89,7 @@ view Editor() {
   <div class="editor" on.focusout={workspace.finish_typing()}>
     if workspace.was_unreadable {
       <p class="alert warning">
-        "The plan that this browser had kept couldn't be read, so this is the sample."
+        "The plan that this browser had kept couldn't be read, so this is a different one."
       </p>
     }
     <SiteFields/>

@@ -37,7 +37,7 @@ test "a saved file opens as it was, mistakes and all, and opening it can be undo
   tab.click("Replace")
   open_text(tab, saved.body)
   expect tab.value("Level for step 3.3") == "ten" and tab.value("Date") == "2027-01-15"
-  expect tab.stored(:local, "draft") == json.encode(sample_with([:step(3, :enter(:level, "ten"))]))
+  expect tab.stored(:unsent, "draft") == json.encode(sample_with([:step(3, :enter(:level, "ten"))]))
   tab.click("Undo")
   expect tab.value("Level for step 3.3") == "10"
 }

@@ -6,6 +6,6 @@ import ./fixtures { sample_with }
 // Opens the page on the sample for Friday 15 January 2027 in London, with these changes made to it.
 pub fn open_sample(changes: List<Change> = []) -> BrowserTab {
   tab = open_tab("/")
-  tab.store(:local, "draft", json.encode(sample_with(changes)))
+  tab.store(:unsent, "draft", json.encode(sample_with(changes)))
   tab
 }

@@ -16,11 +16,19 @@ var history = undo.History<Draft>.new()
 // Whether the last change was typed in the field that still has the focus.
 var is_typing = false
 
-live store = storage.slot("draft", sample_draft(), on.outside_change: forget_history())
+// The area `:unsent` outlasts a crash. Older versions of the page kept the plan in `:local`, so
+// that one is used until the first change.
+live older_store = storage.slot("draft", sample_draft())
+
+live store =
+  storage.slot("draft", @older_store.value, area: :unsent, on.outside_change: forget_history())
 
 pub live typed = @store.value
 pub live current = Plan(@typed)
-pub live was_unreadable = @store.is_unreadable
+
+pub live was_unreadable =
+  @store.is_unreadable or (@store.found is none and @older_store.is_unreadable)
+
 pub live can_undo = @history.can_undo()
 pub live can_redo = @history.can_redo()
 

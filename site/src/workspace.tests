@@ -57,12 +57,22 @@ test "typing is kept on the page when the browser can't save it" {
 }
 
 test "the page says so if the kept plan can't be read" {
-  tab = open_sample()
-  tab.store(:local, "draft", "damaged")
+  tab = open_tab("/")
+  tab.store(each(test_tabs.TabStorageArea.unsent, :local), "draft", "damaged")
   tab.reload()
   expect tab.is_visible(
-    "The plan that this browser had kept couldn't be read, so this is the sample."
+    "The plan that this browser had kept couldn't be read, so this is a different one."
   )
+}
+
+test "a plan that an older version of the page kept is carried on" {
+  tab = open_tab("/")
+  tab.store(:local, "draft", json.encode(sample_with([:enter(:title, "Mine")])))
+  tab.reload()
+  expect tab.value("Test title") == "Mine"
+  tab.click("Start 1 h later")
+  tab.reload()
+  expect tab.value("Test title") == "Mine" and tab.value("Time") == "20:00"
 }
 
 // Each control is given its own label as its text, so a mix-up shows. The spaces have to be kept.
@@ -98,7 +108,7 @@ test "every control keeps its typing in a place of its own, and shows it after a
   for text in texts { tab.type(text.trim(), text) }
   tab.reload()
   for text in texts { expect tab.value(text.trim()) == text }
-  expect tab.stored(:local, "draft") == json.encode(expected)
+  expect tab.stored(:unsent, "draft") == json.encode(expected)
 }
 
 test "the browser asks before typing that it couldn't save is left" {
