@@ -106,3 +106,10 @@ test "a step's gauge shows the charge that stays and the charge that moves" {
   expect tab.attribute(css(".kind-discharge_to .kept"), "style") == "width: 10%;"
   expect tab.attribute(css(".kind-discharge_to .moved"), "style") == "width: 90%;"
 }
+
+test "a step above the power limit is flagged, even below another flagged step" {
+  tab = open_sample(changes: [:step(3, :enter(:power, "40"))])
+  tab.type("Power limit in MW", "20")
+  expect tab.texts(css("#fitness")) == ["Unfit to issue. Fix: step 3.3, step 3.5."]
+  expect tab.attribute("Power for step 3.5", "aria-invalid") == "true"
+}
