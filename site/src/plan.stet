@@ -80,6 +80,13 @@ pub fn Plan.new(typed: Draft) -> Plan {
     }
   }
 
+  // A step only goes unflagged if there's some charge from which it could be done.
+  claim if result.timing is some(timing) {
+    every i, verdict in result.verdicts {
+      verdict is not :waiting or could_be_done(timing, steps[i])
+    }
+  }
+
   // A plan is never issued with a step that its schedule, and so its notice, leaves out. Nor is a
   // complete one held back.
   spec is_complete = result.timing is some(timing) and timing.schedule.legs.size == steps.size > 0
@@ -161,6 +168,13 @@ spec fn can_come_next(timing: Timing, step: Step) -> Bool {
   (site, now) = (timing.schedule.battery, timing.schedule.finish)
   action = reading.action_of(step, site, timing.clock, now.minute) else return false
   battery.is_possible(site, now.charge, action)
+}
+
+spec fn could_be_done(timing: Timing, step: Step) -> Bool {
+  (site, now) = (timing.schedule.battery, timing.schedule.finish)
+  action =
+    reading.action_of(step, site, timing.clock, now.minute) else return step.kind == :wait_until
+  any charge in 0..=site.full() { battery.is_possible(site, charge, action) }
 }
 
 // The problem really does stop this step from coming next.
