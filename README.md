@@ -24,7 +24,7 @@ The page opens on a sample test. Change it, or choose **New**.
 - **Losses.** Power is constant, and measured at the grid connection. The losses are a share of what's drawn while charging. Nothing is lost at rest or in a discharge, and there's no taper or auxiliary load.
 - **Rounding.** A step's duration is rounded up to a whole minute, so power may stop during its last one, as the notice says. Charge is carried exactly, and shown to 0.1% and 1 kWh. The notice's totals add up its rounded rows.
 - **Impossible steps** are those that aim for a level already reached or passed, exceed the power limit, overfill or overdrain the battery, take over a year, or wait for a time that the clocks skip.
-- **The steps after a flagged one get no times,** since nobody knows where they would begin. Their typing mistakes are still flagged.
+- **The steps after a flagged one get no times,** since nobody knows where they would begin. They're still flagged for a typing mistake, or if no starting charge would make them possible.
 - **A plan is also unfit to issue** with no steps, title, site name or grid operator, or with a field that can't be read. A field with only spaces, even zero-width ones, is blank. Decimals take a point. A comma is refused, since "1,250" could be two numbers.
 - **Clock changes.** Steps last real minutes, and times are shown in the site's zone. The document and the notice both warn of a change during the test. A start in a repeated hour is taken the first time, and a slip goes by the clock's face. The zones' rules are built in, so rebuild the page with newer ones if a country changes its own.
 
@@ -37,7 +37,7 @@ The page opens on a sample test. Change it, or choose **New**.
 | A step does what it says | It lasts its time, or ends in the minute that it reaches its level. The meter sees its power in every minute but perhaps the last, and only the charging losses go astray. The charge stays between empty and full, and the power within the limit (battery.stet) | The procedure's sentences and the chart |
 | The notice agrees with the steps | It has one row for each timed step that uses the grid, in order, with that step's number, times, direction and power, and its energy to the nearest kWh. It has no others. Each direction's total is the sum of its rows, and its peak is their highest power. If a step isn't timed, it says that it's incomplete and has no totals (notice.stet, notice_wording.stet) | Writing out a time, a power, an energy or a step's number. Which column shows what, the warning of a clock change, and the contact details |
 | The copied notice is the one on the page | Below its heading it has the same opening, a sentence with each row's figures, and the same closing (notice_wording.stet). The page copies nothing but a fit plan's notice (app.stet) | The heading, and that the button uses the plan that's on the screen |
-| An impossible step is flagged where it stands | Once the site's figures and the start can be read, steps are timed up to the first that can't be done, and that one is flagged for a true reason. A later step is flagged just when a field that it uses can't be read (plan.stet) | The sentence for each reason, and that a wait is refused only for a time that the clocks skip |
+| An impossible step is flagged where it stands | Once the site's figures and the start can be read, steps are timed up to the first that can't be done, and that one is flagged for a true reason. A later step is flagged just when a field that it uses can't be read, or it couldn't be done from any charge (plan.stet) | The sentence for each reason, and that a wait is refused only for a time that the clocks skip |
 | Typing is preserved | Entering text puts exactly that text in its field. That, a move, an added step, a removal and a change of kind leave all other typing as it was, and the other steps in order. A duplicate has every field of its original. A slip changes only the start's date and time, and nothing if they're half typed (draft.stet). Renumbering an opened file's steps changes no typing (plan_file.stet) | That each control makes the right change and shows the right field. How far a slip moves. Undo, a reload, and writing and reading a file |
 | The preview is unfit to issue until it's fixed | A plan is fit just when it has steps, all are timed, and it has a title, a site name and an operator. A field is listed as faulty just when it's needed and is blank, can't be read, or is a skipped start (plan.stet, reading.stet) | The stamps, on the screen and in print. The disabled buttons, and that Print plan prints |
 

@@ -29,12 +29,15 @@ pub fn for_field(field: Field, typed: Draft) -> Text {
   }
 }
 
-// `timing` ends where the flagged step would begin.
+// `timing` ends where the first flagged step would begin.
 pub fn for_step(problem: Problem, step: Step, timing: Timing?) -> Text {
   match problem {
     :unreadable(fields) => fields.map(for_step_field).join(" ")
     :skipped_time => "The clocks go forward over that time. Choose another."
-    :impossible(obstacle) => {
+    :never_possible(:level_passed) => "No step can charge to empty, or discharge to full."
+    :never_possible(:out_of_room(minutes)) =>
+      "The whole battery is only enough for {minutes} min at this power."
+    :impossible(obstacle) | :never_possible(obstacle) => {
       so_far = timing else panic("a step is only tried once the site has been read")
       for_obstacle(obstacle, step.kind is :charge_to | :charge_for, so_far.schedule)
     }
@@ -75,8 +78,11 @@ fn for_obstacle(obstacle: Obstacle, is_charging: Bool, so_far: Schedule) -> Text
 pub fn fields_to_mend(problem: Problem, step: Step) -> List<StepField> {
   match problem {
     :unreadable(fields) => fields
-    :impossible(:over_power_limit | :too_slow) => [:power]
-    :impossible(:level_passed | :out_of_room(_)) | :skipped_time => [step.kind.amount]
+    :skipped_time => [step.kind.amount]
+    :impossible(obstacle) | :never_possible(obstacle) => match obstacle {
+      :over_power_limit | :too_slow => [:power]
+      :level_passed | :out_of_room(_) => [step.kind.amount]
+    }
   }
 }
 

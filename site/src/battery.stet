@@ -180,6 +180,22 @@ pub fn Battery.perform(self, action: Action, start: Point) -> Leg fails Obstacle
   }
 }
 
+// The charge from which an action is easiest. If it can't be done from there, it never can.
+pub fn Battery.best_charge_for(self, action: Action) -> Int {
+  claim 0 <= result <= @full()
+  claim every charge in 0..=@full() {
+    if is_possible(self, charge, action) { is_possible(self, result, action) }
+  }
+
+  :run(flow, goal) = action else return 0
+  match (flow.direction, goal) {
+    (:charge, :minutes(_)) => 0
+    (:discharge, :minutes(_)) => @full()
+    (:charge, :level(level)) => max(0, @charge_at(level) - 1)
+    (:discharge, :level(level)) => min(@full(), @charge_at(level) + 1)
+  }
+}
+
 fn Battery.run_to(self, level: Level, flow: Flow, start: Point) -> Point {
   target = @charge_at(level)
   distance = flow.direction.distance(start.charge, target)

@@ -1,11 +1,15 @@
 // Works a draft out into a plan: a verdict on each step, and whether the whole is fit to issue.
-import ./battery { Leg, Obstacle }
+import ./battery { Leg, Obstacle, Point }
 import ./draft { Draft, Field, Step, StepField }
 import ./reading
 import ./schedule { Schedule }
 import ./site_clock { SiteClock }
 
-pub type Problem = unreadable(List<StepField>) | skipped_time | impossible(Obstacle)
+pub type Problem =
+  | unreadable(List<StepField>)
+  | skipped_time
+  | impossible(Obstacle)
+  | never_possible(Obstacle)  // The step's starting charge isn't known, but none would do.
 
 // Once one step is flagged, nobody knows when or at what charge the next would begin. So the steps
 // after it are `waiting`, and aren't given times or blamed for a charge that's only a guess.
@@ -72,6 +76,8 @@ pub fn Plan.new(typed: Draft) -> Plan {
     match verdict {
       :flagged(:unreadable(fields)) =>
         not fields.is_empty() and fields == reading.faulty_step_fields(steps[i])
+      :flagged(:never_possible(obstacle)) =>
+        result.timing is some(timing) and is_always_in_way(obstacle, timing, steps[i])
       :flagged(problem) => result.timing is some(timing)
         and i == timing.schedule.legs.size
         and is_reason(problem, timing, steps[i])
@@ -108,17 +114,35 @@ pub fn Plan.new(typed: Draft) -> Plan {
 
   verdicts = List.filled_by(typed.steps.size, i => {
     if i < legs.size { return Verdict.timed(legs[i]) }
-    untimed(typed.steps[i], if i == legs.size { stopped_by } else { none })
+    untimed(typed.steps[i], timing, if i == legs.size { stopped_by } else { none })
   })
 
   Plan { faulty_fields: reading.faulty_fields(typed), timing, verdicts }
 }
 
-// A typing mistake is flagged wherever it is, since it doesn't depend on the steps before it.
-fn untimed(step: Step, problem: Problem?) -> Verdict {
+// A problem that doesn't depend on the steps before it is flagged wherever it is.
+fn untimed(step: Step, timing: Timing?, problem: Problem?) -> Verdict {
   faulty = reading.faulty_step_fields(step)
   if not faulty.is_empty() { return :flagged(:unreadable(faulty)) }
-  if problem is some(found) { :flagged(found) } else { :waiting }
+  if problem is some(found) { return :flagged(found) }
+  if timing is some(known) and known.obstacle_at_any_charge(step) is some(obstacle) {
+    return :flagged(:never_possible(obstacle))
+  }
+
+  :waiting
+}
+
+fn Timing.obstacle_at_any_charge(self, step: Step) -> Obstacle? {
+  claim if result is some(obstacle) { is_always_in_way(obstacle, self, step) }
+  claim if result is none and reading.faulty_step_fields(step).is_empty() {
+    could_be_done(self, step)
+  }
+
+  (site, now) = (@schedule.battery, @schedule.finish)
+  action = try reading.action_of(step, site, @clock, now.minute)
+  best_start = Point { ..now, charge: site.best_charge_for(action) }
+  _ = site.perform(action, best_start) catch obstacle { return obstacle }
+  none
 }
 
 fn Timing.at_start(typed: Draft) -> Timing? {
@@ -177,6 +201,13 @@ spec fn could_be_done(timing: Timing, step: Step) -> Bool {
   any charge in 0..=site.full() { battery.is_possible(site, charge, action) }
 }
 
+spec fn is_always_in_way(obstacle: Obstacle, timing: Timing, step: Step) -> Bool {
+  (site, now) = (timing.schedule.battery, timing.schedule.finish)
+  action = reading.action_of(step, site, timing.clock, now.minute) else return false
+  not could_be_done(timing, step)
+    and battery.stands_in_way(obstacle, site, site.best_charge_for(action), action)
+}
+
 // The problem really does stop this step from coming next.
 spec fn is_reason(problem: Problem, timing: Timing, step: Step) -> Bool {
   (site, now) = (timing.schedule.battery, timing.schedule.finish)
@@ -187,5 +218,6 @@ spec fn is_reason(problem: Problem, timing: Timing, step: Step) -> Bool {
     :skipped_time => step.kind == :wait_until and faulty.is_empty() and action is none
     :impossible(obstacle) =>
       action is some(asked) and battery.stands_in_way(obstacle, site, now.charge, asked)
+    :never_possible(_) => false
   }
 }

@@ -113,3 +113,19 @@ test "a step above the power limit is flagged, even below another flagged step" 
   expect tab.texts(css("#fitness")) == ["Unfit to issue. Fix: step 3.3, step 3.5."]
   expect tab.attribute("Power for step 3.5", "aria-invalid") == "true"
 }
+
+test "a later step is flagged just when no starting charge would allow it" {
+  tab = open_sample(changes: [
+    :step(1, :enter(:level, "30")),
+    :step(3, :enter(:level, "100")),
+    :step(4, :set_kind(:discharge_for)),
+    :step(4, :enter(:minutes, "121")),
+  ])
+  expect tab.texts(role(:alert))[1..] == [
+    "No step can charge to empty, or discharge to full.",
+    "The whole battery is only enough for 120 min at this power.",
+  ]
+  tab.type("Level for step 3.3", "99.9")
+  tab.type("Minutes for step 3.4", "120")
+  expect tab.texts(css("#fitness")) == ["Unfit to issue. Fix: step 3.1."]
+}
