@@ -129,3 +129,9 @@ test "a later step is flagged just when no starting charge would allow it" {
   tab.type("Minutes for step 3.4", "120")
   expect tab.texts(css("#fitness")) == ["Unfit to issue. Fix: step 3.1."]
 }
+
+test "a power that's refused for its decimals says so" {
+  tab = open_sample()
+  tab.type("Power for step 3.5", "16.6667")
+  expect tab.has_text(role(:alert), "up to three decimals")
+}
