@@ -1,0 +1,24 @@
+import ./fixtures { sample_with }
+
+// What's said when this is typed in each of the fields that take decimals.
+fn advice_for(text: Str) -> List<Text> {
+  of_site = [Field.capacity, :power_limit, :losses, :start_level].map(
+    field => for_field(field, sample_with([:enter(field, text)]))
+  )
+  of_site + [StepField.level, :power].map(field => {
+    typed = sample_with([:step(1, :enter(field, text))])
+    current = Plan(typed)
+    :flagged(problem) = current.verdicts[0] else panic("the step wasn't flagged")
+    for_step(problem, typed.steps[0], current.timing)
+  })
+}
+
+test "a figure that's in range is told what else is wrong with it" {
+  (text, reason) = each(("16.6667", "decimal"), ("12,5", "comma"))
+  expect advice_for(text).filter(sentence => not sentence.contains(reason)).is_empty()
+}
+
+// A date field that shows 31 February gives the page no text.
+test "a date that's in range is told that it has to exist" {
+  expect for_field(:start_date, sample_with([:enter(:start_date, "")])).contains("exists")
+}
