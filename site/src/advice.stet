@@ -12,6 +12,16 @@ const max_mw = battery.max_kilowatts / 1000
 const max_mwh = battery.max_kilowatt_hours / 1000
 
 pub fn for_field(field: Field, typed: Draft) -> Text {
+  is_figure = field is :capacity | :power_limit | :losses | :start_level
+  rule = rule_for_field(field, typed)
+  if is_figure { with_comma_hint(rule, typed.text_of(field)) } else { rule }
+}
+
+fn with_comma_hint(rule: Str, text: Str) -> Text {
+  if text.has(',') { "{rule} Use a point for decimals, and no commas." } else { rule }
+}
+
+fn rule_for_field(field: Field, typed: Draft) -> Text {
   match field {
     :site_name => "Name the site."
     :title => "Give the test a title."
@@ -20,7 +30,8 @@ pub fn for_field(field: Field, typed: Draft) -> Text {
     :power_limit => "Enter a power limit from 0.001 to {max_mw} MW, with up to three decimals."
     :losses => "Enter charging losses from 0 to 99.9%, with up to one decimal."
     :start_level => "Enter a starting charge from 0 to 100%, with up to one decimal."
-    :start_date => "Enter a start date in the years {entry.first_year} to {entry.last_year}."
+    :start_date =>
+      "Enter a start date that exists, in the years {entry.first_year} to {entry.last_year}."
     :start_time if reading.is_start_skipped(typed) =>
       "The clocks go forward over that start time. Choose another."
     :start_time => "Enter a 24-hour start time, such as 19:30."
@@ -32,7 +43,7 @@ pub fn for_field(field: Field, typed: Draft) -> Text {
 // `timing` ends where the first flagged step would begin.
 pub fn for_step(problem: Problem, step: Step, timing: Timing?) -> Text {
   match problem {
-    :unreadable(fields) => fields.map(for_step_field).join(" ")
+    :unreadable(fields) => fields.map(field => for_step_field(field, step)).join(" ")
     :skipped_time => "The clocks go forward over that time. Choose another."
     :never_possible(:level_passed) => "No step can charge to empty, or discharge to full."
     :never_possible(:out_of_room(minutes)) =>
@@ -44,12 +55,15 @@ pub fn for_step(problem: Problem, step: Step, timing: Timing?) -> Text {
   }
 }
 
-fn for_step_field(field: StepField) -> Text {
+fn for_step_field(field: StepField, step: Step) -> Text {
   match field {
-    :level => "Enter a level from 0 to 100%, with up to one decimal."
+    :level => with_comma_hint("Enter a level from 0 to 100%, with up to one decimal.", step.level)
     :minutes => "Enter a whole number of minutes, from 1 to {battery.max_minutes}."
     :until => "Enter a 24-hour time, such as 06:00."
-    :power => "Enter a power from 0.001 MW to the site's limit, or leave it blank for full power."
+    :power => with_comma_hint(
+      "Enter a power from 0.001 MW to the site's limit, with up to three decimals, or leave it blank for full power.",
+      step.power,
+    )
     :note => panic("a note is never at fault")
   }
 }

@@ -16,8 +16,9 @@ test "a mistake is flagged and kept as it was typed, even after a reload" {
   tab.reload()
   expect tab.value("Capacity in MWh") == "1,00"
   expect tab.attribute("Capacity in MWh", "aria-invalid") == "true"
-  expect tab.texts(role(:alert))
-    == ["Enter a capacity from 0.001 to 100000 MWh, with up to three decimals."]
+  expect tab.texts(role(:alert)) == [
+    "Enter a capacity from 0.001 to 100000 MWh, with up to three decimals. Use a point for decimals, and no commas.",
+  ]
   tab.type("Capacity in MWh", "100")
   expect tab.count(role(:alert)) == 0
 }
