@@ -38,3 +38,13 @@ test "a chart that has no length is still drawn, and says where it stops" {
   ])
   expect tab.has_text(css("figcaption"), "It stops at the first flagged step.")
 }
+
+test "a minute's pulse in a long test still has a bar" {
+  tab = open_sample(changes: [
+    :step(2, :enter(:minutes, "4320")),
+    :step(3, :set_kind(:discharge_for)),
+    :step(3, :enter(:minutes, "1")),
+    :step(5, :remove),
+  ])
+  expect bar(tab, ".kind-discharge")[1] == "0.3%"
+}
