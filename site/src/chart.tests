@@ -48,3 +48,15 @@ test "a minute's pulse in a long test still has a bar" {
   ])
   expect bar(tab, ".kind-discharge")[1] == "0.3%"
 }
+
+test "every period has a bar that can be seen, however short or weak it is" {
+  tab = open_sample(changes: [
+    :step(2, :enter(:minutes, each("1", "525600"))),
+    :step(3, :set_kind(:discharge_for)),
+    :step(3, :enter(:minutes, each("1", "120"))),
+    :step(3, :enter(:power, each("0.001", "50"))),
+    :step(5, :remove),
+  ])
+  [_, some(width), _, some(height)] = bar(tab, ".kind-discharge") else panic("a bar has a size")
+  expect (width.replace("%", "").to_float() else 0.0) >= 0.3 and height != "0"
+}
