@@ -14,6 +14,9 @@ const axis = power_zero + power_height
 // A narrower step, in thousandths of the width, has no room for its number.
 const least_labeled_width = 60
 
+// A shorter step's bar is drawn this wide, so that it can be seen.
+const least_bar_width = 3
+
 pub view Chart(current: Plan, attended: Size?) {
   timing = current.timing else return
 
@@ -73,7 +76,8 @@ view StepBand(band: Band, position: Int, is_attended: Bool) {
     </svg>
     if band.direction is some(direction) {
       top = if direction == :charge { power_zero } else { power_zero - height }
-      <rect x={percent(left)} width={percent(right - left)} y={top} height={height}/>
+      width = max(right - left, least_bar_width)
+      <rect x={percent(left)} width={percent(width)} y={top} height={height}/>
     }
     if right - left >= least_labeled_width {
       <text class="band-number" x={percent((left + right) / 2)} y={charge_top - 8}>
