@@ -117,3 +117,12 @@ test "the whole document is printed, and nothing else, even from a phone's edito
   sheets = tab.bounding_box(css(".paper"))
   for box in tab.bounding_boxes(css("body :has(.paper)")) { expect box.height >= sheets.height }
 }
+
+test "a unit that was typed isn't quoted twice" {
+  tab = open_sample(changes: [
+    :step(2, :enter(:minutes, "60 min")),
+    :step(5, :enter(:power, "25MW")),
+  ])
+  expect tab.texts(css("#clause-2 b, #clause-5 b"))
+    == ["Rest for 60 min.", "Charge to 50% at 25MW."]
+}
