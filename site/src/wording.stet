@@ -73,14 +73,18 @@ pub fn instruction(step: Step, leg: Leg, timing: Timing) -> Text {
 
 // A step that hasn't been worked out is quoted as it was typed.
 pub fn instruction_as_typed(step: Step) -> Text {
-  amount = or_gap(step.text_of(step.kind.amount), "blank")
   unit = match step.kind.amount {
-    :level if not amount.ends_with("%") => "%"
+    :level => "%"
     :minutes => " min"
     else => ""
   }
 
+  amount = with_unit(or_gap(step.text_of(step.kind.amount), "blank"), unit)
   names_power = step.kind.uses_power and not step.power.is_blank()
-  power = if names_power { " at {step.power.trim()} MW" } else { "" }
-  "{step.kind.label} {amount}{unit}{power}."
+  power = if names_power { " at {with_unit(step.power.trim(), " MW")}" } else { "" }
+  "{step.kind.label} {amount}{power}."
+}
+
+fn with_unit(typed: Str, unit: Str) -> Text {
+  if typed.ends_with(unit.trim()) { typed } else { "{typed}{unit}" }
 }
