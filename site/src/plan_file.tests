@@ -5,3 +5,4 @@ test "any draft reads back from its file as it was typed" (typed: Draft) {
 }
 
 expect name(Draft { reference: " ", steps: [] }) == "battery-test-plan.json"
+expect name(Draft { reference: "\u{200B}", steps: [] }) == "battery-test-plan.json"
