@@ -4,7 +4,7 @@ import ./draft { Draft, Step }
 
 pub fn name(typed: Draft) -> Text {
   reference = typed.reference.trim()
-  if reference.is_empty() { "battery-test-plan.json" } else { "{reference}.json" }
+  if reference.is_blank() { "battery-test-plan.json" } else { "{reference}.json" }
 }
 
 pub fn encode(typed: Draft) -> Text { json.encode(typed) }
