@@ -126,3 +126,13 @@ test "a unit that was typed isn't quoted twice" {
   expect tab.texts(css("#clause-2 b, #clause-5 b"))
     == ["Rest for 60 min.", "Charge to 50% at 25MW."]
 }
+
+test "there's no warning when a zone only renames its time" {
+  tab = open_sample(changes: [
+    :enter(:zone, "America/Vancouver"),
+    :enter(:start_date, "2026-10-31"),
+    :enter(:start_time, "23:00"),
+  ])
+  expect tab.texts(css("#basis p"))[3]
+    == "Times are by the site's 24-hour clock (America/Vancouver, UTC-07:00)."
+}
