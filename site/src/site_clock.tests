@@ -72,3 +72,13 @@ test "times, starts and waits match a clock that's watched a minute at a time" (
   both: List<Int> = if night == :new_year { [] } else { [model.from, model.until] }
   expect clock.changes(model.from - 1, model.until) == both
 }
+
+test "in every zone, each change that's reported moves the clock" {
+  set_time_limit(120s)
+  for name in tzdata.names() {
+    clock = SiteClock.named(name) else panic("each name is a zone's")
+    for minute in clock.changes(utc("2020-01-01T00:00"), utc("2040-01-01T00:00")) {
+      expect clock.offset(minute) != clock.offset(minute - 1)
+    }
+  }
+}
