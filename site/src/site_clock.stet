@@ -49,7 +49,10 @@ pub fn SiteClock.minutes_until(self, wanted: TimeOfDay, now: Int) -> Int? {
 pub fn SiteClock.changes(self, from: Int, until: Int) -> List<Int> {
   var found = List<Int>(), last = to_moment(from)
   while @rules.next_change(last) is some(change) and to_minute(change) <= until {
-    found.push(to_minute(change))
+    minute = to_minute(change)
+
+    // A zone's rules also list the times when only its abbreviation changes.
+    if @offset(minute) != @offset(minute - 1) { found.push(minute) }
     last = change
   }
 
