@@ -18,6 +18,13 @@ test "the chart draws each step's charge and power to scale" {
   expect bar(tab, "g:last-of-type") == ["72.5%", "27.5%", "178", "13"]
 }
 
+test "the scales are labeled where the lines and bars reach" {
+  tab = open_sample()
+  for (label, y) in [("100%", "24"), ("0%", "134"), ("Deliver", "156"), ("Draw", "208")] {
+    expect tab.attribute(css(".scale", text: label), "y") == y
+  }
+}
+
 test "the axis marks round times, and names the day at midnight" {
   tab = open_sample(changes: [:slip(15)])
   expect tab.texts(css(".tick")).join(" ") == "20:00 15 Jan 21:00 22:00 23:00 00:00 16 Jan 01:00"

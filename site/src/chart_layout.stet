@@ -34,7 +34,11 @@ pub fn bands(timetable: Schedule) -> List<Band> {
     start_level: leg.start.charge * 1000 / site.full(),
     finish_level: leg.finish.charge * 1000 / site.full(),
     direction: if leg.action is :run(flow, _) { flow.direction } else { none },
-    power: if leg.action is :run(flow, _) { (flow.power * 1000).ceil_div(site.power_limit) } else { 0 },
+    power: if leg.action is :run(flow, _) {
+      (flow.power * 1000).ceil_div(site.power_limit)
+    } else {
+      0
+    },
   })
 }
 

@@ -11,6 +11,8 @@ fn rows(tab: BrowserTab) -> List<Text> {
 
 test "the notice lists each period of power, with totals that its rows add up to" {
   tab = open_sample()
+  expect tab.texts(css("#notice thead th"))
+    == ["Step", "Site will", "From", "Until", "Power", "Energy"]
   expect rows(tab) == [
     "3.1 | Draw | 19:00 GMT Fri 15 Jan 2027 | 20:19 GMT Fri 15 Jan 2027 | 50 MW | 65.217 MWh",
     "3.3 | Deliver | 21:19 GMT Fri 15 Jan 2027 | 23:07 GMT Fri 15 Jan 2027 | 50 MW | 90 MWh",

@@ -16,8 +16,17 @@ test "the document words each step, with its start, finish and expected charge" 
   ]
   expect tab.texts(css("#clause-2 p")) == ["Rest for 1 h. Log cell voltages and temperatures."]
   tab.type("Capacity in MWh", "92")
+  expect tab.texts(css("#clause-5 dt")) == ["Start", "Finish", "Duration", "Expected charge"]
   expect tab.texts(css("#clause-5 dd"))
     == ["23:22 GMT Fri 15 Jan 2027", "00:58 GMT Sat 16 Jan 2027", "1 h 36 min", "50% 46 MWh"]
+}
+
+test "the document names the site, the author and the operator, each in its place" {
+  tab = open_sample()
+  expect tab.texts(css(".paper > header .facts > div"))
+    == ["Site Harrow Fen Storage", "Reference HF-COM-014", "Prepared by Maya Okafor"]
+  expect tab.texts(css("#summary p"))[0]
+    .contains("the battery at Harrow Fen Storage, and gives Eastern Grid Control notice")
 }
 
 test "the summary and the basis follow the fields" {

@@ -34,6 +34,12 @@ test "slipping carries the date past midnight and back" {
   expect tab.is_disabled("Start 1 h later")
 }
 
+test "each slip button shows which way it goes" {
+  tab = open_sample()
+  expect tab.texts("Start 1 h later") == ["+1 h"]
+  expect tab.texts("Start 15 min earlier") == ["−15 min"]
+}
+
 test "a start that the clocks skip is explained" {
   tab = open_sample()
   tab.type("Date", "2027-03-28")

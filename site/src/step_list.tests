@@ -13,6 +13,11 @@ test "each step shows its times and levels, with the day once that has changed" 
     == ["40% → 100%", "100% → 100%", "100% → 10%", "10% → 10%", "10% → 50%"]
 }
 
+test "each of a step's figures is shown with its unit" {
+  tab = open_sample()
+  expect tab.texts(css(".instruction .input > span")).join(" ") == "% MW min % MW min % MW"
+}
+
 test "an impossible step is flagged where it stands, and keeps what was typed" {
   tab = open_sample()
   tab.type("Level for step 3.1", "30.0")
