@@ -5,9 +5,19 @@ An editor for a battery site's test procedure. Enter the site's figures and arra
 It's written in Stet, whose pages are experimental, and has only been tried in Chromium.
 
     stet run --watch    # serves the page (needs Node 22.15 or later)
-    stet test
+    stet test --scripts # the scripts need Python 3 and Chromium
     stet prove
     stet release        # writes the site to site/dist
+
+## Questions for the owner
+
+The spec doesn't settle these. The first three can put a time that wasn't meant in a notice that's fit to issue, so they need answers before a release.
+
+1. **Should a missed "Wait until" be flagged?** It runs to the next day. If the sample's second step waits until 21:00, an hour's slip turns a 6-hour test into a 29-hour one. The alternative is to flag a wait of over, say, 12 hours, unless the step says "next day".
+2. **Should a slip count real minutes when the clocks change?** It goes by the clock's face, so "+1 h" from 01:30 BST on 31 October 2027 gives 02:30 GMT, two hours later. The alternative needs a way to start in the second half of a repeated hour.
+3. **Should a start in the past be unfit to issue?** It's fit, so an old plan can be printed again, but a reused file's date or a mistyped year passes too. The alternative is a warning.
+4. **Should the browser keep more than one plan?** Once a replacement has been agreed to, only Undo or a saved file has the earlier one. The alternative is a list of plans.
+5. **Should figures take a decimal comma, or refuse an exponent?** "12,5" is refused, though some phones' number pads may have no point. "1e3" is read as 1000.
 
 ## Using it
 
@@ -16,7 +26,7 @@ The page opens on a sample test. Change it, or choose **New**.
 - A step charges or discharges to a level or for a time, rests, or waits until a time of day. Leave its power blank to use the site's limit. Drag its handle to move it, or use Space and the arrows.
 - **Slip by** moves the start, and every time follows. A "Wait until" step absorbs the slip, or runs to the next day if its time has passed.
 - **Time zone** searches as you type. Enter takes a zone's whole name or its city. Anything less has to be picked from the list. Zones such as Etc/GMT+1, which is an hour *behind* GMT, are only found by their whole names.
-- **Print plan** puts the notice on a sheet of its own, and **Copy notice** gives it as text for an email. Both wait until the plan is fit to issue. The browser's own Print still works before then, with "Unfit to issue" stamped on the plan and on the notice, and at the top of every sheet.
+- **Print plan** puts the notice on a sheet of its own, and **Copy notice** gives it as text for an email. Both wait until the plan is fit to issue. The browser's own Print still works before then, with "Unfit to issue" stamped on the plan and on the notice, and in the top margin of every sheet if the browser prints there, as Chromium does.
 - The browser keeps one plan, as you type, even through a crash. If it can't, the page says so, and asks before you leave. **Save file** (Ctrl+S) and **Open** are for others. New and Open ask before they replace a plan that's been worked on. Outside a field, Ctrl+Z and Ctrl+Shift+Z undo and redo, as far back as the last reload or another tab's change.
 
 ## Choices that the brief left open
@@ -26,6 +36,7 @@ The page opens on a sample test. Change it, or choose **New**.
 - **Impossible steps** are those that aim for a level already reached or passed, exceed the power limit, overfill or overdrain the battery, take over a year, or wait for a time that the clocks skip.
 - **The steps after a flagged one get no times,** since nobody knows where they would begin. They're still flagged for a typing mistake, or if no starting charge would make them possible.
 - **A plan is also unfit to issue** with no steps, title, site name or grid operator, or with a field that can't be read. A field with only spaces, even zero-width ones, is blank. Decimals take a point. A comma is refused, since "1,250" could be two numbers.
+- **A date that's half typed or doesn't exist** is blank after a reload, since the browser's date field doesn't pass it on.
 - **Clock changes.** Steps last real minutes, and times are shown in the site's zone. The document and the notice both warn of a change during the test. A start in a repeated hour is taken the first time, and a slip goes by the clock's face. The zones' rules are built in, so rebuild the page with newer ones if a country changes its own.
 
 ## The rules, and how they're checked
@@ -39,11 +50,12 @@ The page opens on a sample test. Change it, or choose **New**.
 | The copied notice is the one on the page | Below its heading it has the same opening, a sentence with each row's figures, and the same closing (notice_wording.stet). The page copies nothing but a fit plan's notice (app.stet) | The heading, and that the button uses the plan that's on the screen |
 | An impossible step is flagged where it stands | Once the site's figures and the start can be read, steps are timed up to the first that can't be done, and that one is flagged for a true reason. A later step is flagged just when a field that it uses can't be read, or it couldn't be done from any charge (plan.stet) | The sentence for each reason, and that a wait is refused only for a time that the clocks skip |
 | Typing is preserved | Entering text puts exactly that text in its field. That, a move, an added step, a removal and a change of kind leave all other typing as it was, and the other steps in order. A duplicate has every field of its original. A slip changes only the start's date and time, and nothing if they're half typed (draft.stet). Renumbering an opened file's steps changes no typing (plan_file.stet) | That each control makes the right change and shows the right field. How far a slip moves. Undo, a reload, and writing and reading a file |
+| A plan isn't replaced without a question | New and Open only replace it after a yes, or after finding it to be the untouched sample or blank plan (app.stet) | Finding that it's untouched, and what the question says. Keeping the plan through a crash, and asking before an unsaved one is left |
 | The preview is unfit to issue until it's fixed | A plan is fit just when it has steps, all are timed, and it has a title, a site name and an operator. A field is listed as faulty just when it's needed and is blank, can't be read, or is a skipped start (plan.stet, reading.stet) | The stamps, on the screen and in print. The disabled buttons, and that Print plan prints |
 
-**Where the proofs stop.** Nothing that's drawn is proved. The claims are about calls that return, and none rules out a panic: the sums and indexes that the compiler can't prove safe are checked as the page runs. The claim about copying rests on Stet's experimental model of a page.
+**Where the proofs stop.** Nothing that's drawn is proved. The claims are about calls that return, and none rules out a panic: the sums and indexes that the compiler can't prove safe are checked as the page runs. The claims about copying and replacing rest on Stet's experimental model of a page.
 
-**The tests.** Page tests read back the steps, the document, the chart and the notice. Generated plans are compared, from typed text to copied notice, with a battery that's run a minute at a time (reading.tests). They use decimals, sites from 1 kW to 10 GW, losses up to 50%, and eight nights in five zones, with clocks that go forward and back. In Chromium, the print styles are checked to lay out the whole document, its stamps, and nothing else. Colors and the breaks between sheets have only been checked by eye, so no test would notice a stamp in white or transparent ink.
+**The tests.** Page tests read back the steps, the document, the chart and the notice. Generated plans are compared, from typed text to copied notice, with a battery that's run a minute at a time (reading.tests). They use decimals, sites from 1 kW to 10 GW, losses up to 50%, and eight nights in five zones, with clocks that go forward and back. In Chromium, the print styles are checked to lay out the whole document, its stamps, and nothing else. test/printing.py prints PDFs on A4, and checks that the warnings are in ink that can be read, that the notice begins a sheet, and that no step or period is split. It wouldn't notice text that something else covers. test/crash.py kills the browser after some typing.
 
 ## The code
 
