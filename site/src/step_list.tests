@@ -140,3 +140,23 @@ test "a power that's refused for its decimals says so" {
   tab.type("Power for step 3.5", "16.6667")
   expect tab.has_text(role(:alert), "up to three decimals")
 }
+
+test "a slip past a wait is flagged, until it's slipped back" {
+  tab = open_sample()
+  tab.type("Kind of step 3.2", "Wait until")
+  tab.type("Time for step 3.2", "21:00")
+  expect tab.texts(css(".step .duration"))[1] == "41 min"
+  expect tab.texts(css("#fitness")) == ["Fit to issue."]
+
+  tab.click("Start 1 h later")
+  expect tab.texts(css("#fitness")) == ["Unfit to issue. Fix: step 3.2."]
+  expect tab.texts(role(:alert)) == [
+    "This step would begin at 21:19 GMT on Fri 15 Jan 2027, and wait 23 h 41 min. Change its time or the start so that it waits no more than 12 h, or tick “Allow a long wait”.",
+  ]
+  expect tab.value("Time for step 3.2") == "21:00"
+  expect tab.attribute("Time for step 3.2", "aria-invalid") == "true"
+  expect tab.texts(css(".step .times")) == ["20:00 → 21:19"]
+
+  tab.click("Start 1 h earlier")
+  expect tab.texts(css("#fitness")) == ["Fit to issue."]
+}
