@@ -42,6 +42,7 @@ pub data Step {
   until: Text = "",
   power: Text = "",
   note: Text = "",
+  allows_long_wait: Bool = false,
 }
 
 pub data Draft {
@@ -106,6 +107,7 @@ pub type Change =
 pub type StepChange =
   | enter(StepField, Text)
   | set_kind(Kind)
+  | allow_long_wait(Bool)
   | add_after(Kind)
   | duplicate
   | move(to: Size)
@@ -131,11 +133,15 @@ spec fn is_only_change(change: StepChange, position: Int, was: [Step], now: [Ste
   match change {
     :enter(entered, text) => has_gained(step.kind, position, others, now)
       and now[position].id == step.id
+      and now[position].allows_long_wait == step.allows_long_wait
       and every field: StepField {
         now[position].text_of(field) == if field == entered { text } else { step.text_of(field) }
       }
     :set_kind(kind) => now == was.with_item_at(position, Step { ..step, kind })
-    :add_after(kind) => has_gained(kind, position + 1, was, now)
+    :allow_long_wait(allows_long_wait) =>
+      now == was.with_item_at(position, Step { ..step, allows_long_wait })
+    :add_after(kind) =>
+      has_gained(kind, position + 1, was, now) and not now[position + 1].allows_long_wait
     :duplicate => has_gained(step.kind, position + 1, was, now)
       and Step { ..now[position + 1], id: step.id } == step
     :move(to) => {
@@ -164,6 +170,7 @@ pub fn Draft.apply(edit self, change: Change) {
   claim match change {
     :enter(_, _) | :slip(_) => @steps == old @steps
     :add(kind) => has_gained(kind, old @steps.size, old @steps, @steps)
+      and not @steps[@steps.size - 1].allows_long_wait
     :step(id, step_change) => match (old @steps).find_where(step => step.id == id) {
       some(position) => is_only_change(step_change, position, old @steps, @steps)
       none => @steps == old @steps
@@ -195,6 +202,7 @@ fn Draft.change_step(edit self, position: Size, change: StepChange) {
   match change {
     :enter(field, text) => @steps[position].text_of(field) = text
     :set_kind(kind) => @steps[position].kind = kind
+    :allow_long_wait(is_allowed) => @steps[position].allows_long_wait = is_allowed
     :add_after(kind) => @steps.insert(position + 1, @new_step(kind))
     :duplicate => @steps.insert(position + 1, Step { ..@steps[position], id: @next_id() })
     :move(to) => {

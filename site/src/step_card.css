@@ -20,7 +20,8 @@
 .instruction { flex-wrap: wrap }
 .instruction select { width: 9.25rem; font-weight: 600 }
 .instruction .input { width: 6.5rem }
-input { width: 100%; min-width: 0 }
+.input input { width: 100%; min-width: 0 }
+.long-wait { font-size: 0.8125rem }
 
 .outcome, .note { grid-column: 2 / -1; font-size: 0.8125rem }
 .outcome { display: flex; flex-wrap: wrap; align-items: center; gap: 0.125rem 0.625rem; min-height: 1.5rem; margin: 0 }

@@ -96,6 +96,17 @@ view Instruction(row: Row) {
         </span>
       </span>
     }
+    if kind == :wait_until {
+      <label class="long-wait">
+        <input
+          type="checkbox"
+          aria-label="Allow a long wait for {row.name()}"
+          checked={row.step.allows_long_wait}
+          on.change={change(row, :allow_long_wait(checked))}
+        />
+        "Allow a long wait"
+      </label>
+    }
   </div>
 }
 

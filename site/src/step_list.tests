@@ -160,3 +160,34 @@ test "a slip past a wait is flagged, until it's slipped back" {
   tab.click("Start 1 h earlier")
   expect tab.texts(css("#fitness")) == ["Fit to issue."]
 }
+
+test "only a wait has a box to allow a long one, and it starts unticked" {
+  tab = open_sample()
+  expect tab.count(role(:checkbox)) == 0
+  tab.click("Add step: Wait until")
+  expect tab.count(role(:checkbox)) == 1 and tab.texts(css(".long-wait")) == ["Allow a long wait"]
+  expect not tab.is_checked("Allow a long wait for step 3.6")
+}
+
+test "a wait's tick is kept like its typing" {
+  set_time_limit(120s)
+  tab = open_sample(changes: [:step(2, :set_kind(:wait_until)), :step(4, :set_kind(:wait_until))])
+  box = "Allow a long wait for step 3.2"
+  tab.click(box)
+  tab.click("Undo")
+  expect not tab.is_checked(box)
+  tab.click("Redo")
+  tab.type("Time for step 3.2", "21:00")
+  tab.click("Start 1 h later")
+  for kind in ["Rest for", "Wait until"] { tab.type("Kind of step 3.2", kind) }
+  tab.press_in("Move step 3.2", "space")
+  tab.press("down")
+  tab.press("space")
+  tab.click("More for step 3.3")
+  tab.click("Duplicate")
+  tab.reload()
+  boxes = [3, 4, 5].map(number => "Allow a long wait for step 3.{number}")
+  expect boxes.map(it => tab.is_checked(it)) == [true, true, false]
+  tab.click(boxes[0])
+  expect boxes.map(it => tab.is_checked(it)) == [false, true, false]
+}
