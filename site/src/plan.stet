@@ -65,6 +65,13 @@ pub fn Plan.new(typed: Draft) -> Plan {
     if verdict is :timed(leg) and leg.action is :run(_, _) { leg.start.minute < leg.finish.minute }
   }
 
+  // The site is never left waiting for over 12 hours, unless the engineer has allowed it.
+  claim every i, verdict in result.verdicts {
+    if verdict is :timed(leg) and steps[i].kind == :wait_until {
+      leg.finish.minute - leg.start.minute <= 12 * 60 or steps[i].allows_long_wait
+    }
+  }
+
   // The schedule only stops short at a step that can't be done, and that step is flagged.
   claim if result.timing is some(timing) and timing.schedule.legs.size < steps.size {
     stop = timing.schedule.legs.size

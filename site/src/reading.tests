@@ -27,6 +27,7 @@ data Request {
   minutes: Length = 1,
   until: MinutesFromChange = 0,
   share: ThousandthsOfLimit? = none,
+  allows_long_wait: Bool = false,
 }
 
 fn Site.kwh(self) -> Int { (@limit * @storage).ceil_div(60) }
@@ -62,6 +63,7 @@ fn Model.run(edit self, request: Request, number: Int) -> Bool {
     :rest => @minute += request.minutes
     :wait_until => {
       wait = @clock.wait(@clock.face_at_change() + request.until, @minute) else return false
+      if wait > 720 and not request.allows_long_wait { return false }
       @minute += wait
     }
     else => return @use_grid(request, number)
@@ -120,6 +122,7 @@ fn typed_step(id: Int, request: Request, site: Site, clock: ModelClock) -> Step 
     minutes: "{request.minutes}",
     until: time_on(clock.face_at_change() + request.until),
     power: if request.share is none { "" } else { in_thousands(site.kilowatts(request)) },
+    allows_long_wait: request.allows_long_wait,
   }
 }
 
@@ -185,7 +188,8 @@ test "every kind of step matches the model through every change of the clocks" (
     Request { kind: :discharge_for, minutes: 35, share: 333 },
     Request { kind: :charge_for, minutes: 20, share: 250 },
     Request { kind: :discharge_to, level: 125 },
-    Request { kind: :wait_until, until: each(-20, 75) },  // The first may be a repeated time.
+    // The first may be a repeated time.
+    Request { kind: :wait_until, until: each(-20, 75), allows_long_wait: each(true, false) },
     Request { kind: :charge_to, level: 500 },
   ]
   for lead in 1..300 by 13 {
