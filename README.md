@@ -24,7 +24,8 @@ The spec doesn't settle these. The first three can put a time that wasn't meant 
 The page opens on a sample test. Change it, or choose **New**.
 
 - A step charges or discharges to a level or for a time, rests, or waits until a time of day. Leave its power blank to use the site's limit. Drag its handle to move it, or use Space and the arrows.
-- **Slip by** moves the start, and every time follows. A "Wait until" step absorbs the slip, or runs to the next day if its time has passed.
+- **Slip by** moves the start, and every time follows. A "Wait until" step absorbs the slip.
+- A **Wait until** ends the next time that the clock shows its time. If that's more than 12 real hours away, as it is after a slip past it, the step is flagged unless its **Allow a long wait** is ticked. So a missed time goes unflagged if the box is ticked, or if it's missed by 12 hours or more.
 - **Time zone** searches as you type. Enter takes a zone's whole name or its city. Anything less has to be picked from the list. Zones such as Etc/GMT+1, which is an hour *behind* GMT, are only found by their whole names.
 - **Print plan** puts the notice on a sheet of its own, and **Copy notice** gives it as text for an email. Both wait until the plan is fit to issue. The browser's own Print still works before then, with "Unfit to issue" stamped on the plan and on the notice, and in the top margin of every sheet if the browser prints there, as Chromium does.
 - The browser keeps one plan, as you type, even through a crash. If it can't, the page says so, and asks before you leave. **Save file** (Ctrl+S) and **Open** are for others. New and Open ask before they replace a plan that's been worked on. Outside a field, Ctrl+Z and Ctrl+Shift+Z undo and redo, as far back as the last reload or another tab's change.
@@ -33,8 +34,8 @@ The page opens on a sample test. Change it, or choose **New**.
 
 - **Losses.** Power is constant, and measured at the grid connection. The losses are a share of what's drawn while charging. Nothing is lost at rest or in a discharge, and there's no taper or auxiliary load.
 - **Rounding.** A step's duration is rounded up to a whole minute, so power may stop during its last one, as the notice says. Charge is carried exactly, and shown to 0.1% and 1 kWh. The notice's totals add up its rounded rows.
-- **Impossible steps** are those that aim for a level already reached or passed, exceed the power limit, overfill or overdrain the battery, take over a year, or wait for a time that the clocks skip.
-- **The steps after a flagged one get no times,** since nobody knows where they would begin. They're still flagged for a typing mistake, or if no starting charge would make them possible.
+- **Impossible steps** are those that aim for a level already reached or passed, exceed the power limit, overfill or overdrain the battery, take over a year, wait for a time that the clocks skip, or wait over 12 hours without a tick.
+- **The steps after a flagged one get no times,** since nobody knows where they would begin. They're still flagged for a typing mistake, or if no starting charge would make them possible, but not for a wait's length.
 - **A plan is also unfit to issue** with no steps, title, site name or grid operator, or with a field that can't be read. A field with only spaces, even zero-width ones, is blank. Decimals take a point. A comma is refused, since "1,250" could be two numbers.
 - **A date that's half typed or doesn't exist** is blank after a reload, since the browser's date field doesn't pass it on.
 - **Clock changes.** Steps last real minutes, and times are shown in the site's zone. The document and the notice both warn of a change during the test. A start in a repeated hour is taken the first time, and a slip goes by the clock's face. The zones' rules are built in, so rebuild the page with newer ones if a country changes its own.
@@ -49,6 +50,7 @@ The page opens on a sample test. Change it, or choose **New**.
 | The notice agrees with the steps | It has one row for each timed step that uses the grid, in order, with that step's number, times, direction and power, and its energy to the nearest kWh. It has no others. Each direction's total is the sum of its rows, and its peak is their highest power. If a step isn't timed, it says that it's incomplete and has no totals (notice.stet, notice_wording.stet) | Writing out a time, a power, an energy or a step's number. Which column shows what, the warning of a clock change, and the contact details |
 | The copied notice is the one on the page | Below its heading it has the same opening, a sentence with each row's figures, and the same closing (notice_wording.stet). The page copies nothing but a fit plan's notice (app.stet) | The heading, and that the button uses the plan that's on the screen |
 | An impossible step is flagged where it stands | Once the site's figures and the start can be read, steps are timed up to the first that can't be done, and that one is flagged for a true reason. A later step is flagged just when a field that it uses can't be read, or it couldn't be done from any charge (plan.stet) | The sentence for each reason, and that a wait is refused only for a time that the clocks skip |
+| No "Wait until" lasts over 12 hours unless it's allowed | No such step is timed, so none is in a plan that's fit to issue. A step is only flagged for this if it's an unticked "Wait until" of over 12 hours (plan.stet). A new step is unticked, a duplicate has its original's tick, and no change but ticking or unticking alters one (draft.stet) | Working out how long a wait lasts, and the flag's sentence. That the box shows and sets the tick, and that an older plan opens unticked |
 | Typing is preserved | Entering text puts exactly that text in its field. That, a move, an added step, a removal and a change of kind leave all other typing as it was, and the other steps in order. A duplicate has every field of its original. A slip changes only the start's date and time, and nothing if they're half typed (draft.stet). Renumbering an opened file's steps changes no typing (plan_file.stet) | That each control makes the right change and shows the right field. How far a slip moves. Undo, a reload, and writing and reading a file |
 | A plan isn't replaced without a question | New and Open only replace it after a yes, or after finding it to be the untouched sample or blank plan (app.stet) | Finding that it's untouched, and what the question says. Keeping the plan through a crash, and asking before an unsaved one is left |
 | The preview is unfit to issue until it's fixed | A plan is fit just when it has steps, all are timed, and it has a title, a site name and an operator. A field is listed as faulty just when it's needed and is blank, can't be read, or is a skipped start (plan.stet, reading.stet) | The stamps, on the screen and in print. The disabled buttons, and that Print plan prints |

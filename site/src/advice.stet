@@ -45,6 +45,8 @@ pub fn for_step(problem: Problem, step: Step, timing: Timing?) -> Text {
   match problem {
     :unreadable(fields) => fields.map(field => for_step_field(field, step)).join(" ")
     :skipped_time => "The clocks go forward over that time. Choose another."
+    :long_wait(minutes) =>
+      for_long_wait(minutes, timing else panic("a wait is only timed once the start has been read"))
     :never_possible(:level_passed) => "No step can charge to empty, or discharge to full."
     :never_possible(:out_of_room(minutes)) =>
       "The whole battery is only enough for {minutes} min at this power."
@@ -66,6 +68,13 @@ fn for_step_field(field: StepField, step: Step) -> Text {
     )
     :note => panic("a note is never at fault")
   }
+}
+
+fn for_long_wait(minutes: Int, so_far: Timing) -> Text {
+  start = so_far.clock.in_full(so_far.schedule.finish.minute)
+  limit = units.duration(plan.longest_usual_wait)
+  "This step would begin at {start}, and wait {units.duration(minutes)}. "
+    + "Change its time or the start so that it waits no more than {limit}, or tick “Allow a long wait”."
 }
 
 fn for_obstacle(obstacle: Obstacle, is_charging: Bool, so_far: Schedule) -> Text {
@@ -92,7 +101,7 @@ fn for_obstacle(obstacle: Obstacle, is_charging: Bool, so_far: Schedule) -> Text
 pub fn fields_to_mend(problem: Problem, step: Step) -> List<StepField> {
   match problem {
     :unreadable(fields) => fields
-    :skipped_time => [step.kind.amount]
+    :skipped_time | :long_wait(_) => [step.kind.amount]
     :impossible(obstacle) | :never_possible(obstacle) => match obstacle {
       :over_power_limit | :too_slow => [:power]
       :level_passed | :out_of_room(_) => [step.kind.amount]

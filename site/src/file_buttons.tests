@@ -1,5 +1,6 @@
 import json
 import test_tabs { BrowserTab, css, open_tab }
+import ./draft { Change }
 import ./fixtures { sample_with }
 import ./page_fixtures { open_sample }
 
@@ -98,4 +99,45 @@ test "the sample or a blank plan is replaced without a question, until it's been
   tab.click("New")
   tab.click("Blank plan")
   expect tab.is_visible("Replace this plan with a blank plan?")
+}
+
+const missed_wait: List<Change> = [
+  :step(2, :set_kind(:wait_until)),
+  :step(2, :enter(:until, "21:00")),
+  :slip(60),
+]
+
+fn expect_wait_to_next_day(tab: BrowserTab) {
+  expect tab.texts(css("#fitness")) == ["Fit to issue."]
+  expect tab.texts(css(".periods tbody tr > *"))[6..10]
+    == ["3.3", "Deliver", "21:00 GMT Sat 16 Jan 2027", "22:48 GMT Sat 16 Jan 2027"]
+  expect tab.has_text(css("#summary"), "finishes at 01:03 GMT on Sun 17 Jan 2027")
+}
+
+test "a long wait that's allowed runs to the next day, after a reload and from a file too" {
+  tab = open_sample(changes: missed_wait)
+  tab.click("Allow a long wait for step 3.2")
+  expect_wait_to_next_day(tab)
+  tab.reload()
+  expect_wait_to_next_day(tab)
+  tab.click("Save file")
+  other = open_tab("/", browser: "colleague")
+  open_text(other, tab.downloads()[0].body)
+  expect_wait_to_next_day(other)
+}
+
+// The page saved this before a wait could be ticked, or a repeated start chosen.
+const older_file: [u8] = embed "older_plan.json"
+
+test "an older file or stored plan opens with all its typing, and its missed wait flagged" {
+  tab = open_tab("/")
+  match each(none, some(test_tabs.TabStorageArea.unsent), some(test_tabs.TabStorageArea.local)) {
+    some(area) => tab.store(area, "draft", older_file.utf8_lossy())
+    none => open_text(tab, older_file)
+  }
+
+  tab.reload()
+  expect tab.texts(css("#fitness")) == ["Unfit to issue. Fix: step 3.2."]
+  tab.click("Save file")
+  expect tab.downloads()[0].text() == json.encode(sample_with(missed_wait))
 }

@@ -1,13 +1,17 @@
 // Works a draft out into a plan: a verdict on each step, and whether the whole is fit to issue.
-import ./battery { Leg, Obstacle, Point }
+import ./battery { Action, Leg, Obstacle, Point }
 import ./draft { Draft, Field, Step, StepField }
 import ./reading
 import ./schedule { Schedule }
 import ./site_clock { SiteClock }
 
+// The page can't know which day a "Wait until" means, so a longer one has to be allowed.
+pub const longest_usual_wait = 12 * 60
+
 pub type Problem =
   | unreadable(List<StepField>)
   | skipped_time
+  | long_wait(minutes: Int)
   | impossible(Obstacle)
   | never_possible(Obstacle)  // The step's starting charge isn't known, but none would do.
 
@@ -165,6 +169,7 @@ fn Timing.at_start(typed: Draft) -> Timing? {
 fn Timing.add_all(edit self, steps: [Step]) -> Problem? {
   require @schedule.legs.is_empty()
   claim follows(self, steps)
+  claim every i, leg in @schedule.legs { not waits_too_long(steps[i], leg.action) }
   claim every leg in @schedule.legs {
     leg.action is :rest(_) or leg.start.minute < leg.finish.minute
   }
@@ -179,6 +184,11 @@ fn Timing.add_all(edit self, steps: [Step]) -> Problem? {
     action = reading.action_of(step, @schedule.battery, @clock, @schedule.finish.minute) else {
       faulty = reading.faulty_step_fields(step)
       return if faulty.is_empty() { :skipped_time } else { :unreadable(faulty) }
+    }
+
+    is_limited = step.kind == :wait_until and not step.allows_long_wait
+    if is_limited and action is :rest(minutes) and minutes > longest_usual_wait {
+      return :long_wait(minutes)
     }
 
     @schedule.add(action) catch obstacle { return :impossible(obstacle) }
@@ -198,7 +208,12 @@ spec fn follows(timing: Timing, steps: [Step]) -> Bool {
 spec fn can_come_next(timing: Timing, step: Step) -> Bool {
   (site, now) = (timing.schedule.battery, timing.schedule.finish)
   action = reading.action_of(step, site, timing.clock, now.minute) else return false
-  battery.is_possible(site, now.charge, action)
+  battery.is_possible(site, now.charge, action) and not waits_too_long(step, action)
+}
+
+spec fn waits_too_long(step: Step, action: Action) -> Bool {
+  :rest(minutes) = action else return false
+  step.kind == :wait_until and minutes > 12 * 60 and not step.allows_long_wait
 }
 
 spec fn could_be_done(timing: Timing, step: Step) -> Bool {
@@ -223,6 +238,8 @@ spec fn is_reason(problem: Problem, timing: Timing, step: Step) -> Bool {
   match problem {
     :unreadable(fields) => not fields.is_empty() and fields == faulty
     :skipped_time => step.kind == :wait_until and faulty.is_empty() and action is none
+    :long_wait(minutes) =>
+      action is some(:rest(wait)) and wait == minutes and waits_too_long(step, :rest(wait))
     :impossible(obstacle) =>
       action is some(asked) and battery.stands_in_way(obstacle, site, now.charge, asked)
     :never_possible(_) => false

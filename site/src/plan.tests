@@ -56,6 +56,45 @@ test "neither the start nor a wait can be at a time that the clocks skip" {
     :enter(:start_date, "2027-03-27"),
     :step(2, :set_kind(:wait_until)),
     :step(2, :enter(:until, "01:30")),
+    :step(2, :allow_long_wait(each(false, true))),
   ])
   expect wait.verdicts[1] == :flagged(:skipped_time)
+}
+
+fn wait_verdict(start: Str, until: Str) -> Verdict {
+  plan_with([
+    :enter(:start_time, start),
+    :step(2, :set_kind(:wait_until)),
+    :step(2, :enter(:until, until)),
+  ]).verdicts[1]
+}
+
+test "an unticked wait may last from no time to exactly 12 hours" {
+  expect wait_verdict("19:00", "08:19") is :timed(longest) and longest.minutes() == 720
+  expect wait_verdict("19:00", "08:20") == :flagged(:long_wait(721))
+  expect wait_verdict("19:41", "21:00") is :timed(shortest) and shortest.minutes() == 0
+  expect wait_verdict("19:42", "21:00") == :flagged(:long_wait(1439))
+}
+
+fn lone_wait(date: Str, until: Str) -> Plan {
+  steps: List<Step> = [Step { id: 1, kind: :wait_until, until }]
+  Plan(Draft { ..sample_with([]), start_date: date, steps })
+}
+
+test "a wait's 12 hours are real ones when the clocks change" {
+  expect lone_wait("2027-10-30", "07:00").verdicts == [:flagged(:long_wait(780))]
+  expect lone_wait("2027-03-27", "08:00").is_fit_to_issue()
+}
+
+test "a long rest needs no tick" {
+  expect plan_with([:step(2, :enter(:minutes, "1421"))]).is_fit_to_issue()
+}
+
+test "a wait below a flagged step isn't blamed for a length that's only a guess" {
+  made = plan_with([
+    :step(1, :enter(:level, "30")),
+    :step(2, :set_kind(:wait_until)),
+    :step(2, :enter(:until, "08:00")),
+  ])
+  expect made.verdicts[1] == :waiting
 }

@@ -146,10 +146,12 @@ fn expect_to_match_model(setting: Setting, requests: [Request]) -> List<Text> {
       expect made.is_fit_to_issue()
     } else {
       some(:flagged(problem)) = made.verdicts.last() else panic("the step wasn't flagged")
-      expect if request.kind == :wait_until {
-        problem is :skipped_time
-      } else {
+      expect if request.kind != :wait_until {
         problem is :impossible(_)
+      } else if clock.wait(clock.face_at_change() + request.until, model.minute) is some(wait) {
+        problem == :long_wait(wait)
+      } else {
+        problem is :skipped_time
       }
 
       expect not made.is_fit_to_issue() and notice_wording.as_text(typed, made) is none
