@@ -1,4 +1,4 @@
-import test_tabs { open_blank_tab, role }
+import test_tabs { BrowserTab, css, open_blank_tab, role }
 import ./page_fixtures { open_sample }
 
 with test_tabs
@@ -70,4 +70,39 @@ test "a zone that's only partly named is picked with the arrows" {
   tab.press("down")
   tab.press("enter")
   expect tab.value("Time zone") == "Europe/Amsterdam"
+}
+
+fn starts(tab: BrowserTab) -> List<Text> { tab.texts(css(".figures > :nth-child(1) dd")) }
+fn finishes(tab: BrowserTab) -> List<Text> { tab.texts(css(".figures > :nth-child(2) dd")) }
+
+test "an hour's slip into a repeated hour is one real hour" {
+  tab = open_sample()
+  tab.type("Date", "2027-10-31")
+  tab.type("Time", "01:30")
+  expect finishes(tab)[0] == "01:49 GMT Sun 31 Oct 2027"
+  tab.click("Start 1 h later")
+  expect starts(tab)[0] == "01:30 GMT Sun 31 Oct 2027" and tab.value("Time") == "01:30"
+  expect finishes(tab)[0] == "02:49 GMT Sun 31 Oct 2027"
+  expect finishes(tab)[4] == "07:52 GMT Sun 31 Oct 2027"
+}
+
+test "an hour's slip jumps the hour that the clocks skip, and back" {
+  tab = open_sample(changes: [:enter(:start_date, "2027-03-28"), :enter(:start_time, "00:30")])
+  tab.click("Start 1 h later")
+  expect tab.texts(css("#fitness")) == ["Fit to issue."]
+  expect starts(tab)[0] == "02:30 BST Sun 28 Mar 2027"
+  expect finishes(tab)[4] == "08:52 BST Sun 28 Mar 2027"
+  tab.click("Start 1 h earlier")
+  expect starts(tab)[0] == "00:30 GMT Sun 28 Mar 2027"
+}
+
+test "a slip is real minutes where the clocks go back by half an hour" {
+  tab = open_sample(changes: [:enter(:zone, "Australia/Lord_Howe")])
+  tab.type("Date", "2027-04-04")
+  tab.type("Time", "01:45")
+  expect starts(tab)[0] == "01:45 UTC+11:00 Sun 4 Apr 2027"
+  tab.click("Start 15 min later")
+  expect starts(tab)[0] == "01:30 UTC+10:30 Sun 4 Apr 2027"
+  tab.click("Start 15 min earlier")
+  expect starts(tab)[0] == "01:45 UTC+11:00 Sun 4 Apr 2027"
 }
