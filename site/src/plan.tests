@@ -1,3 +1,5 @@
+import tzdata
+import ./clock_fixtures { ModelClock, Night, date_on, time_on, utc }
 import ./draft { Change }
 import ./fixtures { sample_with }
 
@@ -97,4 +99,60 @@ test "a wait below a flagged step isn't blamed for a length that's only a guess"
     :step(2, :enter(:until, "08:00")),
   ])
   expect made.verdicts[1] == :waiting
+}
+
+table Button   | minutes: Int {
+  hour_back    | -60
+  quarter_back | -15
+  quarter_on   | 15
+  hour_on      | 60
+}
+
+type Presses = List<Button> where it.size <= 12
+type MinutesFromChange = Int where -130 <= it <= 130
+
+fn schedule_of(typed: Draft) -> Schedule {
+  (Plan(typed).timing else panic("the start isn't a real time")).schedule
+}
+
+fn expect_real_slip(edit typed: Draft, button: Button) {
+  before = schedule_of(typed)
+  typed.apply(:slip(button.minutes))
+  expect schedule_of(typed).start.minute - before.start.minute == button.minutes
+  var back = copy typed
+  back.apply(:slip(-button.minutes))
+  expect schedule_of(back) == before
+}
+
+test "each slip moves the start by its real minutes, and its opposite brings the times back" (
+  night: Night,
+  distance: MinutesFromChange,
+  presses: Presses,
+) {
+  clock = ModelClock(night)
+  face = clock.face_at_change() + distance
+  if clock.first_showing(face) is none { return }
+  var typed = sample_with([
+    :enter(:zone, night.zone),
+    :enter(:start_date, "{date_on(face)}"),
+    :enter(:start_time, time_on(face)),
+  ])
+  for button in presses { expect_real_slip(edit typed, button) }
+}
+
+test "in every zone, slips cross each of a year's clock changes by real minutes" {
+  set_time_limit(120s)
+  for name in tzdata.names() {
+    clock = SiteClock.named(name) else panic("each name is a zone's")
+    for change in clock.changes(utc("2027-01-01T00:00"), utc("2028-01-01T00:00")) {
+      var typed = sample_with([
+        :enter(:zone, name),
+        :enter(:start_date, "{clock.shows(change - 135).date}"),
+        :enter(:start_time, clock.time(change - 135)),
+      ])
+      for button in [Button.hour_on, :hour_on, :quarter_on, :hour_on, :hour_on] {
+        expect_real_slip(edit typed, button)
+      }
+    }
+  }
 }
