@@ -24,7 +24,7 @@ The spec doesn't settle these. The first three can put a time that wasn't meant 
 The page opens on a sample test. Change it, or choose **New**.
 
 - A step charges or discharges to a level or for a time, rests, or waits until a time of day. Leave its power blank to use the site's limit. Drag its handle to move it, or use Space and the arrows.
-- **Slip by** moves the start, and every time follows. A "Wait until" step absorbs the slip.
+- **Slip by** moves the start by real minutes, and every time follows. A "Wait until" step absorbs the slip.
 - A **Wait until** ends the next time that the clock shows its time. If that's more than 12 real hours away, as it is after a slip past it, the step is flagged unless its **Allow a long wait** is ticked. So a missed time goes unflagged if the box is ticked, or if it's missed by 12 hours or more.
 - **Time zone** searches as you type. Enter takes a zone's whole name or its city. Anything less has to be picked from the list. Zones such as Etc/GMT+1, which is an hour *behind* GMT, are only found by their whole names.
 - **Print plan** puts the notice on a sheet of its own, and **Copy notice** gives it as text for an email. Both wait until the plan is fit to issue. The browser's own Print still works before then, with "Unfit to issue" stamped on the plan and on the notice, and in the top margin of every sheet if the browser prints there, as Chromium does.
@@ -38,7 +38,7 @@ The page opens on a sample test. Change it, or choose **New**.
 - **The steps after a flagged one get no times,** since nobody knows where they would begin. They're still flagged for a typing mistake, or if no starting charge would make them possible, but not for a wait's length.
 - **A plan is also unfit to issue** with no steps, title, site name or grid operator, or with a field that can't be read. A field with only spaces, even zero-width ones, is blank. Decimals take a point. A comma is refused, since "1,250" could be two numbers.
 - **A date that's half typed or doesn't exist** is blank after a reload, since the browser's date field doesn't pass it on.
-- **Clock changes.** Steps last real minutes, and times are shown in the site's zone. The document and the notice both warn of a change during the test. A start in a repeated hour is taken the first time, and a slip goes by the clock's face. The zones' rules are built in, so rebuild the page with newer ones if a country changes its own.
+- **Clock changes.** Steps last real minutes, and times are shown in the site's zone. The document and the notice both warn of a change during the test. A start in a repeated hour is the first of the two, unless a slip lands on the second. A slip only goes by the clock's face if the start is one that the clocks skip, or the zone can't be read. The zones' rules are built in, so rebuild the page with newer ones if a country changes its own.
 
 ## The rules, and how they're checked
 

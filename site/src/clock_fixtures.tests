@@ -62,6 +62,14 @@ pub fn ModelClock.first_showing(self, face: Int) -> Int? {
   none
 }
 
+pub fn ModelClock.last_showing(self, face: Int) -> Int? {
+  for minute in reverse face - minutes_per_day..face + minutes_per_day {
+    if @face(minute) == face { return minute }
+  }
+
+  none
+}
+
 // Watches the clock until it shows the time of day on `wanted`, or jumps over that.
 pub fn ModelClock.wait(self, wanted: Int, now: Int) -> Int? {
   var minute = now

@@ -3,6 +3,7 @@
 import json { Json }
 import zone { LocalTime }
 import ./entry
+import ./site_clock { Showing, SiteClock }
 
 pub table Field | label: Str {
   site_name     | "Site name"
@@ -52,6 +53,7 @@ pub data Draft {
   losses: Text = "",
   start_date: Text = "",
   start_time: Text = "",
+  start_showing: Showing = :first,
   zone: Text = "",
   start_level: Text = "",
   title: Text = "",
@@ -97,6 +99,8 @@ pub fn Step.text_of(self, field: StepField) -> edit Text {
 pub fn Draft.start(self) -> LocalTime? {
   LocalTime { date: try entry.date(@start_date), time: try entry.time_of_day(@start_time) }
 }
+
+pub fn Draft.clock(self) -> SiteClock? { SiteClock.named(@zone.trim()) }
 
 pub type Change =
   | enter(Field, Text)
@@ -167,6 +171,8 @@ pub fn Draft.apply(edit self, change: Change) {
     is_rewritten(field, change) or @text_of(field) == (old self).text_of(field)
   }
 
+  claim change is :slip(_) or @start_showing == old @start_showing
+
   claim match change {
     :enter(_, _) | :slip(_) => @steps == old @steps
     :add(kind) => has_gained(kind, old @steps.size, old @steps, @steps)
@@ -224,10 +230,19 @@ fn Draft.new_step(self, kind: Kind) -> Step {
   Step { id: @next_id(), kind, level, minutes: "30", until: "06:00" }
 }
 
-// Moves the start round the clock's face, and into another day if need be.
+// Moves the start by real minutes. One that the clocks skip, or whose zone can't be read, isn't a
+// real time, so that goes round the clock's face.
 fn Draft.slip(edit self, minutes: Int) {
   start = @start() else return
-  moved = start.plus(1m * minutes) else return
-  @start_date = "{moved.date}"
-  @start_time = "{moved.time.hour.zero_pad(2)}:{moved.time.minute.zero_pad(2)}"
+  if @clock() is some(clock) and clock.minute_of(start, @start_showing) is some(minute) {
+    @set_start(clock.shows(minute + minutes))
+    @start_showing = clock.showing_at(minute + minutes)
+  } else {
+    @set_start(start.plus(1m * minutes) else return)
+  }
+}
+
+fn Draft.set_start(edit self, wall: LocalTime) {
+  @start_date = "{wall.date}"
+  @start_time = "{wall.time.hour.zero_pad(2)}:{wall.time.minute.zero_pad(2)}"
 }

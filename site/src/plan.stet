@@ -161,7 +161,7 @@ fn Timing.at_start(typed: Draft) -> Timing? {
     field is not :site_name | :title | :operator and not reading.is_acceptable(field, typed)
   }
 
-  clock = try reading.clock_of(typed)
+  clock = try typed.clock()
   Timing { clock, schedule: try reading.empty_schedule(typed, clock) }
 }
 

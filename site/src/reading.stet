@@ -6,8 +6,6 @@ import ./entry
 import ./schedule { Schedule }
 import ./site_clock { SiteClock }
 
-pub fn clock_of(typed: Draft) -> SiteClock? { SiteClock.named(typed.zone.trim()) }
-
 // The schedule has the site, the start and the starting charge that were typed.
 pub spec fn starts_as_typed(timetable: Schedule, typed: Draft, clock: SiteClock) -> Bool {
   (site, start) = (timetable.battery, timetable.start)
@@ -17,7 +15,7 @@ pub spec fn starts_as_typed(timetable: Schedule, typed: Draft, clock: SiteClock)
   entry.capacity(typed.capacity) == site.capacity
     and entry.power(typed.power_limit) == site.power_limit
     and entry.loss(typed.losses) == site.loss
-    and clock.minute_of(LocalTime { date, time }) == start.minute
+    and clock.minute_of(LocalTime { date, time }, typed.start_showing) == start.minute
     and start.charge * 1000 == site.full() * level
 }
 
@@ -32,7 +30,8 @@ pub fn empty_schedule(typed: Draft, clock: SiteClock) -> Schedule? {
     loss: try entry.loss(typed.losses),
   }
 
-  Schedule(site, try clock.minute_of(try typed.start()), try entry.level(typed.start_level))
+  minute = try clock.minute_of(try typed.start(), typed.start_showing)
+  Schedule(site, minute, try entry.level(typed.start_level))
 }
 
 // The action goes in the direction, to the goal and at the power that were typed.
@@ -133,7 +132,7 @@ pub spec fn is_acceptable(field: Field, typed: Draft) -> Bool {
       time = entry.time_of_day(text) else return false
       date = entry.date(typed.start_date) else return true
       clock = SiteClock.named(typed.zone.trim()) else return true
-      clock.minute_of(LocalTime { date, time }) is not none
+      clock.minute_of(LocalTime { date, time }, typed.start_showing) is not none
     }
     :zone => SiteClock.named(text.trim()) is not none
     :reference | :connection | :author | :phone => true
@@ -151,12 +150,14 @@ pub fn faulty_fields(typed: Draft) -> List<Field> {
     :start_level => entry.level(typed.start_level) is none
     :start_date => entry.date(typed.start_date) is none
     :start_time => entry.time_of_day(typed.start_time) is none or is_start_skipped(typed)
-    :zone => clock_of(typed) is none
+    :zone => typed.clock() is none
     :reference | :connection | :author | :phone => false
   })
 }
 
 // Whether the start falls in the hour that's lost when the clocks go forward.
 pub fn is_start_skipped(typed: Draft) -> Bool {
-  clock_of(typed) is some(clock) and typed.start() is some(wall) and clock.minute_of(wall) is none
+  typed.clock() is some(clock)
+    and typed.start() is some(wall)
+    and clock.minute_of(wall, typed.start_showing) is none
 }

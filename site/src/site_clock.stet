@@ -6,6 +6,9 @@ import zone { LocalTime, Zone }
 
 const ms_per_minute = 60_000
 
+// When the clocks go back, they show some times twice.
+pub type Showing = first | second
+
 pub type SiteClock { pub readonly zone_name: Text, rules: Zone }
 
 pub fn SiteClock.named(zone_name: Str) -> SiteClock? {
@@ -20,12 +23,17 @@ fn to_minute(moment: Moment) -> Int { moment.ms().floor_div(ms_per_minute) }
 
 pub fn SiteClock.shows(self, minute: Int) -> LocalTime { @rules.to_local(to_moment(minute)) }
 
-// Returns none for a time that the clocks skip. One that they repeat is taken the first time.
-pub fn SiteClock.minute_of(self, wall: LocalTime) -> Int? {
+// Returns none for a time that the clocks skip. `showing` only matters for one that they repeat.
+pub fn SiteClock.minute_of(self, wall: LocalTime, showing: Showing) -> Int? {
   match @rules.to_moment(wall) {
-    :unique(moment) | :ambiguous(moment, _) => to_minute(moment)
+    :unique(moment) => to_minute(moment)
+    :ambiguous(first, second) => to_minute(if showing == :first { first } else { second })
     :skipped(_, _) => none
   }
+}
+
+pub fn SiteClock.showing_at(self, minute: Int) -> Showing {
+  if @minute_of(@shows(minute), :first) == minute { :first } else { :second }
 }
 
 // How long it is from `now` until the clock next shows this time, which is 0 if it does already.

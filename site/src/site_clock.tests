@@ -24,9 +24,11 @@ test "a zone with no abbreviation is named by its offset" {
   expect dubai.zoned_time(utc("2027-01-01T00:00")) == "04:00 UTC+04:00"
 }
 
-test "a skipped time doesn't exist, and a repeated one is taken the first time" {
-  expect london().minute_of(wall("2027-03-28", "01:30")) is none
-  expect london().minute_of(wall("2027-10-31", "01:30")) == utc("2027-10-31T00:30")
+test "a skipped time doesn't exist, and only a repeated one has a second showing" {
+  expect london().minute_of(wall("2027-03-28", "01:30"), each(Showing.all)) is none
+  expect london().minute_of(wall("2027-10-31", "01:30"), :first) == utc("2027-10-31T00:30")
+  expect london().minute_of(wall("2027-10-31", "01:30"), :second) == utc("2027-10-31T01:30")
+  expect london().minute_of(wall("2027-10-31", "02:00"), :second) == utc("2027-10-31T02:00")
 }
 
 test "a wait ends the next time that the clock shows its time" {
@@ -63,7 +65,9 @@ test "times, starts and waits match a clock that's watched a minute at a time" (
   for distance in minutes_from_change {
     (now, face) = (model.from + distance, model.face_at_change() + distance)
     expect clock.in_full(now) == model.in_full(now)
-    expect clock.minute_of(wall("{date_on(face)}", time_on(face))) == model.first_showing(face)
+    shown = wall("{date_on(face)}", time_on(face))
+    expect clock.minute_of(shown, :first) == model.first_showing(face)
+    expect clock.minute_of(shown, :second) == model.last_showing(face)
     for wanted in minutes_from_change.map(other => model.face_at_change() + other) {
       expect clock.minutes_until(of_day(time_on(wanted)), now) == model.wait(wanted, now)
     }
