@@ -38,7 +38,7 @@ The page opens on a sample test. Change it, or choose **New**.
 - **The steps after a flagged one get no times,** since nobody knows where they would begin. They're still flagged for a typing mistake, or if no starting charge would make them possible, but not for a wait's length.
 - **A plan is also unfit to issue** with no steps, title, site name or grid operator, or with a field that can't be read. A field with only spaces, even zero-width ones, is blank. Decimals take a point. A comma is refused, since "1,250" could be two numbers.
 - **A date that's half typed or doesn't exist** is blank after a reload, since the browser's date field doesn't pass it on.
-- **Clock changes.** Steps last real minutes, and times are shown in the site's zone. The document and the notice both warn of a change during the test. A start in a repeated hour is the first of the two, unless a slip lands on the second. A slip only goes by the clock's face if the start is one that the clocks skip, or the zone can't be read. The zones' rules are built in, so rebuild the page with newer ones if a country changes its own.
+- **Clock changes.** Steps last real minutes, and times are shown in the site's zone. The document and the notice both warn of a change during the test. For a start that the clocks repeat, the editor offers both, such as 01:30 BST and 01:30 GMT. It's the first unless you or a slip chose the second. Typing keeps that choice, which has no effect on a start that isn't repeated, and a slip out of the repeated hour puts it back to the first. A slip only goes by the clock's face if the start is one that the clocks skip, or the zone can't be read. The zones' rules are built in, so rebuild the page with newer ones if a country changes its own.
 
 ## The rules, and how they're checked
 

@@ -104,6 +104,7 @@ pub fn Draft.clock(self) -> SiteClock? { SiteClock.named(@zone.trim()) }
 
 pub type Change =
   | enter(Field, Text)
+  | choose_start(Showing)
   | slip(minutes: Int)
   | add(Kind)
   | step(id: Int, change: StepChange)
@@ -121,7 +122,7 @@ spec fn is_rewritten(field: Field, change: Change) -> Bool {
   match change {
     :enter(entered, _) => field == entered
     :slip(_) => field is :start_date | :start_time
-    :add(_) | :step(_, _) => false
+    :choose_start(_) | :add(_) | :step(_, _) => false
   }
 }
 
@@ -171,16 +172,21 @@ pub fn Draft.apply(edit self, change: Change) {
     is_rewritten(field, change) or @text_of(field) == (old self).text_of(field)
   }
 
-  claim change is :slip(_) or @start_showing == old @start_showing
-
   claim match change {
-    :enter(_, _) | :slip(_) => @steps == old @steps
+    :enter(_, _) | :choose_start(_) | :slip(_) => @steps == old @steps
     :add(kind) => has_gained(kind, old @steps.size, old @steps, @steps)
       and not @steps[@steps.size - 1].allows_long_wait
     :step(id, step_change) => match (old @steps).find_where(step => step.id == id) {
       some(position) => is_only_change(step_change, position, old @steps, @steps)
       none => @steps == old @steps
     }
+  }
+
+  // Only a choice or a slip changes which of two repeated times is the start.
+  claim match change {
+    :choose_start(showing) => @start_showing == showing
+    :slip(_) => true
+    else => @start_showing == old @start_showing
   }
 
   // A slip doesn't write over a start that's half typed.
@@ -191,6 +197,7 @@ pub fn Draft.apply(edit self, change: Change) {
 
   match change {
     :enter(field, text) => @text_of(field) = text
+    :choose_start(showing) => @start_showing = showing
     :slip(minutes) => @slip(minutes)
     :add(kind) => @steps.push(@new_step(kind))
     :step(id, step_change) => {

@@ -1,5 +1,5 @@
 import json
-import test_tabs { BrowserTab, css, open_tab }
+import test_tabs { BrowserTab, css, open_tab, role }
 import ./draft { Change }
 import ./fixtures { sample_with }
 import ./page_fixtures { open_sample }
@@ -124,6 +124,15 @@ test "a long wait that's allowed runs to the next day, after a reload and from a
   other = open_tab("/", browser: "colleague")
   open_text(other, tab.downloads()[0].body)
   expect_wait_to_next_day(other)
+}
+
+test "a saved file keeps a start at the second of two repeated times" {
+  tab = open_sample(changes: [:enter(:start_date, "2027-10-31"), :enter(:start_time, "01:30")])
+  tab.click(role(:radio, "01:30 GMT"))
+  tab.click("Save file")
+  other = open_tab("/", browser: "colleague")
+  open_text(other, tab.downloads()[0].body)
+  expect other.has_text(css("#summary"), "starts at 01:30 GMT on Sun 31 Oct 2027")
 }
 
 // The page saved this before a wait could be ticked, or a repeated start chosen.

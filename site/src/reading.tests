@@ -5,6 +5,7 @@ import ./draft { Kind }
 import ./fixtures { sample_with }
 import ./notice_wording
 import ./plan { Plan }
+import ./site_clock { Showing }
 
 // These bounds keep a plan quick to run, and within the year that a Night covers.
 type PowerLimit = Int where 1 <= it <= 10_000_000
@@ -19,7 +20,14 @@ type MinutesFromChange = Int where -720 <= it < 720
 type MinutesBeforeChange = Int where -90 <= it <= 400
 
 data Site { limit: PowerLimit, storage: MinutesOfStorage, loss: TenthsLost }
-data Setting { site: Site, night: Night, lead: MinutesBeforeChange, level: TenthsFull }
+
+data Setting {
+  site: Site,
+  night: Night,
+  lead: MinutesBeforeChange,
+  level: TenthsFull,
+  showing: Showing = :first,
+}
 
 data Request {
   kind: Kind,
@@ -108,6 +116,7 @@ fn typed_site(setting: Setting, start: Int) -> Draft {
     losses: in_thousands(setting.site.loss * 100),
     start_date: "{date_on(start)}",
     start_time: time_on(start),
+    start_showing: setting.showing,
     zone: setting.night.zone,
     start_level: in_thousands(setting.level * 100),
     steps: [],
@@ -131,7 +140,13 @@ fn expect_to_match_model(setting: Setting, requests: [Request]) -> List<Text> {
   (site, clock) = (setting.site, ModelClock(setting.night))
   start = clock.face_at_change() - setting.lead
   var typed = typed_site(setting, start)
-  minute = clock.first_showing(start) else {
+  meant = if setting.showing == :first {
+    clock.first_showing(start)
+  } else {
+    clock.last_showing(start)
+  }
+
+  minute = meant else {
     expect Plan(typed).faulty_fields == [:start_time]
     return []
   }

@@ -2,6 +2,7 @@
 import widgets/combobox { Combobox }
 import ./advice
 import ./draft { Field }
+import ./site_clock { Showing }
 import ./units
 import ./workspace
 import ./zone_search
@@ -22,6 +23,7 @@ pub view StartFields() {
     <Entry field={:start_time}/>
     <ZoneEntry/>
     <Entry field={:start_level} unit="%"/>
+    <RepeatedStart/>
   </Group>
 }
 
@@ -104,6 +106,30 @@ view ZoneEntry() {
       view row(name) { {name} }
     </Combobox>
   </label>
+}
+
+view RepeatedStart() {
+  clock = workspace.typed.clock() else return
+  wall = workspace.typed.start() else return
+  first = clock.minute_of(wall, :first) else return
+  second = clock.minute_of(wall, :second) else return
+
+  if first != second {
+    <fieldset class="repeated-start">
+      <legend>"The clocks show this time twice. Start at"</legend>
+      for (showing, minute) in [(Showing.first, first), (Showing.second, second)] key showing {
+        <label>
+          <input
+            type="radio"
+            name="repeated-start"
+            checked={workspace.typed.start_showing == showing}
+            on.change={workspace.apply(:choose_start(showing))}
+          />
+          {clock.zoned_time(minute)}
+        </label>
+      }
+    </fieldset>
+  }
 }
 
 view SlipButtons() {

@@ -75,15 +75,30 @@ test "a zone that's only partly named is picked with the arrows" {
 fn starts(tab: BrowserTab) -> List<Text> { tab.texts(css(".figures > :nth-child(1) dd")) }
 fn finishes(tab: BrowserTab) -> List<Text> { tab.texts(css(".figures > :nth-child(2) dd")) }
 
+fn chosen(tab: BrowserTab) -> List<Text> {
+  tab.texts(css(".repeated-start label")).filter(name => tab.is_checked(role(:radio, name)))
+}
+
 test "an hour's slip into a repeated hour is one real hour" {
   tab = open_sample()
   tab.type("Date", "2027-10-31")
   tab.type("Time", "01:30")
-  expect finishes(tab)[0] == "01:49 GMT Sun 31 Oct 2027"
+  expect chosen(tab) == ["01:30 BST"] and finishes(tab)[0] == "01:49 GMT Sun 31 Oct 2027"
   tab.click("Start 1 h later")
   expect starts(tab)[0] == "01:30 GMT Sun 31 Oct 2027" and tab.value("Time") == "01:30"
-  expect finishes(tab)[0] == "02:49 GMT Sun 31 Oct 2027"
+  expect chosen(tab) == ["01:30 GMT"] and finishes(tab)[0] == "02:49 GMT Sun 31 Oct 2027"
   expect finishes(tab)[4] == "07:52 GMT Sun 31 Oct 2027"
+
+  tab.click("Undo")
+  expect chosen(tab) == ["01:30 BST"]
+  tab.click("Redo")
+  expect chosen(tab) == ["01:30 GMT"]
+  tab.reload()
+  expect chosen(tab) == ["01:30 GMT"]
+  tab.click("Start 1 h later")
+  expect starts(tab)[0] == "02:30 GMT Sun 31 Oct 2027" and tab.count(role(:radio)) == 0
+  tab.type("Time", "01:30")
+  expect chosen(tab) == ["01:30 BST"]
 }
 
 test "an hour's slip jumps the hour that the clocks skip, and back" {
@@ -105,4 +120,31 @@ test "a slip is real minutes where the clocks go back by half an hour" {
   expect starts(tab)[0] == "01:30 UTC+10:30 Sun 4 Apr 2027"
   tab.click("Start 15 min earlier")
   expect starts(tab)[0] == "01:45 UTC+11:00 Sun 4 Apr 2027"
+}
+
+test "either of two repeated times can be chosen as the start, and the choice undone" {
+  tab = open_sample(changes: [:enter(:start_date, "2027-10-31"), :enter(:start_time, "01:30")])
+  expect tab.texts(css(".repeated-start label")) == ["01:30 BST", "01:30 GMT"]
+  for name in ["01:30 GMT", "01:30 BST"] {
+    tab.click(role(:radio, name))
+    expect chosen(tab) == [name] and starts(tab)[0] == "{name} Sun 31 Oct 2027"
+  }
+
+  tab.click("Undo")
+  expect chosen(tab) == ["01:30 GMT"]
+  tab.type("Time", "01:4")
+  tab.type("Time", "01:45")
+  expect chosen(tab) == ["01:45 GMT"]
+}
+
+test "the choice is only offered for a repeated start, and has no effect on another" {
+  tab = open_sample(changes: [:enter(:start_date, "2027-10-31"), :choose_start(:second)])
+  for (start, choices) in [("00:59 BST", 0), ("01:00 GMT", 2), ("01:59 GMT", 2), ("02:00 GMT", 0)] {
+    tab.type("Time", start[..5])
+    expect tab.count(role(:radio)) == choices and starts(tab)[0] == "{start} Sun 31 Oct 2027"
+  }
+
+  tab.type("Date", "2027-03-28")
+  tab.type("Time", "01:30")
+  expect tab.count(role(:radio)) == 0
 }
