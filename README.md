@@ -9,15 +9,13 @@ It's written in Stet, whose pages are experimental, and has only been tried in C
     stet prove
     stet release        # writes the site to site/dist
 
-## Questions for the owner
+## The owner's decisions
 
-The spec doesn't settle these. The first three can put a time that wasn't meant in a notice that's fit to issue, so they need answers before a release.
-
-1. **Should a missed "Wait until" be flagged?** It runs to the next day. If the sample's second step waits until 21:00, an hour's slip turns a 6-hour test into a 29-hour one. The alternative is to flag a wait of over, say, 12 hours, unless the step says "next day".
-2. **Should a slip count real minutes when the clocks change?** It goes by the clock's face, so "+1 h" from 01:30 BST on 31 October 2027 gives 02:30 GMT, two hours later. The alternative needs a way to start in the second half of a repeated hour.
-3. **Should a start in the past be unfit to issue?** It's fit, so an old plan can be printed again, but a reused file's date or a mistyped year passes too. The alternative is a warning.
-4. **Should the browser keep more than one plan?** Once a replacement has been agreed to, only Undo or a saved file has the earlier one. The alternative is a list of plans.
-5. **Should figures take a decimal comma, or refuse an exponent?** "12,5" is refused, though some phones' number pads may have no point. "1e3" is read as 1000.
+1. **A "Wait until" of more than 12 real hours is flagged,** unless its **Allow a long wait** is ticked. That catches a slip past its time. A missed time goes unflagged if the box is ticked, or if it's missed by 12 hours or more (11 if the clocks go forward an hour in between, and 13 if they go back).
+2. **A slip counts real minutes,** so a test can start at either of two times that the clocks repeat.
+3. **A start in the past gets a warning, and stays fit to issue.** The warning is in the bar above the preview, and never in the document, the print or the copied notice.
+4. **The browser keeps one plan.** Once a replacement has been agreed to, only Undo or a saved file has the earlier one.
+5. **A comma in a figure is refused, and "1e3" is 1000.**
 
 ## Using it
 
@@ -25,7 +23,7 @@ The page opens on a sample test. Change it, or choose **New**.
 
 - A step charges or discharges to a level or for a time, rests, or waits until a time of day. Leave its power blank to use the site's limit. Drag its handle to move it, or use Space and the arrows.
 - **Slip by** moves the start by real minutes, and every time follows. A "Wait until" step absorbs the slip.
-- A **Wait until** ends the next time that the clock shows its time. If that's more than 12 real hours away, as it is after a slip past it, the step is flagged unless its **Allow a long wait** is ticked. So a missed time goes unflagged if the box is ticked, or if it's missed by 12 hours or more.
+- A **Wait until** ends the next time that the clock shows its time. If you mean that to be more than 12 hours away, tick **Allow a long wait**. A slip never changes the tick.
 - **Time zone** searches as you type. Enter takes a zone's whole name or its city. Anything less has to be picked from the list. Zones such as Etc/GMT+1, which is an hour *behind* GMT, are only found by their whole names.
 - **Print plan** puts the notice on a sheet of its own, and **Copy notice** gives it as text for an email. Both wait until the plan is fit to issue. The browser's own Print still works before then, with "Unfit to issue" stamped on the plan and on the notice, and in the top margin of every sheet if the browser prints there, as Chromium does.
 - The browser keeps one plan, as you type, even through a crash. If it can't, the page says so, and asks before you leave. **Save file** (Ctrl+S) and **Open** are for others. New and Open ask before they replace a plan that's been worked on. Outside a field, Ctrl+Z and Ctrl+Shift+Z undo and redo, as far back as the last reload or another tab's change.
