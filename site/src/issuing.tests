@@ -46,6 +46,15 @@ test "Print plan only prints, and Copy notice only copies" with Printer = FakePr
   expect Printer.print.calls.size == 1 and tab.copied() is not none
 }
 
+test "a plan whose start has passed can still be issued" with Printer = FakePrinter {} {
+  tab = open_sample(changes: [:enter(:start_date, "2020-01-15")])
+  expect tab.is_visible("This test's start has passed.")
+  tab.click("Print plan")
+  tab.click("Copy notice")
+  expect Printer.print.calls.size == 1
+  expect tab.copied() is some(text) and text.contains("15 Jan 2020") and not text.contains("passed")
+}
+
 test "an unfit plan can't be copied or printed until it's fixed" {
   tab = open_sample()
   tab.type("Level for step 3.1", "40")

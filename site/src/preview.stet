@@ -3,6 +3,8 @@ import icons { Icon }
 import ./advice
 import ./attention
 import ./paper { Paper }
+import ./reading
+import ./site_clock
 import ./workspace
 
 pub view Preview() {
@@ -32,10 +34,30 @@ view Status() {
     if not is_fit {
       <button class="link" on.click={attention.go_to_first_problem()}>"Show me"</button>
     }
+    <PastStartWarning/>
     <nav aria-label="Sections">
       <button class="ghost small" on.click={Window.scroll_to("paper")}>"Summary"</button>
       <button class="ghost small" on.click={Window.scroll_to("procedure")}>"Procedure"</button>
       <button class="ghost small" on.click={Window.scroll_to("notice")}>"Notice"</button>
     </nav>
   </div>
+}
+
+// The present time is kept in this view, where the document and the notice can't read it.
+view PastStartWarning() {
+  var present_minute = site_clock.to_minute(Clock.now())
+
+  // This looks often, since the clock jumps when a laptop wakes.
+  task follow_clock {
+    loop {
+      await sleep(1s)
+      @present_minute = site_clock.to_minute(Clock.now())
+    }
+  }
+
+  <p id="past-start" role="status">
+    if reading.has_start_passed(workspace.typed, @present_minute) {
+      <b>"This test's start has passed."</b>
+    }
+  </p>
 }

@@ -161,3 +161,10 @@ pub fn is_start_skipped(typed: Draft) -> Bool {
     and typed.start() is some(wall)
     and clock.minute_of(wall, typed.start_showing) is none
 }
+
+pub fn has_start_passed(typed: Draft, present_minute: Int) -> Bool {
+  typed.clock() is some(clock)
+    and typed.start() is some(wall)
+    and clock.minute_of(wall, typed.start_showing) is some(start)
+    and start < present_minute
+}

@@ -19,7 +19,7 @@ fn to_moment(minute: Int) -> Moment {
   Moment.checked_from_ms(minute * ms_per_minute) else panic("no plan runs for that long")
 }
 
-fn to_minute(moment: Moment) -> Int { moment.ms().floor_div(ms_per_minute) }
+pub fn to_minute(moment: Moment) -> Int { moment.ms().floor_div(ms_per_minute) }
 
 pub fn SiteClock.shows(self, minute: Int) -> LocalTime { @rules.to_local(to_moment(minute)) }
 

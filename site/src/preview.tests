@@ -1,0 +1,56 @@
+import test_tabs { BrowserTab, css, wait }
+import time
+import ./page_fixtures { open_sample }
+
+with test_tabs
+
+const warning = "This test's start has passed."
+
+fn warns(tab: BrowserTab) -> Bool { tab.has_text(css(".status-bar"), warning) }
+
+fn wait_until(moment: Str) {
+  wait((time.parse(moment) else panic("not a time")) - Clock.now())
+}
+
+test "a start in the past gets a warning, and the plan stays fit" {
+  tab = open_sample()
+  tab.type("Date", "2020-01-15")
+  expect tab.texts(css(".status-bar p")) == ["Fit to issue.", warning]
+  tab.type("Date", "2099-01-15")
+  expect not warns(tab) and tab.texts(css("#fitness")) == ["Fit to issue."]
+}
+
+test "an unfit plan is warned too, so long as its start can be read" {
+  tab = open_sample(changes: [:enter(:start_date, "2020-01-15"), :enter(:capacity, "")])
+  expect tab.texts(css(".status-bar p")) == ["Unfit to issue. Fix: capacity.", warning]
+  tab.type("Time", "19:")
+  expect not warns(tab)
+}
+
+// A test's clock begins at 09:00 UTC on 1 March 2027, which is 18:00 in Tokyo.
+test "the warning comes as the start's minute ends, and the document and notice don't change" {
+  tab = open_sample(changes: [
+    :enter(:zone, "Asia/Tokyo"),
+    :enter(:start_date, "2027-03-01"),
+    :enter(:start_time, "18:01"),
+  ])
+  tab.click("Copy notice")
+  (document, notice) = (tab.texts(css(".paper")), tab.copied())
+  wait_until("2027-03-01T09:01:59Z")
+  expect not warns(tab)
+  wait_until("2027-03-01T09:02:01Z")
+  expect warns(tab)
+  tab.set_clipboard("")
+  tab.click("Copy notice")
+  expect tab.texts(css(".paper")) == document and tab.copied() == notice
+}
+
+test "the warning fits a phone, and isn't printed" {
+  set_time_limit(120s)
+  tab = open_sample(changes: [:enter(:start_date, "2020-01-15")])
+  tab.resize(390, 800)
+  tab.click("Preview")
+  expect tab.is_visible(warning) and not tab.overflows_horizontally(css(".status-bar"))
+  tab.set_printing(true)
+  expect tab.is_visible(css(".paper")) and not tab.is_visible(warning)
+}
