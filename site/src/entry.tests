@@ -42,3 +42,5 @@ test "a half-typed or impossible date is refused" {
   expect date("2028-02-29") == Date.of(2028, 2, 29)
   expect date(each("", "0202-01-15", "2027-02-29")) is none
 }
+
+expect capacity("1e3") == 1_000_000
