@@ -47,7 +47,7 @@ The page opens on a sample test. Change it, or choose **New**.
 | A step does what it says | It lasts its time, or ends in the minute that it reaches its level. The meter sees its power in every minute but perhaps the last, and only the charging losses go astray. The charge stays between empty and full, and the power within the limit (battery.stet) | The procedure's sentences and the chart |
 | The notice agrees with the steps | It has one row for each timed step that uses the grid, in order, with that step's number, times, direction and power, and its energy to the nearest kWh. It has no others. Each direction's total is the sum of its rows, and its peak is their highest power. If a step isn't timed, it says that it's incomplete and has no totals (notice.stet, notice_wording.stet) | Writing out a time, a power, an energy or a step's number. Which column shows what, the warning of a clock change, and the contact details |
 | The copied notice is the one on the page | Below its heading it has the same opening, a sentence with each row's figures, and the same closing (notice_wording.stet). The page copies nothing but a fit plan's notice (app.stet) | The heading, and that the button uses the plan that's on the screen |
-| An impossible step is flagged where it stands | Once the site's figures and the start can be read, steps are timed up to the first that can't be done, and that one is flagged for a true reason. A later step is flagged just when a field that it uses can't be read, or it couldn't be done from any charge (plan.stet) | The sentence for each reason, and that a wait is refused only for a time that the clocks skip |
+| An impossible step is flagged where it stands | Once the site's figures and the start can be read, steps are timed up to the first that can't be done, and that one is flagged for a true reason. A later step is flagged just when a field that it uses can't be read, or it couldn't be done from any charge (plan.stet) | The sentence for each reason, and that a wait flagged for a skipped time really has one |
 | No "Wait until" lasts over 12 hours unless it's allowed | No such step is timed, so none is in a plan that's fit to issue. A step is only flagged for this if it's an unticked "Wait until" of over 12 hours (plan.stet). A new step is unticked, a duplicate has its original's tick, and no change but ticking or unticking alters one (draft.stet) | Working out how long a wait lasts, and the flag's sentence. That the box shows and sets the tick, and that an older plan opens unticked |
 | Typing is preserved | Entering text puts exactly that text in its field. That, a move, an added step, a removal and a change of kind leave all other typing as it was, and the other steps in order. A duplicate has every field of its original. A slip changes only the start, and nothing if its date or time can't be read. No change but a slip or a choice alters which of two repeated times is meant (draft.stet). Renumbering an opened file's steps changes no typing (plan_file.stet) | That each control makes the right change and shows the right field. Undo, a reload, and writing and reading a file |
 | A slip moves a real start by just its minutes, and the opposite one brings the times back | Nothing | Generated slips around eight nights, and slips across every zone's changes in 2027 (plan.tests). A slip out of the years 2000 to 2999 is flagged, and needs Undo to bring it back |
