@@ -28,6 +28,23 @@ The page opens on a sample test. Change it, or choose **New**.
 - **Print plan** puts the notice on a sheet of its own, and **Copy notice** gives it as text for an email. Both wait until the plan is fit to issue. The browser's own Print still works before then, with "Unfit to issue" stamped on the plan and on the notice, and in the top margin of every sheet if the browser prints there, as Chromium does.
 - The browser keeps one plan, as you type, even through a crash. If it can't, the page says so, and asks before you leave. **Save file** (Ctrl+S) and **Open** are for others. New and Open ask before they replace a plan that's been worked on. Outside a field, Ctrl+Z and Ctrl+Shift+Z undo and redo, as far back as the last reload or another tab's change.
 
+## A test that's under way
+
+- **Mark done** is on the first step that isn't done, if it's timed. It gives the step a record of its finish date, finish time and charge. They're filled once with the expected figures, as shown, and are then your typing. A repeated finish time offers first or second, as the start does.
+- A done step begins where the previous one ended, and ends as recorded. Later steps follow from there. Records are read with the present zone and capacity, and are kept through a reload and in a file. Older plans open with nothing done.
+- **Reopen** clears a step's record and all later ones. One Undo restores them.
+- **A done step is flagged** only if a field of its record can't be read, or its finish is skipped by the clocks, before its start, or over a year (365 days) after it. It may last no minutes, and end at any charge from 0 to 100%.
+- **A done step can't be moved or removed,** and only its record and note can be changed. Its duplicate, or a step inserted below it, goes just after the last done step, and isn't done. The slip buttons are disabled, so add a rest instead. The site's figures and the start can still be typed.
+- **The document** marks each done step, gives its recorded charge, and says how far the test has got. The chart shades the done part, and draws no power there.
+- **The notice is a revised one.** It names the last done step and its finish, and replaces any earlier notice from then on. Its rows, totals and peaks cover only the steps that aren't done. It says so if no more power will flow, and when the test finished if every step is done. An incomplete notice never says that it replaces another.
+- **The bar** no longer warns of a past start, but of a recorded finish that's after the present minute. That too leaves the plan fit, and is never in the document or the notice. A narrow window has both warnings on its Edit tab as well.
+
+These must always hold:
+
+- Done steps come first. A record changes only when you edit it, reopen, undo or redo, or replace the plan.
+- Every step, done or not, begins at the time and charge where the previous one ended.
+- The notice agrees with the steps that aren't done.
+
 ## Choices that the brief left open
 
 - **Losses.** Power is constant, and measured at the grid connection. The losses are a share of what's drawn while charging. Nothing is lost at rest or in a discharge, and there's no taper or auxiliary load.
