@@ -111,7 +111,11 @@ pub fn fields_to_mend(problem: Problem, step: Step) -> List<StepField> {
 
 // Names everything that stands between a plan and its issue.
 pub fn to_make_fit(current: Plan) -> Text {
-  var places = current.faulty_fields.map(field => field.label.lower_ascii())
+  var places = current.faulty_fields.map(field => {
+    name = field.label.lower_ascii()
+    if field is :start_date | :start_time { "start {name}" } else { name }
+  })
+
   for position, verdict in current.verdicts {
     if verdict is :flagged(_) { places.push("step {wording.step_number(position)}") }
   }

@@ -22,3 +22,8 @@ test "a figure that's in range is told what else is wrong with it" {
 test "a date that's in range is told that it has to exist" {
   expect for_field(:start_date, sample_with([:enter(:start_date, "")])).contains("exists")
 }
+
+test "the list of things to fix says that the date and the time are the start's" {
+  typed = sample_with([:enter(:start_date, ""), :enter(:start_time, "19:"), :enter(:zone, "")])
+  expect to_make_fit(Plan(typed)) == "Fix: start date, start time, time zone."
+}
