@@ -10,6 +10,7 @@ import ./notice_wording
 import ./preview { Preview }
 import ./site_form { DocumentFields, SiteFields, StartFields }
 import ./step_list { StepList }
+import ./time_warning { TimeWarning }
 import ./toolbar { Toolbar }
 import ./workspace
 
@@ -80,6 +81,7 @@ view OneSideAtATime() {
       }
     }
   </tabs.Tabs>
+  if attention.side == :editor { <TimeWarning/> }
   <tabs.Panel id="sides" class="one-side showing-{attention.side.name}">
     <Editor/><Preview/>
   </tabs.Panel>

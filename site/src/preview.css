@@ -12,7 +12,6 @@
 .status-bar.unfit { background: var(--destructive-soft); color: var(--destructive) }
 .status-bar p { margin: 0 }
 .status-bar .link { flex: none; color: inherit; text-decoration: underline }
-#past-start b { display: block; padding: 0.125rem 0.5rem; border: 1px solid; border-radius: var(--radius); background: var(--warning-soft); color: var(--warning) }
 nav { display: flex; margin-inline-start: auto }
 
 @media (width < 48rem) {
@@ -21,7 +20,6 @@ nav { display: flex; margin-inline-start: auto }
   /* The warning takes a line of its own. */
   .status-bar { flex-wrap: wrap; row-gap: 0.25rem }
   #fitness { flex: 1 1 0; max-width: max-content }
-  #past-start:has(b) { order: 1; width: 100% }
 }
 
 @media screen {

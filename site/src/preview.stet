@@ -3,8 +3,7 @@ import icons { Icon }
 import ./advice
 import ./attention
 import ./paper { Paper }
-import ./reading
-import ./site_clock
+import ./time_warning { TimeWarning }
 import ./workspace
 
 pub view Preview() {
@@ -34,30 +33,11 @@ view Status() {
     if not is_fit {
       <button class="link" on.click={attention.go_to_first_problem()}>"Show me"</button>
     }
-    <PastStartWarning/>
+    <TimeWarning is_in_bar/>
     <nav aria-label="Sections">
       <button class="ghost small" on.click={Window.scroll_to("paper")}>"Summary"</button>
       <button class="ghost small" on.click={Window.scroll_to("procedure")}>"Procedure"</button>
       <button class="ghost small" on.click={Window.scroll_to("notice")}>"Notice"</button>
     </nav>
   </div>
-}
-
-// The present time is kept in this view, where the document and the notice can't read it.
-view PastStartWarning() {
-  var present_minute = site_clock.to_minute(Clock.now())
-
-  // This looks often, since the clock jumps when a laptop wakes.
-  task follow_clock {
-    loop {
-      await sleep(1s)
-      @present_minute = site_clock.to_minute(Clock.now())
-    }
-  }
-
-  <p id="past-start" role="status">
-    if reading.has_start_passed(workspace.typed, @present_minute) {
-      <b>"This test's start has passed."</b>
-    }
-  </p>
 }

@@ -54,3 +54,18 @@ test "the warning fits a phone, and isn't printed" {
   tab.set_printing(true)
   expect tab.is_visible(css(".paper")) and not tab.is_visible(warning)
 }
+
+test "a narrow window has the warning once on each tab, however far the editor is scrolled" {
+  set_time_limit(120s)
+  tab = open_sample(changes: [:enter(:start_date, "2020-01-15")])
+  tab.resize(each(390, 1000), 800)
+  tab.focus("Phone during the test")
+  expect tab.texts(css(".time-warning b")) == [warning]
+  expect 0.0 < tab.bounding_box(css("main > .time-warning")).y < 200.0
+  expect not tab.overflows_horizontally(css("html"))
+  tab.click(test_tabs.role(:tab, "Preview"))
+  expect tab.texts(css(".time-warning b")) == [warning]
+  tab.click("Edit")
+  tab.set_printing(true)
+  expect tab.is_visible(css(".paper")) and not tab.is_visible(warning)
+}
