@@ -46,6 +46,12 @@ pub data Step {
   allows_long_wait: Bool = false,
 }
 
+pub type RecordField = date | time | level
+
+// When a step really finished, and at what charge.
+pub data Record { date: Text, time: Text, level: Text, showing: Showing = :first }
+
+// A step is done if there's a record at its position, so the done steps can only be the first ones.
 pub data Draft {
   site_name: Text = "",
   capacity: Text = "",
@@ -63,7 +69,8 @@ pub data Draft {
   author: Text = "",
   phone: Text = "",
   steps: List<Step>,
-}
+  records: List<Record> = [],
+} where records.size <= steps.size
 
 pub Draft is Json
 
@@ -96,6 +103,16 @@ pub fn Step.text_of(self, field: StepField) -> edit Text {
   }
 }
 
+pub fn Record.text_of(self, field: RecordField) -> edit Text {
+  match field {
+    :date => @date
+    :time => @time
+    :level => @level
+  }
+}
+
+pub fn Draft.has_begun(self) -> Bool { not @records.is_empty() }
+
 pub fn Draft.start(self) -> LocalTime? {
   LocalTime { date: try entry.date(@start_date), time: try entry.time_of_day(@start_time) }
 }
@@ -108,6 +125,7 @@ pub type Change =
   | slip(minutes: Int)
   | add(Kind)
   | step(id: Int, change: StepChange)
+  | record(id: Int, change: RecordChange)
 
 pub type StepChange =
   | enter(StepField, Text)
@@ -118,11 +136,17 @@ pub type StepChange =
   | move(to: Size)
   | remove
 
+pub type RecordChange =
+  | mark_done(Record)
+  | enter(RecordField, Text)
+  | choose_finish(Showing)
+  | reopen
+
 spec fn is_rewritten(field: Field, change: Change) -> Bool {
   match change {
     :enter(entered, _) => field == entered
     :slip(_) => field is :start_date | :start_time
-    :choose_start(_) | :add(_) | :step(_, _) => false
+    :choose_start(_) | :add(_) | :step(_, _) | :record(_, _) => false
   }
 }
 
@@ -132,9 +156,22 @@ spec fn has_gained(kind: Kind, position: Int, was: [Step], now: [Step]) -> Bool 
 }
 
 // The change has been made to the step at this position, and all else is as it was, in order.
-spec fn is_only_change(change: StepChange, position: Int, was: [Step], now: [Step]) -> Bool {
+// A change that would disturb one of the first `done` steps hasn't been made at all.
+spec fn is_only_change(
+  change: StepChange,
+  position: Int,
+  done: Int,
+  was: [Step],
+  now: [Step],
+) -> Bool {
   step = was.get(position) else return false
+  if position < done and change is not :enter(:note, _) | :add_after(_) | :duplicate {
+    return now == was
+  }
+
+  if change is :move(to) and to < done { return now == was }
   others = was.without(position)
+  next = if position < done { done } else { position + 1 }
   match change {
     :enter(entered, text) => has_gained(step.kind, position, others, now)
       and now[position].id == step.id
@@ -145,15 +182,42 @@ spec fn is_only_change(change: StepChange, position: Int, was: [Step], now: [Ste
     :set_kind(kind) => now == was.with_item_at(position, Step { ..step, kind })
     :allow_long_wait(allows_long_wait) =>
       now == was.with_item_at(position, Step { ..step, allows_long_wait })
-    :add_after(kind) =>
-      has_gained(kind, position + 1, was, now) and not now[position + 1].allows_long_wait
-    :duplicate => has_gained(step.kind, position + 1, was, now)
-      and Step { ..now[position + 1], id: step.id } == step
+    :add_after(kind) => has_gained(kind, next, was, now) and not now[next].allows_long_wait
+    :duplicate =>
+      has_gained(step.kind, next, was, now) and Step { ..now[next], id: step.id } == step
     :move(to) => {
       place = min(to, others.size)
       now.get(place) == step and now.without(place) == others
     }
     :remove => now == others
+  }
+}
+
+// The change has been made to the record at this position, and the others are as they were.
+spec fn is_only_record_change(
+  change: RecordChange,
+  position: Int,
+  was: [Record],
+  now: [Record],
+) -> Bool {
+  record = was.get(position) else {
+    return if change is :mark_done(made) and position == was.size {
+      now == was + [made]
+    } else {
+      now == was
+    }
+  }
+
+  match change {
+    :mark_done(_) => now == was
+    :enter(entered, text) => now.size == was.size
+      and now.without(position) == was.without(position)
+      and now[position].showing == record.showing
+      and every field: RecordField {
+        now[position].text_of(field) == if field == entered { text } else { record.text_of(field) }
+      }
+    :choose_finish(showing) => now == was.with_item_at(position, Record { ..record, showing })
+    :reopen => now == was[..position]
   }
 }
 
@@ -173,13 +237,26 @@ pub fn Draft.apply(edit self, change: Change) {
   }
 
   claim match change {
-    :enter(_, _) | :choose_start(_) | :slip(_) => @steps == old @steps
+    :enter(_, _) | :choose_start(_) | :slip(_) | :record(_, _) => @steps == old @steps
     :add(kind) => has_gained(kind, old @steps.size, old @steps, @steps)
       and not @steps[@steps.size - 1].allows_long_wait
     :step(id, step_change) => match (old @steps).find_where(step => step.id == id) {
-      some(position) => is_only_change(step_change, position, old @steps, @steps)
+      some(position) => is_only_change(step_change, position, @records.size, old @steps, @steps)
       none => @steps == old @steps
     }
+  }
+
+  // A record only changes when it's edited or reopened.
+  claim if change is :record(id, record_change)
+      and @steps.find_where(step => step.id == id) is some(position) {
+    is_only_record_change(record_change, position, old @records, @records)
+  } else {
+    @records == old @records
+  }
+
+  // What has happened is never rewritten, and no record comes to stand for another step.
+  claim every i in 0..old @records.size {
+    Step { ..@steps[i], note: (old @steps)[i].note } == (old @steps)[i]
   }
 
   // Only a choice or a slip changes which of two repeated times is the start.
@@ -192,37 +269,61 @@ pub fn Draft.apply(edit self, change: Change) {
   // A slip doesn't write over a start that's half typed.
   claim if change is :slip(_) and (old self).start() is none { identical(self, old self) }
 
+  // Nor does it move a test that has begun.
+  claim if change is :slip(_) and old @records.size > 0 { identical(self, old self) }
+
   // Steps never come to share an id, which would send one's typing to the other.
   claim if have_own_ids(old @steps) { have_own_ids(@steps) }
 
   match change {
     :enter(field, text) => @text_of(field) = text
     :choose_start(showing) => @start_showing = showing
-    :slip(minutes) => @slip(minutes)
+    :slip(minutes) => if not @has_begun() { @slip(minutes) }
     :add(kind) => @steps.push(@new_step(kind))
     :step(id, step_change) => {
       // Another tab may have removed the step.
       position = @steps.find_where(step => step.id == id) else return
       @change_step(position, step_change)
     }
+    :record(id, record_change) => {
+      position = @steps.find_where(step => step.id == id) else return
+      @change_record(position, record_change)
+    }
   }
 }
 
 fn Draft.change_step(edit self, position: Size, change: StepChange) {
   require position < @steps.size
-  claim is_only_change(change, position, old @steps, @steps)
+  claim is_only_change(change, position, @records.size, old @steps, @steps)
 
+  done = @records.size
+  if position < done and change is not :enter(:note, _) | :add_after(_) | :duplicate { return }
+  next = max(position + 1, done)
   match change {
     :enter(field, text) => @steps[position].text_of(field) = text
     :set_kind(kind) => @steps[position].kind = kind
     :allow_long_wait(is_allowed) => @steps[position].allows_long_wait = is_allowed
-    :add_after(kind) => @steps.insert(position + 1, @new_step(kind))
-    :duplicate => @steps.insert(position + 1, Step { ..@steps[position], id: @next_id() })
-    :move(to) => {
+    :add_after(kind) => @steps.insert(next, @new_step(kind))
+    :duplicate => @steps.insert(next, Step { ..@steps[position], id: @next_id() })
+    :move(to) => if to >= done {
       step = @steps.remove(position)
       @steps.insert(min(to, @steps.size), step)
     }
     :remove => _ = @steps.remove(position)
+  }
+}
+
+fn Draft.change_record(edit self, position: Size, change: RecordChange) {
+  require position < @steps.size
+  claim is_only_record_change(change, position, old @records, @records)
+
+  // Another tab may have marked the step done, or reopened it.
+  is_done = position < @records.size
+  match change {
+    :mark_done(record) => if position == @records.size { @records.push(record) }
+    :enter(field, text) => if is_done { @records[position].text_of(field) = text }
+    :choose_finish(showing) => if is_done { @records[position].showing = showing }
+    :reopen => if is_done { @records.truncate(position) }
   }
 }
 

@@ -1,5 +1,5 @@
 import ./clock_fixtures { date_on, time_on, utc }
-import ./fixtures { sample_with }
+import ./fixtures { done, sample_with }
 
 fn ids_after(change: Change) -> List<Int> { sample_with([change]).steps.map(step => step.id) }
 
@@ -60,4 +60,38 @@ test "slips move the start by just their minutes" (first: Slip, second: Slip) {
   is_winter = utc("2026-10-25T01:00") <= minute < utc("2027-03-28T01:00")
   face = if is_winter or zone_name == "Nowhere" { minute } else { minute + 60 }
   expect slipped.start_date == "{date_on(face)}" and slipped.start_time == time_on(face)
+}
+
+fn two_done_with(changes: List<Change>) -> Draft {
+  begun: List<Change> = [done(1, "20:45", "98"), done(2, "21:45", "97.5")]
+  sample_with(begun + changes)
+}
+
+test "only the first step that isn't done can be marked done" {
+  expect two_done_with([done(3, "22:30", "60")]).records.map(it => it.time)
+    == ["20:45", "21:45", "22:30"]
+  expect two_done_with([done(each(1, 2, 4, 9), "22:30", "60")]) == two_done_with([])
+}
+
+test "reopening a step clears its record and the later ones" {
+  expect two_done_with([:record(2, :reopen)]) == sample_with([done(1, "20:45", "98")])
+  expect two_done_with([:record(1, :reopen)]) == sample_with([])
+}
+
+test "a change that would disturb a done step isn't made" {
+  change = each(
+    Change.slip(60),
+    :step(2, :enter(:minutes, "5")),
+    :step(2, :set_kind(:wait_until)),
+    :step(2, :allow_long_wait(true)),
+    :step(2, :remove),
+    :step(2, :move(3)),
+    :step(3, :move(1)),
+  )
+  expect two_done_with([change]) == two_done_with([])
+}
+
+test "what's added after a done step goes after the last one, and isn't done" {
+  typed = two_done_with([:step(each(1, 2), each(StepChange.duplicate, :add_after(:rest)))])
+  expect typed.steps.map(step => step.id) == [1, 2, 6, 3, 4, 5] and typed.records.size == 2
 }

@@ -1,5 +1,5 @@
 import time { Date }
-import ./draft { Change, Draft }
+import ./draft { Change, Draft, Record }
 import ./sample
 
 // The sample on Friday 15 January 2027 in London, with these changes made to it.
@@ -7,4 +7,9 @@ pub fn sample_with(changes: [Change]) -> Draft {
   var typed = sample.capacity_test(Date { year: 2027, month: 1, day: 15 }, "Europe/London")
   for change in changes { typed.apply(change) }
   typed
+}
+
+// Marks a step done, with this record.
+pub fn done(id: Int, time: Str, level: Str, date: Str = "2027-01-15") -> Change {
+  :record(id, :mark_done(Record { date, time, level }))
 }

@@ -6,3 +6,9 @@ test "any draft reads back from its file as it was typed" (typed: Draft) {
 
 expect name(Draft { reference: " ", steps: [] }) == "battery-test-plan.json"
 expect name(Draft { reference: "\u{200B}", steps: [] }) == "battery-test-plan.json"
+
+test "a file with more records than steps isn't a plan" {
+  records = `"records": [{"date": "", "time": "", "level": ""}]`
+  expect decode(`{"steps": [{"id": 1, "kind": "rest"}], ` + records + `}`) is not none
+  expect decode(`{"steps": [], ` + records + `}`) is none
+}
