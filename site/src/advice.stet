@@ -1,9 +1,9 @@
 // Says what's wrong with a field or a step, and how to put it right.
 import ./battery { Obstacle }
-import ./draft { Draft, Field, Step, StepField }
+import ./draft { Draft, Field, Record, RecordField, Step, StepField }
 import ./entry
 import ./plan { Plan, Problem, Timing }
-import ./reading
+import ./reading { RecordFault }
 import ./schedule { Schedule }
 import ./units
 import ./wording
@@ -41,7 +41,7 @@ fn rule_for_field(field: Field, typed: Draft) -> Text {
 }
 
 // `timing` ends where the first flagged step would begin.
-pub fn for_step(problem: Problem, step: Step, timing: Timing?) -> Text {
+pub fn for_step(problem: Problem, step: Step, record: Record?, timing: Timing?) -> Text {
   match problem {
     :unreadable(fields) => fields.map(field => for_step_field(field, step)).join(" ")
     :skipped_time => "The clocks go forward over that time. Choose another."
@@ -54,6 +54,31 @@ pub fn for_step(problem: Problem, step: Step, timing: Timing?) -> Text {
       so_far = timing else panic("a step is only tried once the site has been read")
       for_obstacle(obstacle, step.kind is :charge_to | :charge_for, so_far.schedule)
     }
+    :bad_record(fault) =>
+      for_record(fault, record else panic("only a done step has this problem"), timing)
+  }
+}
+
+fn for_record(fault: RecordFault, record: Record, timing: Timing?) -> Text {
+  match fault {
+    :unreadable(fields) => fields.map(field => for_record_field(field, record)).join(" ")
+    :skipped => "The clocks go forward over that finish time. Choose another."
+    :before_start | :over_a_year => {
+      so_far = timing else panic("a finish is only timed once the start has been read")
+      relation = if fault == :before_start { "before" } else { "more than a year after" }
+      "That finish is {relation} this step's start, at {so_far.clock.in_full(so_far.schedule.finish.minute)}."
+    }
+  }
+}
+
+fn for_record_field(field: RecordField, record: Record) -> Text {
+  match field {
+    :date => "Enter a finish date that exists."
+    :time => "Enter a 24-hour finish time, such as 20:45."
+    :level => with_comma_hint(
+      "Enter a recorded charge from 0 to 100%, with up to one decimal.",
+      record.level,
+    )
   }
 }
 
@@ -106,6 +131,7 @@ pub fn fields_to_mend(problem: Problem, step: Step) -> List<StepField> {
       :over_power_limit | :too_slow => [:power]
       :level_passed | :out_of_room(_) => [step.kind.amount]
     }
+    :bad_record(_) => []
   }
 }
 

@@ -9,7 +9,7 @@ fn advice_for(text: Str) -> List<Text> {
     typed = sample_with([:step(1, :enter(field, text))])
     current = Plan(typed)
     :flagged(problem) = current.verdicts[0] else panic("the step wasn't flagged")
-    for_step(problem, typed.steps[0], current.timing)
+    for_step(problem, typed.steps[0], none, current.timing)
   })
 }
 

@@ -25,12 +25,14 @@ pub type Goal = level(Level) | minutes(Minutes)
 
 // Power is measured at the grid connection.
 pub data Flow { direction: Direction, power: Kilowatts }
-pub type Action = rest(Minutes) | run(Flow, Goal)
+
+// Of a step that's `done`, all that's known is how long it took and the level that it ended at.
+pub type Action = rest(Minutes) | run(Flow, Goal) | done(Minutes, Level)
 
 // `minute` counts from the start of 1970 in UTC, so midnight and clock changes are nothing special.
 pub data Point { minute: Int, charge: Int }
 
-// A step that has been worked out. `grid_energy` is what passes the site's meter, either way.
+// A step that has been worked out. `grid_energy` is what's to pass the site's meter, either way.
 pub data Leg { action: Action, start: Point, finish: Point, grid_energy: Int }
 
 // Why an action is impossible.
@@ -87,6 +89,7 @@ pub spec fn does_as_asked(battery: Battery, leg: Leg) -> Bool {
   gain = leg.finish.charge - leg.start.charge
   match leg.action {
     :rest(minutes) => elapsed == minutes and gain == 0
+    :done(minutes, level) => elapsed == minutes and leg.finish.charge == battery.charge_at(level)
     :run(flow, goal) => {
       moved = if flow.direction == :charge { gain } else { -gain }
       rate = battery.rate(flow)
@@ -100,12 +103,13 @@ pub spec fn does_as_asked(battery: Battery, leg: Leg) -> Bool {
 }
 
 // Whatever was asked, a leg never runs time backward, overfills or overdrains the battery, exceeds
-// the site's limit, moves more energy than its power could in the time, or makes energy.
+// the site's limit, moves more energy than its power could in the time, or makes energy. A done
+// one may have gained any charge, and asks nothing more of the grid.
 pub spec fn does_no_harm(battery: Battery, leg: Leg) -> Bool {
   elapsed = leg.finish.minute - leg.start.minute
   gain = leg.finish.charge - leg.start.charge
   elapsed >= 0 and 0 <= leg.finish.charge <= battery.full() and match leg.action {
-    :rest(_) => leg.grid_energy == 0
+    :rest(_) | :done(_, _) => leg.grid_energy == 0
     :run(flow, _) => flow.power <= battery.power_limit
       and 0 <= leg.grid_energy <= flow.power * 1000 * elapsed
       and if flow.direction == :charge {
@@ -164,6 +168,10 @@ pub fn Battery.perform(self, action: Action, start: Point) -> Leg fails Obstacle
   match action {
     :rest(minutes) => {
       finish = Point { ..start, minute: start.minute + minutes }
+      Leg { action, start, finish, grid_energy: 0 }
+    }
+    :done(minutes, level) => {
+      finish = Point { minute: start.minute + minutes, charge: @charge_at(level) }
       Leg { action, start, finish, grid_energy: 0 }
     }
     :run(flow, goal) => {

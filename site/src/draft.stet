@@ -1,6 +1,7 @@
 // A plan exactly as the engineer has typed it, mistakes and all. This is all that's stored.
 // Everything else is worked out from it, and nothing that's worked out is ever written back.
 import json { Json }
+import time { Date }
 import zone { LocalTime }
 import ./entry
 import ./site_clock { Showing, SiteClock }
@@ -109,6 +110,11 @@ pub fn Record.text_of(self, field: RecordField) -> edit Text {
     :time => @time
     :level => @level
   }
+}
+
+// Any year can be read, since a finish is judged by its distance from its step's start.
+pub fn Record.finish(self) -> LocalTime? {
+  LocalTime { date: try Date.parse(@date), time: try entry.time_of_day(@time) }
 }
 
 pub fn Draft.has_begun(self) -> Bool { not @records.is_empty() }

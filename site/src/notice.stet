@@ -17,13 +17,13 @@ spec fn describes(period: Period, leg: Leg) -> Bool {
 pub fn periods(timetable: Schedule) -> List<Period> {
   spec legs = timetable.legs
 
-  // Each period is one of the steps, and each step that uses the grid has one period, in order.
+  // Each period is one of the steps, and each step that's yet to use the grid has one period, in order.
   claim every period in result {
     period.step < legs.size and describes(period, legs[period.step])
   }
 
   claim every step in 0..legs.size {
-    legs[step].action is :rest(_) or any period in result { period.step == step }
+    legs[step].action is :rest(_) | :done(_, _) or any period in result { period.step == step }
   }
 
   claim every i in 1..result.size { result[i - 1].step < result[i].step }

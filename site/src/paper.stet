@@ -3,7 +3,7 @@ import ./advice
 import ./battery { Leg }
 import ./chart { Chart }
 import ./clauses { Clause, Clauses, Facts, Section }
-import ./draft { Draft, Step }
+import ./draft { Draft, Record, Step }
 import ./notice_section { NoticeSection }
 import ./plan { Plan, Timing }
 import ./units
@@ -39,6 +39,7 @@ pub view Paper(typed: Draft, current: Plan, attended: Size?) {
         <StepClause
           position={position}
           step={step}
+          record={typed.records.get(position)}
           current={current}
           is_attended={position == attended}
         />
@@ -49,7 +50,7 @@ pub view Paper(typed: Draft, current: Plan, attended: Size?) {
   </article>
 }
 
-view StepClause(position: Size, step: Step, current: Plan, is_attended: Bool) {
+view StepClause(position: Size, step: Step, record: Record?, current: Plan, is_attended: Bool) {
   verdict = current.verdicts.get(position) else return
 
   <Clause
@@ -65,7 +66,7 @@ view StepClause(position: Size, step: Step, current: Plan, is_attended: Bool) {
     } else {
       <Order text={wording.instruction_as_typed(step)} note={step.note}/>
       if verdict is :flagged(problem) {
-        <p class="problem">{advice.for_step(problem, step, current.timing)}</p>
+        <p class="problem">{advice.for_step(problem, step, record, current.timing)}</p>
       } else {
         <p class="gap">"Not yet timed."</p>
       }

@@ -1,7 +1,8 @@
 // Works a draft out into a plan: a verdict on each step, and whether the whole is fit to issue.
 import ./battery { Action, Leg, Obstacle, Point }
-import ./draft { Draft, Field, Step, StepField }
-import ./reading
+import ./draft { Draft, Field, Record, Step, StepField }
+import ./entry
+import ./reading { RecordFault }
 import ./schedule { Schedule }
 import ./site_clock { SiteClock }
 
@@ -14,6 +15,7 @@ pub type Problem =
   | long_wait(minutes: Int)
   | impossible(Obstacle)
   | never_possible(Obstacle)  // The step's starting charge isn't known, but none would do.
+  | bad_record(RecordFault)
 
 // Once one step is flagged, nobody knows when or at what charge the next would begin. So the steps
 // after it are `waiting`, and aren't given times or blamed for a charge that's only a guess.
@@ -43,6 +45,7 @@ pub fn Plan.whole_timing(self) -> read Timing? {
 
 pub fn Plan.new(typed: Draft) -> Plan {
   spec steps = typed.steps
+  spec records = typed.records
   claim result.verdicts.size == steps.size
 
   // The steps' times are those of the schedule, which is also what the notice is made from.
@@ -62,16 +65,35 @@ pub fn Plan.new(typed: Draft) -> Plan {
       and reading.starts_as_typed(timing.schedule, typed, timing.clock)
   }
 
-  claim if result.timing is some(timing) { follows(timing, steps) }
+  claim if result.timing is some(timing) { follows(timing, steps, records) }
+
+  // A done step ends at its recorded time, with its recorded share of the present capacity.
+  claim every i, record in records {
+    if result.verdicts[i] is :timed(leg) and result.timing is some(timing) {
+      reading.finish_of(record, timing.clock) == leg.finish.minute
+        and entry.level(record.level) is some(level)
+        and leg.finish.charge * 1000 == timing.schedule.battery.full() * level
+    }
+  }
+
+  // Just the steps that have records are taken for done, and only a record can get one flagged.
+  claim every i, verdict in result.verdicts {
+    match verdict {
+      :timed(leg) => (leg.action is :done(_, _)) == (i < records.size)
+      :flagged(problem) => (problem is :bad_record(_)) == (i < records.size)
+      :waiting => true
+    }
+  }
 
   // The operator is never told of a period that ends as it begins.
   claim every verdict in result.verdicts {
     if verdict is :timed(leg) and leg.action is :run(_, _) { leg.start.minute < leg.finish.minute }
   }
 
-  // The site is never left waiting for over 12 hours, unless the engineer has allowed it.
+  // The site is never left waiting for over 12 hours, unless the engineer has allowed it. A wait
+  // that's done has already happened.
   claim every i, verdict in result.verdicts {
-    if verdict is :timed(leg) and steps[i].kind == :wait_until {
+    if verdict is :timed(leg) and steps[i].kind == :wait_until and i >= records.size {
       leg.finish.minute - leg.start.minute <= 12 * 60 or steps[i].allows_long_wait
     }
   }
@@ -79,7 +101,8 @@ pub fn Plan.new(typed: Draft) -> Plan {
   // The schedule only stops short at a step that can't be done, and that step is flagged.
   claim if result.timing is some(timing) and timing.schedule.legs.size < steps.size {
     stop = timing.schedule.legs.size
-    result.verdicts[stop] is :flagged(_) and not can_come_next(timing, steps[stop])
+    result.verdicts[stop] is :flagged(_)
+      and not can_come_next(timing, steps[stop], records.get(stop))
   }
 
   // No step is blamed falsely, and no typing mistake hides behind an earlier flag.
@@ -89,18 +112,29 @@ pub fn Plan.new(typed: Draft) -> Plan {
         not fields.is_empty() and fields == reading.faulty_step_fields(steps[i])
       :flagged(:never_possible(obstacle)) =>
         result.timing is some(timing) and is_always_in_way(obstacle, timing, steps[i])
+      :flagged(:bad_record(:unreadable(fields))) =>
+        not fields.is_empty() and fields == reading.faulty_record_fields(records[i])
+      :flagged(:bad_record(:skipped)) => result.timing is some(timing)
+        and reading.has_fault(:skipped, records[i], timing.clock, none)
       :flagged(problem) => result.timing is some(timing)
         and i == timing.schedule.legs.size
-        and is_reason(problem, timing, steps[i])
+        and is_reason(problem, timing, steps[i], records.get(i))
+      :waiting if i < records.size => reading.faulty_record_fields(records[i]).is_empty()
       :waiting => reading.faulty_step_fields(steps[i]).is_empty()
       :timed(_) => true
     }
   }
 
-  // A step only goes unflagged if there's some charge from which it could be done.
+  // A step only goes unflagged if there's some charge from which it could be done, or if it
+  // has been, at a time that the clocks don't skip.
   claim if result.timing is some(timing) {
     every i, verdict in result.verdicts {
-      verdict is not :waiting or could_be_done(timing, steps[i])
+      verdict is not :waiting
+        or if i < records.size {
+          reading.finish_of(records[i], timing.clock) is not none
+        } else {
+          could_be_done(timing, steps[i])
+        }
     }
   }
 
@@ -120,12 +154,14 @@ pub fn Plan.new(typed: Draft) -> Plan {
 
   var timing = Timing.at_start(typed)
   var stopped_by: Problem? = none
-  if edit timing is some(found) { stopped_by = found.add_all(typed.steps) }
+  if edit timing is some(found) { stopped_by = found.add_all(typed.steps, typed.records) }
   legs = if timing is some(found) { found.schedule.legs } else { [] }
 
   verdicts = List.filled_by(typed.steps.size, i => {
     if i < legs.size { return Verdict.timed(legs[i]) }
-    untimed(typed.steps[i], timing, if i == legs.size { stopped_by } else { none })
+    problem = if i == legs.size { stopped_by } else { none }
+    if typed.records.get(i) is some(record) { return untimed_record(record, timing, problem) }
+    untimed(typed.steps[i], timing, problem)
   })
 
   Plan { faulty_fields: reading.faulty_fields(typed), timing, verdicts }
@@ -138,6 +174,17 @@ fn untimed(step: Step, timing: Timing?, problem: Problem?) -> Verdict {
   if problem is some(found) { return :flagged(found) }
   if timing is some(known) and known.obstacle_at_any_charge(step) is some(obstacle) {
     return :flagged(:never_possible(obstacle))
+  }
+
+  :waiting
+}
+
+fn untimed_record(record: Record, timing: Timing?, problem: Problem?) -> Verdict {
+  faulty = reading.faulty_record_fields(record)
+  if not faulty.is_empty() { return :flagged(:bad_record(:unreadable(faulty))) }
+  if problem is some(found) { return :flagged(found) }
+  if timing is some(known) and reading.finish_of(record, known.clock) is none {
+    return :flagged(:bad_record(:skipped))
   }
 
   :waiting
@@ -166,24 +213,32 @@ fn Timing.at_start(typed: Draft) -> Timing? {
 }
 
 // Adds steps until one can't be done, and returns what was wrong with that one.
-fn Timing.add_all(edit self, steps: [Step]) -> Problem? {
+fn Timing.add_all(edit self, steps: [Step], records: [Record]) -> Problem? {
   require @schedule.legs.is_empty()
-  claim follows(self, steps)
+  claim follows(self, steps, records)
   claim every i, leg in @schedule.legs { not waits_too_long(steps[i], leg.action) }
   claim every leg in @schedule.legs {
-    leg.action is :rest(_) or leg.start.minute < leg.finish.minute
+    leg.action is not :run(_, _) or leg.start.minute < leg.finish.minute
   }
 
   claim identical(@clock, old @clock)
   claim @schedule.battery == old @schedule.battery and @schedule.start == old @schedule.start
   claim (result is none) == (@schedule.legs.size == steps.size)
-  claim result is none or not can_come_next(self, steps[@schedule.legs.size])
-  claim if result is some(problem) { is_reason(problem, self, steps[@schedule.legs.size]) }
+  claim result is none
+    or not can_come_next(self, steps[@schedule.legs.size], records.get(@schedule.legs.size))
+  claim if result is some(problem) {
+    is_reason(problem, self, steps[@schedule.legs.size], records.get(@schedule.legs.size))
+  }
 
-  for step in steps {
-    action = reading.action_of(step, @schedule.battery, @clock, @schedule.finish.minute) else {
-      faulty = reading.faulty_step_fields(step)
-      return if faulty.is_empty() { :skipped_time } else { :unreadable(faulty) }
+  for position, step in steps {
+    now = @schedule.finish.minute
+    action = if records.get(position) is some(record) {
+      reading.as_recorded(record, @clock, now) catch fault { return :bad_record(fault) }
+    } else {
+      reading.action_of(step, @schedule.battery, @clock, now) else {
+        faulty = reading.faulty_step_fields(step)
+        return if faulty.is_empty() { :skipped_time } else { :unreadable(faulty) }
+      }
     }
 
     is_limited = step.kind == :wait_until and not step.allows_long_wait
@@ -197,16 +252,25 @@ fn Timing.add_all(edit self, steps: [Step]) -> Problem? {
   none
 }
 
-// Each leg of the schedule carries out the step that's in the same position.
-spec fn follows(timing: Timing, steps: [Step]) -> Bool {
+// Each leg of the schedule carries out the step that's in the same position, or else its record.
+spec fn follows(timing: Timing, steps: [Step], records: [Record]) -> Bool {
   timing.schedule.legs.size <= steps.size and every i, leg in timing.schedule.legs {
-    reading.action_of(steps[i], timing.schedule.battery, timing.clock, leg.start.minute)
-      == leg.action
+    if i < records.size {
+      reading.is_as_recorded(leg.action, records[i], timing.clock, leg.start.minute)
+    } else {
+      reading.action_of(steps[i], timing.schedule.battery, timing.clock, leg.start.minute)
+        == leg.action
+    }
   }
 }
 
-spec fn can_come_next(timing: Timing, step: Step) -> Bool {
+spec fn can_come_next(timing: Timing, step: Step, record: Record?) -> Bool {
   (site, now) = (timing.schedule.battery, timing.schedule.finish)
+  if record is some(recorded) {
+    finish = reading.finish_of(recorded, timing.clock) else return false
+    return 0 <= finish - now.minute <= 365 * 24 * 60 and entry.level(recorded.level) is not none
+  }
+
   action = reading.action_of(step, site, timing.clock, now.minute) else return false
   battery.is_possible(site, now.charge, action) and not waits_too_long(step, action)
 }
@@ -231,8 +295,13 @@ spec fn is_always_in_way(obstacle: Obstacle, timing: Timing, step: Step) -> Bool
 }
 
 // The problem really does stop this step from coming next.
-spec fn is_reason(problem: Problem, timing: Timing, step: Step) -> Bool {
+spec fn is_reason(problem: Problem, timing: Timing, step: Step, record: Record?) -> Bool {
   (site, now) = (timing.schedule.battery, timing.schedule.finish)
+  if record is some(recorded) {
+    return problem is :bad_record(fault)
+      and reading.has_fault(fault, recorded, timing.clock, now.minute)
+  }
+
   action = reading.action_of(step, site, timing.clock, now.minute)
   faulty = reading.faulty_step_fields(step)
   match problem {
@@ -242,6 +311,6 @@ spec fn is_reason(problem: Problem, timing: Timing, step: Step) -> Bool {
       action is some(:rest(wait)) and wait == minutes and waits_too_long(step, :rest(wait))
     :impossible(obstacle) =>
       action is some(asked) and battery.stands_in_way(obstacle, site, now.charge, asked)
-    :never_possible(_) => false
+    :never_possible(_) | :bad_record(_) => false
   }
 }

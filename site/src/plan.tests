@@ -1,7 +1,7 @@
 import tzdata
 import ./clock_fixtures { ModelClock, Night, date_on, time_on, utc }
 import ./draft { Change }
-import ./fixtures { sample_with }
+import ./fixtures { done, sample_with }
 
 fn plan_with(changes: [Change]) -> Plan { Plan(sample_with(changes)) }
 
@@ -155,4 +155,57 @@ test "in every zone, slips cross each of a year's clock changes by real minutes"
       }
     }
   }
+}
+
+test "a done step ends as recorded, and the later ones follow from there" {
+  expect durations([done(1, "20:45", "98")]) == [105, 60, 106, 30, 105]
+}
+
+test "a done step may last from no minutes to exactly a year" {
+  expect durations([done(1, "19:00", "98")])[0] == 0
+  expect durations([done(1, "19:00", "98", date: "2028-01-15")])[0] == 525_600
+}
+
+test "a record is flagged for each of its faults, and the later steps wait" {
+  (date, time, level, fault) = each(
+    ("2027-01-15", "18:59", "98", RecordFault.before_start),
+    ("0002-01-15", "20:45", "98", RecordFault.before_start),
+    ("0000-01-01", "00:00", "98", RecordFault.before_start),
+    ("2028-01-15", "19:01", "98", RecordFault.over_a_year),
+    ("9999-12-31", "23:59", "98", RecordFault.over_a_year),
+    ("2027-03-28", "01:49", "98", RecordFault.skipped),
+    ("2027-01-15", "20:45", "101", RecordFault.unreadable([:level])),
+    ("", "20:", "98,5", RecordFault.unreadable([:date, :time, :level])),
+  )
+  made = plan_with([done(1, time, level, date: date)])
+  expect made.verdicts[..2] == [:flagged(:bad_record(fault)), :waiting]
+  expect not made.is_fit_to_issue()
+}
+
+test "a finish may be after the last year in which a test can start" {
+  expect plan_with([:enter(:start_date, "2999-12-31"), done(1, "00:10", "98", date: "3000-01-01")])
+    .is_fit_to_issue()
+}
+
+test "a done step isn't flagged for its goal, its power, its wait or its charge" {
+  expect plan_with([
+    :step(1, :enter(:power, "50")),
+    :step(2, :set_kind(:wait_until)),
+    :step(2, :enter(:until, "21:00")),
+    done(1, "21:10", "0"),
+    done(2, "10:00", "100", date: "2027-01-16"),
+    :enter(:power_limit, "40"),
+    :enter(:start_level, "100"),
+  ]).is_fit_to_issue()
+}
+
+test "a record below a flag is flagged just for what doesn't depend on its start" {
+  made = plan_with([
+    done(1, "18:00", "98"),
+    done(2, "17:00", "98"),
+    done(3, "22:00", ""),
+    done(4, "01:30", "10", date: "2027-03-28"),
+  ])
+  expect made.verdicts[1..4]
+    == [:waiting, :flagged(:bad_record(:unreadable([:level]))), :flagged(:bad_record(:skipped))]
 }

@@ -1,7 +1,8 @@
 // What the typed fields of a draft mean, and which of them can't be read.
+import time { Date }
 import zone { LocalTime }
 import ./battery { Action, Battery, Direction, Flow, Goal, Minutes }
-import ./draft { Draft, Field, Step, StepField }
+import ./draft { Draft, Field, Record, RecordField, Step, StepField }
 import ./entry
 import ./schedule { Schedule }
 import ./site_clock { SiteClock }
@@ -62,6 +63,7 @@ pub spec fn is_as_typed(
 
       has_direction and has_goal and has_power
     }
+    :done(_, _) => false
   }
 }
 
@@ -115,6 +117,55 @@ pub fn faulty_step_fields(step: Step) -> List<StepField> {
     :until => step.kind.amount == field and entry.time_of_day(step.until) is none
     :power => step.kind.uses_power and not step.power.is_blank() and entry.power(step.power) is none
     :note => false
+  })
+}
+
+pub type RecordFault = unreadable(List<RecordField>) | skipped | before_start | over_a_year
+
+// The record's finish in real minutes. Returns none if it can't be read, or the clocks skip it.
+pub fn finish_of(record: Record, clock: SiteClock) -> Int? {
+  clock.minute_of(try record.finish(), record.showing)
+}
+
+// The record really has this fault. `start` is none if it isn't known when its step began.
+pub spec fn has_fault(fault: RecordFault, record: Record, clock: SiteClock, start: Int?) -> Bool {
+  finish = finish_of(record, clock)
+  match fault {
+    :unreadable(fields) => not fields.is_empty() and fields == faulty_record_fields(record)
+    :skipped => record.finish() is not none and finish is none
+    :before_start => start is some(from) and finish is some(until) and until < from
+    :over_a_year => start is some(from) and finish is some(until) and until - from > 365 * 24 * 60
+  }
+}
+
+// What a done step did, if it began at `now`.
+pub fn as_recorded(record: Record, clock: SiteClock, now: Int) -> Action fails RecordFault {
+  claim if fails fault { has_fault(fault, record, clock, now) }
+  claim if succeeds { is_as_recorded(result, record, clock, now) }
+
+  faulty = faulty_record_fields(record)
+  if not faulty.is_empty() { fail RecordFault.unreadable(faulty) }
+  finish = finish_of(record, clock) else fail RecordFault.skipped
+  if finish < now { fail RecordFault.before_start }
+  minutes = Minutes.of(finish - now) else fail RecordFault.over_a_year
+  :done(minutes, entry.level(record.level) else panic("no field is faulty"))
+}
+
+pub spec fn is_as_recorded(action: Action, record: Record, clock: SiteClock, now: Int) -> Bool {
+  :done(minutes, level) = action else return false
+  finish = finish_of(record, clock) else return false
+  finish == now + minutes and entry.level(record.level) == level
+}
+
+pub fn faulty_record_fields(record: Record) -> List<RecordField> {
+  claim result.has(:date) == (Date.parse(record.date) is none)
+  claim result.has(:time) == (entry.time_of_day(record.time) is none)
+  claim result.has(:level) == (entry.level(record.level) is none)
+
+  RecordField.all.filter(field => match field {
+    :date => Date.parse(record.date) is none
+    :time => entry.time_of_day(record.time) is none
+    :level => entry.level(record.level) is none
   })
 }
 

@@ -4,13 +4,13 @@ import widgets/menus { Menu, MenuItem }
 import ./advice
 import ./attention
 import ./battery { Leg }
-import ./draft { Change, Kind, Step, StepChange, StepField }
+import ./draft { Change, Kind, Record, Step, StepChange, StepField }
 import ./plan { Timing, Verdict }
 import ./units
 import ./wording
 import ./workspace
 
-pub data Row { position: Size, step: Step, verdict: Verdict }
+pub data Row { position: Size, step: Step, record: Record?, verdict: Verdict }
 
 fn Row.name(self) -> Text { "step {wording.step_number(@position)}" }
 
@@ -38,7 +38,7 @@ pub view StepCard(row: Row) {
         <Outcome leg={leg} timing={timing}/>
       }
       :flagged(problem) => <p class="outcome problem" role="alert" id="step-{row.step.id}-problem">
-        {advice.for_step(problem, row.step, workspace.current.timing)}
+        {advice.for_step(problem, row.step, row.record, workspace.current.timing)}
       </p>
       :waiting => <p class="outcome muted">"Not timed until the problem above is fixed."</p>
     }

@@ -17,6 +17,7 @@ pub view StepList() {
   live rows = List.filled_by(workspace.typed.steps.size, position => Row {
     position,
     step: workspace.typed.steps[position],
+    record: workspace.typed.records.get(position),
     verdict: workspace.current.verdicts[position],
   })
 
