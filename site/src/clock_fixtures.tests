@@ -49,7 +49,7 @@ fn ModelClock.season(self, minute: Int) -> Season {
   if @from <= minute < @until { @night.changed } else { @night.usual }
 }
 
-fn ModelClock.face(self, minute: Int) -> Int { minute + @season(minute).offset }
+pub fn ModelClock.face(self, minute: Int) -> Int { minute + @season(minute).offset }
 
 // What the clock is about to show when it's changed.
 pub fn ModelClock.face_at_change(self) -> Int { @from + @night.usual.offset }

@@ -118,6 +118,7 @@ pub fn Record.finish(self) -> LocalTime? {
 }
 
 pub fn Draft.has_begun(self) -> Bool { not @records.is_empty() }
+pub fn Draft.is_all_done(self) -> Bool { @records.size == @steps.size > 0 }
 
 pub fn Draft.start(self) -> LocalTime? {
   LocalTime { date: try entry.date(@start_date), time: try entry.time_of_day(@start_time) }

@@ -8,7 +8,7 @@ import ./plan { Plan }
 pub view NoticeSection(typed: Draft, current: Plan) {
   live lines = notice_wording.lines(current)
 
-  <Section id="notice" number={5} title={notice_wording.title}>
+  <Section id="notice" number={5} title={notice_wording.title(typed)}>
     if not current.is_fit_to_issue() { <strong class="stamp">"Unfit to issue"</strong> }
     <Facts facts={notice_wording.addresses(typed)}/>
     <Clauses section={5} texts={[notice_wording.opening(typed, current)]}/>

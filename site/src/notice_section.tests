@@ -1,5 +1,6 @@
 import test_tabs { BrowserTab, css }
 import ./draft { Change }
+import ./fixtures { done }
 import ./page_fixtures { open_sample }
 
 with test_tabs
@@ -81,4 +82,40 @@ test "the notice gives only the contact details that were filled in" {
   expect tab.count(css("#notice p")) == 3
   tab.type("Prepared by", " Maya ")
   expect tab.texts(css("#notice p"))[3..] == ["During the test, contact Maya."]
+}
+
+test "once a step is done, the notice is a revised one, of the steps that are left" {
+  tab = open_sample(changes: [done(1, "20:45", "98")])
+  expect tab.texts(css("#notice h2")) == ["5 Revised notice to the grid operator"]
+  expect rows(tab) == [
+    "3.3 | Deliver | 21:45 GMT Fri 15 Jan 2027 | 23:31 GMT Fri 15 Jan 2027 | 50 MW | 88 MWh",
+    "3.5 | Draw | 00:01 GMT Sat 16 Jan 2027 | 01:46 GMT Sat 16 Jan 2027 | 25 MW | 43.478 MWh",
+  ]
+  clauses = tab.texts(css("#notice p"))
+  expect clauses[..2] == [
+    "The last step done is step 3.1, which finished at 20:45 GMT on Fri 15 Jan 2027. From then on, this notice replaces any earlier notice of this test. During the rest of this test, Harrow Fen Storage will draw power from the grid or deliver power to it in these periods, and at no other time.",
+    "In all, the site will draw 43.478 MWh at up to 25 MW, and deliver 88 MWh at up to 50 MW.",
+  ]
+
+  tab.click("Copy notice")
+  copied = tab.copied() else panic("the plan is fit to issue")
+  expect copied.starts_with("Revised notice to the grid operator: Capacity acceptance test")
+  expect clauses.all(clause => copied.contains(clause)) and not copied.contains("Step 3.1:")
+}
+
+test "a revised notice with only rests left says that no more power will flow" {
+  tab = open_sample(changes: [
+    done(1, "20:45", "98"), done(2, "21:50", "98"), :step(3, :remove), :step(5, :remove),
+  ])
+  expect rows(tab).is_empty() and tab.texts(css("#fitness")) == ["Fit to issue."]
+  expect tab.texts(css("#notice p"))[0]
+    == "The last step done is step 3.2, which finished at 21:50 GMT on Fri 15 Jan 2027. From then on, this notice replaces any earlier notice of this test. No more power will be drawn or delivered for this test."
+}
+
+test "an incomplete revised notice keeps its warning, and replaces nothing" {
+  tab = open_sample(changes: [each(done(1, "18:59", "98"), done(1, "20:45", "8"))])
+  expect tab.texts(css("#notice h2")) == ["5 Revised notice to the grid operator"]
+  expect tab.texts(css("#notice p")) == [
+    "This notice is incomplete, and must not be sent. It has only the steps that could be timed.",
+  ]
 }

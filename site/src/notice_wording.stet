@@ -9,7 +9,9 @@ import ./site_clock { SiteClock }
 import ./units
 import ./wording
 
-pub const title = "Notice to the grid operator"
+pub fn title(typed: Draft) -> Text {
+  if typed.has_begun() { "Revised notice to the grid operator" } else { "Notice to the grid operator" }
+}
 
 pub data When { time: Text, date: Text }
 
@@ -74,23 +76,59 @@ fn when(minute: Int, timing: Timing) -> When {
 }
 
 pub fn opening(typed: Draft, current: Plan) -> Text {
-  // Nothing is promised until every step is timed, and no power only if every step is a rest.
+  // Nothing is promised or replaced until every step is timed, and no power is promised only if
+  // every step is a rest or is done.
   claim if current.whole_timing() is some(timing) {
-    if every leg in timing.schedule.legs { leg.action is :rest(_) } {
-      result.ends_with("will neither draw nor deliver power during this test.")
-    } else {
+    if any leg in timing.schedule.legs { leg.action is :run(_, _) } {
       result.ends_with("in these periods, and at no other time.")
+    } else if typed.has_begun() {
+      result.ends_with("No more power will be drawn or delivered for this test.")
+    } else {
+      result.ends_with("will neither draw nor deliver power during this test.")
     }
   } else {
-    result.starts_with("This notice is incomplete, and must not be sent.")
+    result == "This notice is incomplete, and must not be sent. It has only the steps that could be timed."
   }
 
-  if current.whole_timing() is none {
-    "This notice is incomplete, and must not be sent. It has only the steps that could be timed."
+  timing = current.whole_timing() else {
+    return "This notice is incomplete, and must not be sent. It has only the steps that could be timed."
+  }
+
+  if typed.has_begun() and lines(current).is_empty() {
+    "{revision(typed, timing)} No more power will be drawn or delivered for this test."
+  } else if typed.has_begun() {
+    "{revision(typed, timing)} During the rest of this test, {wording.site_name(typed)} will draw power from the grid or deliver power to it in these periods, and at no other time."
   } else if lines(current).is_empty() {
     "{wording.site_name(typed)} will neither draw nor deliver power during this test."
   } else {
     "During this test, {wording.site_name(typed)} will draw power from the grid or deliver power to it in these periods, and at no other time."
+  }
+}
+
+fn revision(typed: Draft, timing: Timing) -> Text {
+  var text = "{wording.last_done(typed, timing)}. From then on, this notice replaces any earlier notice of this test."
+  if typed.is_all_done() {
+    text += " The test finished at {timing.clock.in_full(timing.schedule.finish.minute)}."
+  }
+
+  text
+}
+
+// The operator is never told to expect a step that's done, nor power before the last done step
+// finished. And no step that's still to use the grid is kept from them.
+pub proof fn tells_what_is_left(typed: Draft) {
+  spec current = Plan(typed)
+  spec done = typed.records.size
+  claim if current.timing is some(timing) {
+    every period in notice.periods(timing.schedule) {
+      period.step >= done and (done == 0 or period.from >= timing.schedule.legs[done - 1].finish.minute)
+    }
+  }
+
+  claim if current.whole_timing() is some(timing) {
+    every step in done..typed.steps.size {
+      typed.steps[step].kind is :rest | :wait_until or any period in notice.periods(timing.schedule) { period.step == step }
+    }
   }
 }
 
@@ -153,7 +191,7 @@ pub fn as_text(typed: Draft, current: Plan) -> Text? {
 
 fn heading(typed: Draft) -> Text {
   known = addresses(typed).filter(((_, fact)) => not fact.is_blank())
-  "{title}: {wording.title(typed)}\n\n"
+  "{title(typed)}: {wording.title(typed)}\n\n"
     + known.map(((name, fact)) => "{name}: {fact.trim()}").join("\n")
 }
 

@@ -1,7 +1,7 @@
 // Compares whole plans, from typed text to the copied notice, with a model that shares none of
 // their code.
 import ./clock_fixtures { ModelClock, Night, date_on, time_on }
-import ./draft { Kind }
+import ./draft { Kind, Record }
 import ./fixtures { sample_with }
 import ./notice_wording
 import ./plan { Plan }
@@ -16,6 +16,8 @@ type Requests = List<Request> where it.size <= 200
 
 type TenthsFull = Int where 0 <= it <= 1000
 type Length = Int where 1 <= it <= 100
+type RecordedLength = Int where -5 <= it <= 100
+type Outcomes = List<Outcome> where it.size <= 6
 type MinutesFromChange = Int where -720 <= it < 720
 type MinutesBeforeChange = Int where -90 <= it <= 400
 
@@ -37,6 +39,9 @@ data Request {
   share: ThousandthsOfLimit? = none,
   allows_long_wait: Bool = false,
 }
+
+// How a done step turned out, whatever it had asked for.
+data Outcome { request: Request, minutes: RecordedLength, level: TenthsFull }
 
 fn Site.kwh(self) -> Int { (@limit * @storage).ceil_div(60) }
 
@@ -135,8 +140,22 @@ fn typed_step(id: Int, request: Request, site: Site, clock: ModelClock) -> Step 
   }
 }
 
+fn typed_record(minute: Int, level: Int, clock: ModelClock) -> Record {
+  face = clock.face(minute)
+  Record {
+    date: "{date_on(face)}",
+    time: time_on(face),
+    level: in_thousands(level * 100),
+    showing: if clock.first_showing(face) == minute { :first } else { :second },
+  }
+}
+
 // Adds each step to both, and takes it out again if it's refused. Returns the notice's periods.
-fn expect_to_match_model(setting: Setting, requests: [Request]) -> List<Text> {
+fn expect_to_match_model(
+  setting: Setting,
+  requests: [Request],
+  outcomes: List<Outcome> = [],
+) -> List<Text> {
   (site, clock) = (setting.site, ModelClock(setting.night))
   start = clock.face_at_change() - setting.lead
   var typed = typed_site(setting, start)
@@ -152,8 +171,21 @@ fn expect_to_match_model(setting: Setting, requests: [Request]) -> List<Text> {
   }
 
   var model = Model { site, clock, minute, charge: site.kwh() * 60 * setting.level }
-  for id, request in requests {
-    typed.steps.push(typed_step(id, request, site, clock))
+  for outcome in outcomes {
+    typed.steps.push(typed_step(typed.steps.size, outcome.request, site, clock))
+    typed.records.push(typed_record(model.minute + outcome.minutes, outcome.level, clock))
+    if outcome.minutes < 0 {
+      expect Plan(typed).verdicts.last() == some(:flagged(:bad_record(:before_start)))
+      typed.records.pop()
+      typed.steps.pop()
+    } else {
+      model.minute += outcome.minutes
+      model.charge = site.kwh() * 60 * outcome.level
+    }
+  }
+
+  for request in requests {
+    typed.steps.push(typed_step(typed.steps.size, request, site, clock))
     made = Plan(typed)
     var next = copy model
     if next.run(request, typed.steps.size) {
@@ -192,6 +224,15 @@ test "a plan matches a battery that's run a minute at a time" (
 ) {
   set_time_limit(120s)
   _ = expect_to_match_model(setting, requests)
+}
+
+test "the rest of a test that's under way matches the model" (
+  setting: Setting,
+  outcomes: Outcomes,
+  requests: Requests,
+) {
+  set_time_limit(120s)
+  _ = expect_to_match_model(setting, requests, outcomes: outcomes)
 }
 
 // A generated plan only crosses the change by chance. This one is slid across it, so that each of

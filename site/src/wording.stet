@@ -18,6 +18,13 @@ pub fn filled_in(text: Str) -> Text? {
   if text.is_blank() { none } else { text.trim() }
 }
 
+// The timing has to reach the last done step.
+pub fn last_done(typed: Draft, timing: Timing) -> Text {
+  position = typed.records.size - 1
+  finish = timing.schedule.legs[position].finish
+  "The last step done is step {step_number(position)}, which finished at {timing.clock.in_full(finish.minute)}"
+}
+
 pub fn summary(typed: Draft, current: Plan) -> List<Text> {
   purpose = "This plan sets out a test of the battery at {site_name(typed)}, and gives {operator(typed)} notice of the power that the test will draw and deliver."
   timing = current.whole_timing()
