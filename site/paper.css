@@ -33,6 +33,7 @@
 .procedure-step { margin: 0.125rem -0.5rem 0; padding: 0.5rem; border-radius: 4px; scroll-margin: 2rem }
 .procedure-step .clause-number { color: var(--kind); font-weight: 700 }
 .procedure-step p { white-space: pre-line }
+.done-mark { margin-right: 0.125rem; padding: 0 0.3rem; border: 1px solid; border-radius: 3px; font: 700 0.75rem var(--font-sans) }
 .procedure-step.flagged { background: var(--destructive-soft) }
 
 .paper .figures {

@@ -43,6 +43,7 @@ pub fn nearest_kwh(watt_minutes: Int) -> Int {
 }
 
 pub fn Leg.minutes(self) -> Int { @finish.minute - @start.minute }
+pub fn Leg.is_done(self) -> Bool { @action is :done(_, _) }
 
 pub fn Battery.full(self) -> Int {
   claim result == @capacity * 1000 * 60

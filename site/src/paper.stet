@@ -31,7 +31,7 @@ pub view Paper(typed: Draft, current: Plan, attended: Size?) {
       <Chart current={current} attended={attended}/>
     </Section>
     <Section id="basis" number={2} title="Basis of calculation">
-      <Clauses section={2} texts={wording.basis(current)}/>
+      <Clauses section={2} texts={wording.basis(typed, current)}/>
     </Section>
     <Section id="procedure" number={3} title="Procedure">
       if typed.steps.is_empty() { <p class="gap">"No steps have been entered."</p> }
@@ -45,7 +45,7 @@ pub view Paper(typed: Draft, current: Plan, attended: Size?) {
         />
       }
     </Section>
-    <Approval/>
+    <Approval text={wording.approval(typed)}/>
     <NoticeSection typed={typed} current={current}/>
   </article>
 }
@@ -61,10 +61,18 @@ view StepClause(position: Size, step: Step, record: Record?, current: Plan, is_a
     class.flagged={verdict is :flagged(_)}
   >
     if verdict is :timed(leg) and current.timing is some(timing) {
-      <Order text={wording.instruction(step, leg, timing)} note={step.note}/>
+      <Order
+        text={wording.instruction(step, leg, timing)}
+        note={step.note}
+        is_done={record is not none}
+      />
       <Figures leg={leg} timing={timing}/>
     } else {
-      <Order text={wording.instruction_as_typed(step)} note={step.note}/>
+      <Order
+        text={wording.instruction_as_typed(step)}
+        note={step.note}
+        is_done={record is not none}
+      />
       if verdict is :flagged(problem) {
         <p class="problem">{advice.for_step(problem, step, record, current.timing)}</p>
       } else {
@@ -74,8 +82,11 @@ view StepClause(position: Size, step: Step, record: Record?, current: Plan, is_a
   </Clause>
 }
 
-view Order(text: Str, note: Str) {
-  <p><b>{text}</b> " {note.trim()}"</p>
+view Order(text: Str, note: Str, is_done: Bool) {
+  <p>
+    if is_done { <strong class="done-mark">"Done"</strong> " " }
+    <b>{text}</b> " {note.trim()}"
+  </p>
 }
 
 view Figures(leg: Leg, timing: Timing) {
@@ -94,7 +105,7 @@ view Figures(leg: Leg, timing: Timing) {
     />
     <Figure name="Duration" main={units.duration(leg.minutes())}/>
     <Figure
-      name="Expected charge"
+      name={if leg.is_done() { "Recorded charge" } else { "Expected charge" }}
       main={units.level(leg.finish.charge, timing.schedule.battery)}
       detail={units.energy(leg.finish.charge)}
     />
@@ -105,12 +116,10 @@ view Figure(name: Str, main: Str, detail: Str = "") {
   <div><dt>{name}</dt><dd>"{main} " <small>{detail}</small></dd></div>
 }
 
-view Approval() {
+view Approval(text: Str) {
   <Section id="approval" number={4} title="Approval">
     <Clause number="4.1">
-      <p>
-        "The test shall not begin until this plan is approved and the notice in section 5 is sent."
-      </p>
+      <p>{text}</p>
       <div class="signatures">
         for blank in ["Approved by", "Signature", "Date signed"] { <span>{blank}</span> }
       </div>

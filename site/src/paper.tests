@@ -1,5 +1,6 @@
 import test_tabs { css }
 import ./draft { Change }
+import ./fixtures { done }
 import ./page_fixtures { open_sample }
 
 with test_tabs
@@ -144,4 +145,55 @@ test "there's no warning when a zone only renames its time" {
   ])
   expect tab.texts(css("#basis p"))[3]
     == "Times are by the site's 24-hour clock (America/Vancouver, UTC-07:00)."
+}
+
+test "a done step says so, with its recorded finish and charge" {
+  tab = open_sample(changes: [done(1, "20:45", "98")])
+  expect tab.texts(css("#clause-1 .done-mark")) == ["Done"] and tab.count(css(".done-mark")) == 1
+  expect tab.texts(css("#clause-1 dt")) == ["Start", "Finish", "Duration", "Recorded charge"]
+  expect tab.texts(css("#clause-1 dd"))
+    == ["19:00 GMT Fri 15 Jan 2027", "20:45 GMT Fri 15 Jan 2027", "1 h 45 min", "98% 98 MWh"]
+  expect tab.texts(css("#clause-2 dt"))[3] == "Expected charge"
+}
+
+test "a done step's instruction isn't rewritten by its record, or by a new power limit" {
+  tab = open_sample(changes: [
+    :step(3, :enter(:power, "45")),
+    :step(4, :set_kind(:wait_until)),
+    :step(4, :enter(:until, "2330")),
+    done(1, "20:45", "98"),
+    done(2, "21:00", "97"),
+    done(3, "22:00", "60"),
+    done(4, "23:50", "60"),
+    :enter(:power_limit, "40"),
+  ])
+  expect tab.texts(css("#procedure b"))[..4] == [
+    "Charge to full at the power limit.",
+    "Rest for 1 h.",
+    "Discharge to 10% at 45 MW.",
+    "Wait until 23:30.",
+  ]
+}
+
+test "the clauses of a test that's under way say how far it has got" {
+  expect open_sample().has_text(css("#approval"), "The test shall not begin until")
+  tab = open_sample(changes: [done(1, "20:45", "98")])
+  summary = tab.texts(css("#summary p"))
+  expect summary[0].ends_with("the power that the rest of the test will draw and deliver.")
+  expect summary[1..] == [
+    "The test started at 19:00 GMT on Fri 15 Jan 2027 with the battery at 40%. It takes 6 h 46 min, and finishes at 01:46 GMT on Sat 16 Jan 2027 with the battery at 50%.",
+    "The test has 1 of 5 steps done. The last step done is step 3.1, which finished at 20:45 GMT on Fri 15 Jan 2027 with the battery at 98%.",
+  ]
+  expect tab.texts(css("#basis p"))[4].contains("apply only to the steps that aren't done")
+  expect tab.texts(css("#approval p"))
+    == ["This revised plan shall be approved, and the revised notice in section 5 shall be sent."]
+}
+
+test "a done step that can't be timed still counts as done" {
+  tab = open_sample(changes: [
+    done(1, "20:45", "98"),
+    :enter(each(draft.Field.capacity, :start_time), "21:00"),
+  ])
+  expect tab.texts(css("#summary p"))[2] == "The test has 1 of 5 steps done."
+  expect tab.texts(css("#clause-1 .done-mark")) == ["Done"] and tab.count(css(".figures")) == 0
 }

@@ -1,7 +1,9 @@
 // The sentences of the formal document.
-import ./battery { Leg }
+import ./battery { Flow, Goal, Leg }
 import ./draft { Draft, Step }
+import ./entry
 import ./plan { Plan, Timing }
+import ./reading
 import ./units
 
 // The procedure is the document's third section, and a step goes by its clause's number everywhere.
@@ -26,28 +28,65 @@ pub fn last_done(typed: Draft, timing: Timing) -> Text {
 }
 
 pub fn summary(typed: Draft, current: Plan) -> List<Text> {
-  purpose = "This plan sets out a test of the battery at {site_name(typed)}, and gives {operator(typed)} notice of the power that the test will draw and deliver."
-  timing = current.whole_timing()
-    else return [purpose, "The test can't yet be timed from start to finish."]
-  (clock, site) = (timing.clock, timing.schedule.battery)
-  (start, finish) = (timing.schedule.start, timing.schedule.finish)
-  [
-    purpose,
-    "The test starts at {clock.in_full(start.minute)} with the battery at {units.level(start.charge, site)}. "
-      + "It takes {units.duration(finish.minute - start.minute)}, "
-      + "and finishes at {clock.in_full(finish.minute)} with the battery at {units.level(finish.charge, site)}.",
+  subject = if typed.is_all_done() {
+    "that the test has finished"
+  } else if typed.has_begun() {
+    "of the power that the rest of the test will draw and deliver"
+  } else {
+    "of the power that the test will draw and deliver"
+  }
+
+  var clauses: List<Text> = [
+    "This plan sets out a test of the battery at {site_name(typed)}, and gives {operator(typed)} notice {subject}.",
+    start_to_finish(typed, current),
   ]
+  if typed.has_begun() { clauses.push(progress(typed, current)) }
+  clauses
 }
 
-pub fn basis(current: Plan) -> List<Text> {
+fn start_to_finish(typed: Draft, current: Plan) -> Text {
+  timing = current.whole_timing() else return "The test can't yet be timed from start to finish."
+  (clock, site) = (timing.clock, timing.schedule.battery)
+  (start, finish) = (timing.schedule.start, timing.schedule.finish)
+  starts = if typed.has_begun() { "started" } else { "starts" }
+  (takes, finishes) = if typed.is_all_done() { ("took", "finished") } else { ("takes", "finishes") }
+  "The test {starts} at {clock.in_full(start.minute)} with the battery at {units.level(start.charge, site)}. "
+    + "It {takes} {units.duration(finish.minute - start.minute)}, "
+    + "and {finishes} at {clock.in_full(finish.minute)} with the battery at {units.level(finish.charge, site)}."
+}
+
+fn progress(typed: Draft, current: Plan) -> Text {
+  done = typed.records.size
+  count = "The test has {done} of {typed.steps.size.with_noun("step", "steps")} done."
+  if current.verdicts.get(done - 1) is some(:timed(leg)) and current.timing is some(timing) {
+    "{count} {last_done(typed, timing)} with the battery at {units.level(leg.finish.charge, timing.schedule.battery)}."
+  } else {
+    count
+  }
+}
+
+pub fn basis(typed: Draft, current: Plan) -> List<Text> {
   timing = current.timing else return ["The figures for the site or the start are incomplete."]
   site = timing.schedule.battery
-  [
+  var clauses: List<Text> = [
     "The usable capacity is {units.energy(site.full())}, and the power limit at the grid connection is {units.power(site.power_limit)} in either direction.",
     "Of the energy drawn while charging, {units.percent(site.loss)} is lost. None is lost at rest or while discharging.",
     "Power is constant throughout each step, and a step's duration is rounded up to a whole minute.",
     clock_note(timing),
   ]
+  if typed.has_begun() {
+    clauses.push("The power limit, and clauses 2.2 and 2.3, apply only to the steps that aren't done. A done step ends at the time and charge that were recorded.")
+  }
+
+  clauses
+}
+
+pub fn approval(typed: Draft) -> Text {
+  if typed.has_begun() {
+    "This revised plan shall be approved, and the revised notice in section 5 shall be sent."
+  } else {
+    "The test shall not begin until this plan is approved and the notice in section 5 is sent."
+  }
 }
 
 // Says whose clock the times are by, and warns of any change to it during the test.
@@ -61,12 +100,22 @@ pub fn clock_note(timing: Timing) -> Text {
   note
 }
 
+// What the step asks for, which for a done step may not be what happened.
 pub fn instruction(step: Step, leg: Leg, timing: Timing) -> Text {
-  :run(flow, goal) = leg.action else {
-    if step.kind == :wait_until { return "Wait until {timing.clock.time(leg.finish.minute)}." }
-    return "Rest for {units.duration(leg.minutes())}."
+  if step.kind == :wait_until and entry.time_of_day(step.until) is some(until) {
+    return "Wait until {until.hour.zero_pad(2)}:{until.minute.zero_pad(2)}."
   }
 
+  match reading.action_of(step, timing.schedule.battery, timing.clock, leg.start.minute) {
+    some(:rest(minutes)) => "Rest for {units.duration(minutes)}."
+    // The limit may have been changed since the step was done.
+    some(:run(flow, goal)) if leg.is_done() and step.power.is_blank() => "{aim(flow, goal)} at the power limit."
+    some(:run(flow, goal)) => "{aim(flow, goal)} at {units.power(flow.power)}."
+    else => instruction_as_typed(step)
+  }
+}
+
+fn aim(flow: Flow, goal: Goal) -> Text {
   verb = if flow.direction == :charge { "Charge" } else { "Discharge" }
   extent: Text = match goal {
     :level(1000) => "to full"
@@ -75,7 +124,7 @@ pub fn instruction(step: Step, leg: Leg, timing: Timing) -> Text {
     :minutes(minutes) => "for {units.duration(minutes)}"
   }
 
-  "{verb} {extent} at {units.power(flow.power)}."
+  "{verb} {extent}"
 }
 
 // A step that hasn't been worked out is quoted as it was typed.
