@@ -8,6 +8,10 @@ polygon { fill: var(--kind); opacity: 0.16 }
 polyline { fill: none; stroke: var(--kind); stroke-width: 2.25; stroke-linecap: round; vector-effect: non-scaling-stroke }
 rect { fill: var(--kind); opacity: 0.85 }
 
+.done polyline { stroke-dasharray: 2 5 }
+.done-part rect { fill: var(--resting); opacity: 0.14 }
+.done-part text { fill: currentColor; font-weight: 700 }
+
 @media screen {
   .attended polygon { opacity: 0.4 }
 }

@@ -23,9 +23,11 @@ pub view Chart(current: Plan, attended: Size?) {
   if timing.schedule.legs.is_empty() { return }
 
   limit = units.power(timing.schedule.battery.power_limit)
+  done_width = chart_layout.done_width(timing.schedule)
 
   <figure>
     <svg class="plot" style.height="{axis + 36}px" role="img" aria-labelledby="chart-caption">
+      if done_width is some(width) { <DonePart width={width}/> }
       for level in [0, 50, 100] {
         <Rule y={charge_top + charge_height * (100 - level) / 100} label="{level}%"/>
       }
@@ -45,10 +47,29 @@ pub view Chart(current: Plan, attended: Size?) {
       }
     </svg>
     <figcaption id="chart-caption">
-      "Figure 1. Expected charge, and power at the grid connection up to the limit of {limit}."
+      if done_width is none {
+        "Figure 1. Expected charge,"
+      } else {
+        "Figure 1. The shaded part is done. It joins the recorded charges, and shows no power, since none was recorded. Any other part shows expected charge,"
+      }
+      " and power at the grid connection up to the limit of {limit}."
       if current.whole_timing() is none { " It stops at the first flagged step." }
     </figcaption>
   </figure>
+}
+
+view DonePart(width: Int) {
+  <g class="done-part">
+    <rect
+      x="0"
+      width={percent(max(width, least_bar_width))}
+      y={charge_top}
+      height={axis - charge_top}
+    />
+    if width >= least_labeled_width {
+      <text x={percent(width / 2)} y={charge_top + charge_height + 15}>"Done"</text>
+    }
+  </g>
 }
 
 view Rule(y: Int, label: Str) {
@@ -63,7 +84,11 @@ view StepBand(band: Band, position: Int, is_attended: Bool) {
   slope = "{left},{1000 - band.start_level} {right},{1000 - band.finish_level}"
   height = (band.power * power_height).ceil_div(1000)
 
-  <g class="kind-{band.direction?.name else "rest"}" class.attended={is_attended}>
+  <g
+    class="kind-{band.direction?.name else "rest"}"
+    class.done={band.is_done}
+    class.attended={is_attended}
+  >
     <svg
       y={charge_top}
       width="100%"

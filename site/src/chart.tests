@@ -1,4 +1,5 @@
 import test_tabs { BrowserTab, css }
+import ./fixtures { done }
 import ./page_fixtures { open_sample }
 
 with test_tabs
@@ -66,4 +67,16 @@ test "every period has a bar that can be seen, however short or weak it is" {
   ])
   [_, some(width), _, some(height)] = bar(tab, ".kind-discharge") else panic("a bar has a size")
   expect (width.replace("%", "").to_float() else 0.0) >= 0.3 and height != "0"
+}
+
+// The first 105 of its 406 minutes are done.
+test "the done part is shaded, with its recorded charge and no power" {
+  expect open_sample().count(css(".done-part")) == 0
+  tab = open_sample(changes: [done(1, "20:45", "98")])
+  expect bar(tab, ".done-part")[..2] == ["0", "25.8%"]
+    and tab.texts(css(".done-part text")) == ["Done"]
+  expect tab.attribute(css(".plot .done polyline"), "points") == "0,600 258,20"
+  expect tab.count(css(".plot .done rect")) == 0
+    and tab.count(css(".plot g:not(.done-part) > rect")) == 2
+  expect tab.has_text(css("figcaption"), "The shaded part is done.")
 }

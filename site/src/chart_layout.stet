@@ -15,6 +15,7 @@ pub data Band {
   finish_level: Int,
   direction: Direction?,
   power: Int,
+  is_done: Bool,
 }
 
 // `day` is empty if it's the same as the previous tick's.
@@ -39,7 +40,14 @@ pub fn bands(timetable: Schedule) -> List<Band> {
     } else {
       0
     },
+    is_done: leg.is_done(),
   })
+}
+
+// Returns none if no step of the schedule is done.
+pub fn done_width(timetable: Schedule) -> Int? {
+  last = try timetable.legs.last_where(leg => leg.is_done())
+  across(timetable, last.finish.minute)
 }
 
 pub fn ticks(timing: Timing) -> List<Tick> {
