@@ -13,3 +13,4 @@ input:not([type=radio]) { width: 100%; min-width: 0 }
 
 .slips { display: flex; flex-wrap: wrap; align-items: center; gap: 0.25rem }
 .slips span { margin-inline-end: 0.25rem; font-size: 0.8125rem }
+#slip-hint { width: 100%; margin: 0; font-size: 0.8125rem; text-align: end }

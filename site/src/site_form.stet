@@ -140,11 +140,15 @@ view SlipButtons() {
       <button
         class="small"
         aria-label="Start {amount} {if minutes < 0 { "earlier" } else { "later" }}"
-        disabled={workspace.typed.start() is none}
+        aria-describedby="slip-hint"
+        disabled={workspace.typed.start() is none or workspace.typed.has_begun()}
         on.click={workspace.apply(:slip(minutes))}
       >
         "{if minutes < 0 { "−" } else { "+" }}{amount}"
       </button>
     }
   </div>
+  if workspace.typed.has_begun() {
+    <p id="slip-hint" class="muted">"The test can't slip while a step is done. Add a rest instead."</p>
+  }
 }

@@ -14,6 +14,8 @@ pub data Row { position: Size, step: Step, record: Record?, verdict: Verdict }
 
 fn Row.name(self) -> Text { "step {wording.step_number(@position)}" }
 
+fn Row.is_done(self) -> Bool { @record is not none }
+
 fn change(row: Row, step_change: StepChange) { workspace.apply(:step(row.step.id, step_change)) }
 
 // Makes a change that adds a step, and puts the cursor in that step.
@@ -66,6 +68,7 @@ view Instruction(row: Row) {
     <select
       aria-label="Kind of {row.name()}"
       value={kind}
+      disabled={row.is_done()}
       on.change={change(row, :set_kind(value))}
     >
       for choice in Kind.all { <option value={choice.name}>{choice.label}</option> }
@@ -90,7 +93,7 @@ view Instruction(row: Row) {
             id="step-{row.step.id}-power"
             inputmode="decimal"
             aria-label="Power for {row.name()}"
-            placeholder={workspace.typed.power_limit}
+            placeholder={if row.is_done() { "limit" } else { workspace.typed.power_limit }}
           />
           <span>"MW"</span>
         </span>
@@ -102,6 +105,7 @@ view Instruction(row: Row) {
           type="checkbox"
           aria-label="Allow a long wait for {row.name()}"
           checked={row.step.allows_long_wait}
+          disabled={row.is_done()}
           on.change={change(row, :allow_long_wait(checked))}
         />
         "Allow a long wait"
@@ -114,6 +118,7 @@ view Input(row: Row, field: StepField, ...input) {
   <input
     autocomplete="off"
     value={row.step.text_of(field)}
+    disabled={row.is_done()}
     aria-invalid={
       row.verdict is :flagged(problem) and advice.fields_to_mend(problem, row.step).has(field)
     }
@@ -152,6 +157,6 @@ view StepMenu(row: Row) {
     view label() { <Icon name={icons.ellipsis}/> }
     <MenuItem on.click={add(:step(row.step.id, :add_after(:rest)))}>"Insert a step below"</MenuItem>
     <MenuItem on.click={add(:step(row.step.id, :duplicate))}>"Duplicate"</MenuItem>
-    <MenuItem on.click={change(row, :remove)}>"Remove"</MenuItem>
+    if not row.is_done() { <MenuItem on.click={change(row, :remove)}>"Remove"</MenuItem> }
   </Menu>
 }

@@ -21,20 +21,28 @@ pub view StepList() {
     verdict: workspace.current.verdicts[position],
   })
 
+  live done = workspace.typed.records.size
+
   <section class="group">
     <header><h2>"Steps"</h2></header>
     if @rows.is_empty() {
       <p class="empty">"There are no steps yet. Most tests begin with a charge."</p>
     }
+    // The done steps are a list of their own, so that nothing can be dragged among them.
+    if @done > 0 {
+      <ul class="steps done-steps" aria-label="Done steps">
+        for row in @rows[..@done] key row.step.id { <li><StepCard row={row}/></li> }
+      </ul>
+    }
     <Sortable
       class="steps"
       label="Steps"
       tabindex="-1"
-      items={@rows}
+      items={@rows[@done..]}
       id={row => row.step.id}
       name={row => "step {wording.step_number(row.position)}"}
       by_handle_only
-      on.move={workspace.apply(:step(value.id, :move(value.to.index)))}
+      on.move={workspace.apply(:step(value.id, :move(@done + value.to.index)))}
     >
       view row(row) { <StepCard row={row}/> }
     </Sortable>

@@ -1,4 +1,5 @@
 import test_tabs { css, role }
+import ./fixtures { done }
 import ./page_fixtures { open_sample }
 
 with test_tabs
@@ -190,4 +191,50 @@ test "a wait's tick is kept like its typing" {
   expect boxes.map(it => tab.is_checked(it)) == [true, true, false]
   tab.click(boxes[0])
   expect boxes.map(it => tab.is_checked(it)) == [false, true, false]
+}
+
+test "a done step's instruction is locked, and it can't be moved or removed" {
+  tab = open_sample(changes: [
+    :step(2, :set_kind(:wait_until)), done(1, "20:45", "98"), done(2, "21:00", "98"),
+  ])
+  for control in [
+    "Kind of step 3.1",
+    "Level for step 3.1",
+    "Power for step 3.1",
+    "Time for step 3.2",
+    "Allow a long wait for step 3.2",
+  ] {
+    expect tab.is_disabled(control)
+  }
+
+  tab.type("Note for step 3.1", "Tapered early.")
+  expect tab.has_text(css("#clause-1"), "Tapered early.")
+    and not tab.is_disabled("Level for step 3.3")
+  (step, is_done) = each(("step 3.2", true), ("step 3.3", false))
+  expect tab.is_visible("Move {step}") != is_done
+  tab.click("More for {step}")
+  expect tab.is_visible("Remove") != is_done
+}
+
+test "neither the keys nor a drag put a step above one that's done" {
+  set_time_limit(120s)
+  tab = open_sample(changes: [done(1, "20:45", "98"), done(2, "21:45", "98")])
+  if each(true, false) {
+    tab.press_in("Move step 3.4", "space")
+    for key in ["up", "up", "up", "space"] { tab.press(key) }
+  } else {
+    tab.resize(1440, 1400)
+    tab.drag("Move step 3.4", "Note for step 3.1")
+  }
+
+  expect tab.texts(css(".step .times"))[..4]
+    == ["19:00 → 20:45", "20:45 → 21:45", "21:45 → 22:15", "22:15 → 00:01 16 Jan"]
+}
+
+test "while a step is done, the start can be typed but not slipped" {
+  tab = open_sample(changes: [done(1, "20:45", "98")])
+  expect tab.count(css(".slips button:disabled")) == 4
+    and tab.has_text(css("#slip-hint"), "Add a rest instead.")
+  tab.type("Time", "19:10")
+  expect tab.texts(css(".step .times"))[..2] == ["19:10 → 20:45", "20:45 → 21:45"]
 }
