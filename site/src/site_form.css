@@ -1,15 +1,11 @@
 .fields { display: flex; flex-wrap: wrap; gap: 0.625rem }
 label { flex: 1 1 6.25rem; min-width: 0; gap: 0.25rem; font-size: 0.8125rem }
 label.long { flex: 2 1 9.5rem }
-input:not([type=radio]) { width: 100%; min-width: 0 }
+input { width: 100%; min-width: 0 }
 
 @container (width < 33rem) {
   .fields { display: grid; grid-template-columns: 1fr 1fr }
 }
-
-.repeated-start { display: flex; flex: 1 1 100%; flex-wrap: wrap; grid-column: 1 / -1; gap: 0.25rem 1rem }
-.repeated-start legend { font-size: 0.8125rem }
-.repeated-start label { flex: none; gap: 0.375rem }
 
 .slips { display: flex; flex-wrap: wrap; align-items: center; gap: 0.25rem }
 .slips span { margin-inline-end: 0.25rem; font-size: 0.8125rem }

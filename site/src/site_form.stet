@@ -2,7 +2,7 @@
 import widgets/combobox { Combobox }
 import ./advice
 import ./draft { Field }
-import ./site_clock { Showing }
+import ./repeated_time { RepeatedTime }
 import ./units
 import ./workspace
 import ./zone_search
@@ -23,7 +23,14 @@ pub view StartFields() {
     <Entry field={:start_time}/>
     <ZoneEntry/>
     <Entry field={:start_level} unit="%"/>
-    <RepeatedStart/>
+    <RepeatedTime
+      class="repeated-start"
+      group="repeated-start"
+      verb="Start"
+      wall={workspace.typed.start()}
+      chosen={workspace.typed.start_showing}
+      on.choose={workspace.apply(:choose_start(value))}
+    />
   </Group>
 }
 
@@ -108,30 +115,6 @@ view ZoneEntry() {
   </label>
 }
 
-view RepeatedStart() {
-  clock = workspace.typed.clock() else return
-  wall = workspace.typed.start() else return
-  first = clock.minute_of(wall, :first) else return
-  second = clock.minute_of(wall, :second) else return
-
-  if first != second {
-    <fieldset class="repeated-start">
-      <legend>"The clocks show this time twice. Start at"</legend>
-      for (showing, minute) in [(Showing.first, first), (Showing.second, second)] key showing {
-        <label>
-          <input
-            type="radio"
-            name="repeated-start"
-            checked={workspace.typed.start_showing == showing}
-            on.change={workspace.apply(:choose_start(showing))}
-          />
-          {clock.zoned_time(minute)}
-        </label>
-      }
-    </fieldset>
-  }
-}
-
 view SlipButtons() {
   <div class="slips" role="group" aria-label="Move the whole test">
     <span class="muted">"Slip by"</span>
@@ -149,6 +132,8 @@ view SlipButtons() {
     }
   </div>
   if workspace.typed.has_begun() {
-    <p id="slip-hint" class="muted">"The test can't slip while a step is done. Add a rest instead."</p>
+    <p id="slip-hint" class="muted">
+      "The test can't slip while a step is done. Add a rest instead."
+    </p>
   }
 }
