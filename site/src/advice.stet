@@ -137,6 +137,15 @@ pub fn fields_to_mend(problem: Problem, step: Step) -> List<StepField> {
   }
 }
 
+pub fn record_fields_to_mend(fault: RecordFault) -> List<RecordField> {
+  match fault {
+    :unreadable(fields) => fields
+    :skipped => [:time]
+    :before_start => [:time, :date]
+    :over_a_year => [:date]
+  }
+}
+
 // Names everything that stands between a plan and its issue.
 pub fn to_make_fit(current: Plan) -> Text {
   var places = current.faulty_fields.map(field => {

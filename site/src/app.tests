@@ -1,4 +1,5 @@
 import test_tabs { BrowserTab, css }
+import ./fixtures { done }
 import ./page_fixtures { open_sample }
 
 with test_tabs
@@ -9,14 +10,14 @@ fn expect_rules(tab: BrowserTab) {
   finishes = tab.texts(css(".figures > :nth-child(2) dd"))
   for i in 1..starts.size { expect starts[i] == finishes[i - 1] }
 
-  powered = ".procedure-step:not(.kind-rest):not(.kind-wait_until) .figures"
+  clauses = ".procedure-step:not(.kind-rest):not(.kind-wait_until):not(:has(.done-mark))"
+  powered = "{clauses} .figures"
   expect tab.texts(css(".periods tbody tr > :nth-child(3)"))
     == tab.texts(css("{powered} > :nth-child(1) dd"))
   expect tab.texts(css(".periods tbody tr > :nth-child(4)"))
     == tab.texts(css("{powered} > :nth-child(2) dd"))
 
   cells = tab.texts(css(".periods tbody tr > *"))
-  clauses = ".procedure-step:not(.kind-rest):not(.kind-wait_until)"
   (numbers, orders) = (tab.texts(css("{clauses} .clause-number")), tab.texts(css("{clauses} b")))
   for row in 0..cells.size / 6 {
     (number, flow, power) = (cells[row * 6], cells[row * 6 + 1], cells[row * 6 + 4])
@@ -33,6 +34,16 @@ test "the rules hold through a random session" {
   set_time_limit(120s)
   tab = open_sample()
   expect tab.count(css(".periods tbody tr > :nth-child(3)")) == 3
+  for _ in 0..15 {
+    tab.run_random_steps(3)
+    expect_rules(tab)
+  }
+}
+
+test "the rules hold through a random session on a test that's under way" {
+  set_time_limit(120s)
+  tab = open_sample(changes: [done(1, "20:45", "98"), done(2, "21:45", "97.5")])
+  expect tab.count(css(".periods tbody tr > :nth-child(3)")) == 2
   for _ in 0..15 {
     tab.run_random_steps(3)
     expect_rules(tab)

@@ -26,6 +26,10 @@ pub fn go_to_first_problem() {
   for position, verdict in workspace.current.verdicts {
     :flagged(problem) = verdict else continue
     flagged = workspace.typed.steps[position]
+    if problem is :bad_record(fault) {
+      return Window.focus("record-{flagged.id}-{advice.record_fields_to_mend(fault)[0].name}")
+    }
+
     part = if advice.fields_to_mend(problem, flagged) == [:power] { "power" } else { "amount" }
     return Window.focus("step-{flagged.id}-{part}")
   }

@@ -6,13 +6,14 @@ import ./attention
 import ./battery { Leg }
 import ./draft { Change, Kind, Record, Step, StepChange, StepField }
 import ./plan { Timing, Verdict }
+import ./record_form { MarkDone, RecordForm }
 import ./units
 import ./wording
 import ./workspace
 
 pub data Row { position: Size, step: Step, record: Record?, verdict: Verdict }
 
-fn Row.name(self) -> Text { "step {wording.step_number(@position)}" }
+pub fn Row.name(self) -> Text { "step {wording.step_number(@position)}" }
 
 fn Row.is_done(self) -> Bool { @record is not none }
 
@@ -25,7 +26,7 @@ pub fn add(addition: Change) {
   Window.focus("step-{id}-amount")
 }
 
-pub view StepCard(row: Row) {
+pub view StepCard(row: Row, is_next: Bool = false) {
   <div
     class="step kind-{row.step.kind.name}"
     class.flagged={row.verdict is :flagged(_)}
@@ -52,6 +53,8 @@ pub view StepCard(row: Row) {
       value={row.step.note}
       on.input={change(row, :enter(:note, value))}
     ></textarea>
+    if row.record is some(record) { <RecordForm row={row} record={record}/> }
+    if is_next { <MarkDone row={row}/> }
   </div>
 }
 
@@ -153,7 +156,7 @@ view Outcome(leg: Leg, timing: Timing) {
 }
 
 view StepMenu(row: Row) {
-  <Menu class="ghost icon small" aria-label="More for {row.name()}">
+  <Menu id="step-{row.step.id}-menu" class="ghost icon small" aria-label="More for {row.name()}">
     view label() { <Icon name={icons.ellipsis}/> }
     <MenuItem on.click={add(:step(row.step.id, :add_after(:rest)))}>"Insert a step below"</MenuItem>
     <MenuItem on.click={add(:step(row.step.id, :duplicate))}>"Duplicate"</MenuItem>

@@ -44,7 +44,7 @@ pub view StepList() {
       by_handle_only
       on.move={workspace.apply(:step(value.id, :move(@done + value.to.index)))}
     >
-      view row(row) { <StepCard row={row}/> }
+      view row(row) { <StepCard row={row} is_next={row.position == @done}/> }
     </Sortable>
     <div class="adders">
       for (kind, label) in usual_kinds key kind {

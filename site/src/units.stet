@@ -14,10 +14,14 @@ pub fn kilowatt_hours(kwh: Int) -> Text { "{thousands(kwh)} MWh" }
 
 pub fn energy(watt_minutes: Int) -> Text { kilowatt_hours(battery.nearest_kwh(watt_minutes)) }
 
-pub fn percent(tenths: Int) -> Text { "{Tenths.units(tenths).text().without_trailing_zeros()}%" }
+fn tens(count: Int) -> Text { Tenths.units(count).text().without_trailing_zeros() }
+
+pub fn percent(tenths: Int) -> Text { "{tens(tenths)}%" }
 
 // To the nearest tenth of a percent.
-pub fn level(charge: Int, site: Battery) -> Text { percent(nearest(charge, site.charge_at(1))) }
+pub fn bare_level(charge: Int, site: Battery) -> Text { tens(nearest(charge, site.charge_at(1))) }
+
+pub fn level(charge: Int, site: Battery) -> Text { "{bare_level(charge, site)}%" }
 
 pub fn duration(minutes: Int) -> Text {
   if minutes < 60 { return "{minutes} min" }

@@ -51,7 +51,7 @@ pub fn apply(change: Change) {
   @store.change(it => it.apply(change))
   if @typed == before { return }
 
-  is_keystroke = change is :enter(_, _) | :step(_, :enter(_, _))
+  is_keystroke = change is :enter(_, _) | :step(_, :enter(_, _)) | :record(_, :enter(_, _))
   if not (is_keystroke and @is_typing) { @history.record(before) }
   @is_typing = is_keystroke
 }

@@ -1,0 +1,97 @@
+// Marks a step done, and edits the record of how it ended.
+import icons { Icon }
+import ./advice
+import ./battery { Point }
+import ./draft { Record, RecordChange, RecordField }
+import ./plan { Timing }
+import ./repeated_time { RepeatedTime }
+import ./step_card { Row }
+import ./units
+import ./workspace
+
+fn change(row: Row, record_change: RecordChange) {
+  workspace.apply(:record(row.step.id, record_change))
+}
+
+fn mark_done(row: Row, expected: Point, timing: Timing) {
+  record = Record {
+    date: "{timing.clock.shows(expected.minute).date}",
+    time: timing.clock.time(expected.minute),
+    level: units.bare_level(expected.charge, timing.schedule.battery),
+    showing: timing.clock.showing_at(expected.minute),
+  }
+
+  change(row, :mark_done(record))
+  Window.focus("record-{row.step.id}-time")
+}
+
+fn reopen(row: Row) {
+  change(row, :reopen)
+  Window.focus("step-{row.step.id}-menu")
+}
+
+pub view MarkDone(row: Row) {
+  :timed(leg) = row.verdict else return
+  timing = workspace.current.timing else return
+
+  <button class="small mark-done" on.click={mark_done(row, leg.finish, timing)}>
+    <Icon name={icons.check}/>
+    "Mark done"
+  </button>
+}
+
+pub view RecordForm(row: Row, record: Record) {
+  <div class="record" role="group" aria-label="Record of {row.name()}">
+    <label class="date">
+      "Finish date"
+      <Input
+        row={row}
+        record={record}
+        field={:date}
+        type="date"
+        aria-label="Finish date for {row.name()}"
+      />
+    </label>
+    <label>
+      "Finish time"
+      <Input row={row} record={record} field={:time} aria-label="Finish time for {row.name()}"/>
+    </label>
+    <label>
+      "Charge"
+      <span class="input">
+        <Input
+          row={row}
+          record={record}
+          field={:level}
+          inputmode="decimal"
+          aria-label="Recorded charge for {row.name()}"
+        />
+        <span>"%"</span>
+      </span>
+    </label>
+    <button class="small reopen" aria-label="Reopen {row.name()}" on.click={reopen(row)}>
+      "Reopen"
+    </button>
+    <RepeatedTime
+      group="repeated-finish-{row.step.id}"
+      verb="Finished"
+      wall={record.finish()}
+      chosen={record.showing}
+      on.choose={change(row, :choose_finish(value))}
+    />
+  </div>
+}
+
+view Input(row: Row, record: Record, field: RecordField, ...input) {
+  <input
+    id="record-{row.step.id}-{field.name}"
+    autocomplete="off"
+    value={record.text_of(field)}
+    aria-invalid={
+      row.verdict is :flagged(:bad_record(fault)) and advice.record_fields_to_mend(fault).has(field)
+    }
+    aria-describedby="step-{row.step.id}-problem"
+    on.input={change(row, :enter(field, value))}
+    ...
+  />
+}
