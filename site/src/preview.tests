@@ -1,10 +1,12 @@
 import test_tabs { BrowserTab, css, wait }
 import time
+import ./fixtures { done }
 import ./page_fixtures { open_sample }
 
 with test_tabs
 
 const warning = "This test's start has passed."
+const future_warning = "A recorded finish is in the future."
 
 fn warns(tab: BrowserTab) -> Bool { tab.has_text(css(".status-bar"), warning) }
 
@@ -68,4 +70,37 @@ test "a narrow window has the warning once on each tab, however far the editor i
   tab.click("Edit")
   tab.set_printing(true)
   expect tab.is_visible(css(".paper")) and not tab.is_visible(warning)
+}
+
+test "on a phone's Edit tab, Mark done ends one warning, and a future finish brings the other" {
+  tab = open_sample(changes: [:enter(:start_date, "2020-01-15")])
+  tab.resize(390, 800)
+  expect tab.is_visible(warning)
+  tab.click("Mark done")
+  expect tab.texts(css(".time-warning b")).is_empty()
+  tab.type("Finish date for step 3.1", "2099-01-15")
+  expect tab.texts(css(".time-warning b")) == [future_warning]
+  expect not tab.overflows_horizontally(css(".editor"))
+}
+
+test "a finish in the future leaves the plan fit, and its warning isn't copied or printed" {
+  tab = open_sample(changes: [:enter(:start_date, "2099-01-15")])
+  tab.click("Mark done")
+  expect tab.texts(css(".status-bar p")) == ["Fit to issue.", future_warning]
+  tab.click("Copy notice")
+  expect tab.copied() is some(text) and text.contains("15 Jan 2099") and not text.contains("future")
+  tab.set_printing(true)
+  expect tab.is_visible(css(".paper")) and not tab.has_text(css("body"), "future")
+}
+
+test "any record is warned of until its minute comes, even one that's flagged" {
+  tab = open_sample(changes: [
+    :enter(:zone, "Asia/Tokyo"),
+    done(1, "18:01", each("98", ""), date: "2027-03-01"),
+    done(2, "21:45", "98"),
+  ])
+  wait_until("2027-03-01T09:00:59Z")
+  expect tab.is_visible(future_warning)
+  wait_until("2027-03-01T09:01:01Z")
+  expect not tab.is_visible(future_warning) and not warns(tab)
 }

@@ -219,3 +219,8 @@ pub fn has_start_passed(typed: Draft, present_minute: Int) -> Bool {
     and clock.minute_of(wall, typed.start_showing) is some(start)
     and start < present_minute
 }
+
+pub fn has_future_finish(typed: Draft, present_minute: Int) -> Bool {
+  clock = typed.clock() else return false
+  typed.records.any(record => finish_of(record, clock) is some(finish) and finish > present_minute)
+}

@@ -16,7 +16,11 @@ pub view TimeWarning(is_in_bar: Bool = false) {
   }
 
   <p class="time-warning" class.in-bar={is_in_bar} role="status">
-    if reading.has_start_passed(workspace.typed, @present_minute) {
+    if workspace.typed.has_begun() {
+      if reading.has_future_finish(workspace.typed, @present_minute) {
+        <b>"A recorded finish is in the future."</b>
+      }
+    } else if reading.has_start_passed(workspace.typed, @present_minute) {
       <b>"This test's start has passed."</b>
     }
   </p>
