@@ -56,6 +56,6 @@
 
 /* The sortable list draws these rows, each with its handle and then a step. */
 .steps > li { padding: 0.5rem 0.625rem 0.375rem 0.125rem; border: 1px solid var(--border); border-radius: var(--radius); background: var(--card) }
-.done-steps > li { padding-inline-start: 1.875rem; background: var(--muted) }
+.done-steps > li { padding-inline-start: 2.375rem; background: var(--muted) }
 .steps > li:focus-within { border-color: var(--input) }
 .steps > li:has(.flagged) { border-color: var(--destructive); background: var(--destructive-soft) }

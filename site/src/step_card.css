@@ -21,6 +21,8 @@
 .instruction select { width: 9.25rem; font-weight: 600 }
 .instruction .input { width: 6.5rem }
 .input input { width: 100%; min-width: 0 }
+.instruction :disabled { opacity: 0.8 }
+.instruction :is(select:disabled, .input:has(:disabled)) { border-color: var(--border); background-color: transparent }
 .long-wait { font-size: 0.8125rem }
 
 .outcome, .note { grid-column: 2 / -1; font-size: 0.8125rem }

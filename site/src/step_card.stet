@@ -36,6 +36,7 @@ pub view StepCard(row: Row, is_next: Bool = false) {
     <span class="step-number">{wording.step_number(row.position)}</span>
     <Instruction row={row}/>
     <StepMenu row={row}/>
+    if row.record is some(record) { <RecordForm row={row} record={record}/> }
     match row.verdict {
       :timed(leg) => if workspace.current.timing is some(timing) {
         <Outcome leg={leg} timing={timing}/>
@@ -53,7 +54,6 @@ pub view StepCard(row: Row, is_next: Bool = false) {
       value={row.step.note}
       on.input={change(row, :enter(:note, value))}
     ></textarea>
-    if row.record is some(record) { <RecordForm row={row} record={record}/> }
     if is_next { <MarkDone row={row}/> }
   </div>
 }
