@@ -79,13 +79,8 @@ pub fn opening(typed: Draft, current: Plan) -> Text {
   // Nothing is promised or replaced until every step is timed, and no power is promised only if
   // every step is a rest or is done.
   claim if current.whole_timing() is some(timing) {
-    if any leg in timing.schedule.legs { leg.action is :run(_, _) } {
-      result.ends_with("in these periods, and at no other time.")
-    } else if typed.has_begun() {
-      result.ends_with("No more power will be drawn or delivered for this test.")
-    } else {
-      result.ends_with("will neither draw nor deliver power during this test.")
-    }
+    promised = promise(typed, timing.schedule.legs.any(leg => leg.action is :run(_, _)))
+    if typed.has_begun() { result == "{revision(typed, timing)} {promised}" } else { result == promised }
   } else {
     result == "This notice is incomplete, and must not be sent. It has only the steps that could be timed."
   }
@@ -94,18 +89,32 @@ pub fn opening(typed: Draft, current: Plan) -> Text {
     return "This notice is incomplete, and must not be sent. It has only the steps that could be timed."
   }
 
-  if typed.has_begun() and lines(current).is_empty() {
-    "{revision(typed, timing)} No more power will be drawn or delivered for this test."
+  text = promise(typed, not lines(current).is_empty())
+  if typed.has_begun() { "{revision(typed, timing)} {text}" } else { text }
+}
+
+fn promise(typed: Draft, uses_grid: Bool) -> Text {
+  claim if uses_grid {
+    result.ends_with("in these periods, and at no other time.")
   } else if typed.has_begun() {
-    "{revision(typed, timing)} During the rest of this test, {wording.site_name(typed)} will draw power from the grid or deliver power to it in these periods, and at no other time."
-  } else if lines(current).is_empty() {
-    "{wording.site_name(typed)} will neither draw nor deliver power during this test."
+    result == "No more power will be drawn or delivered for this test."
   } else {
-    "During this test, {wording.site_name(typed)} will draw power from the grid or deliver power to it in these periods, and at no other time."
+    result.ends_with("will neither draw nor deliver power during this test.")
+  }
+
+  if uses_grid {
+    span = if typed.has_begun() { "the rest of this test" } else { "this test" }
+    "During {span}, {wording.site_name(typed)} will draw power from the grid or deliver power to it in these periods, and at no other time."
+  } else if typed.has_begun() {
+    "No more power will be drawn or delivered for this test."
+  } else {
+    "{wording.site_name(typed)} will neither draw nor deliver power during this test."
   }
 }
 
 fn revision(typed: Draft, timing: Timing) -> Text {
+  claim result.starts_with("{wording.last_done(typed, timing)}. From then on, this notice replaces")
+
   var text = "{wording.last_done(typed, timing)}. From then on, this notice replaces any earlier notice of this test."
   if typed.is_all_done() {
     text += " The test finished at {timing.clock.in_full(timing.schedule.finish.minute)}."
@@ -117,17 +126,22 @@ fn revision(typed: Draft, timing: Timing) -> Text {
 // The operator is never told to expect a step that's done, nor power before the last done step
 // finished. And no step that's still to use the grid is kept from them.
 pub proof fn tells_what_is_left(typed: Draft) {
-  spec current = Plan(typed)
   spec done = typed.records.size
-  claim if current.timing is some(timing) {
-    every period in notice.periods(timing.schedule) {
-      period.step >= done and (done == 0 or period.from >= timing.schedule.legs[done - 1].finish.minute)
+  claim if Plan(typed) returns current {
+    if current.timing is some(timing) {
+      every period in notice.periods(timing.schedule) {
+        period.step >= done
+          and (done == 0 or period.from >= timing.schedule.legs[done - 1].finish.minute)
+      }
     }
   }
 
-  claim if current.whole_timing() is some(timing) {
-    every step in done..typed.steps.size {
-      typed.steps[step].kind is :rest | :wait_until or any period in notice.periods(timing.schedule) { period.step == step }
+  claim if Plan(typed) returns current {
+    if current.whole_timing() is some(timing) {
+      every step in done..typed.steps.size {
+        typed.steps[step].kind is :rest | :wait_until
+          or any period in notice.periods(timing.schedule) { period.step == step }
+      }
     }
   }
 }
