@@ -36,6 +36,17 @@ def check_layout(pages, is_unfit, cycles):
     assert rows == [n for n in steps if n not in ["2", "4"]], f"a period is cut: {rows}"
 
 
+def check_revised(pages, cycles):
+    [notice_at] = [i for i, sheet in enumerate(pages) if "5Revisednoticetothegridoperator" in sheet]
+    assert "APPROVEDBY" in pages[notice_at - 1], "the notice doesn't begin a sheet"
+    assert "replacesanyearliernotice" in pages[notice_at], pages[notice_at]
+    whole = "".join(pages)
+    assert "3.1DoneCharge" in whole and whole.count("RECORDEDCHARGE") == 1, whole
+    assert "future" not in whole, "the bar's warning is printed"
+    rows = [number for sheet in pages[notice_at:] for number in WHOLE_ROW.findall(sheet)]
+    assert rows == ["3"] + [str(n) for n in range(5, 6 + 2 * cycles)], f"wrong periods: {rows}"
+
+
 def add_cycles(tab, count):
     for kind in ["discharge_to", "charge_to"] * count:
         tab.evaluate(f"document.querySelector('#add-{kind}').click()")
@@ -53,3 +64,7 @@ with tempfile.TemporaryDirectory(ignore_cleanup_errors=True) as profile:
                     pages = printed(tab, is_unfit)
                     check_marks(pages, is_unfit)
                     check_layout(pages, is_unfit, cycles)
+
+        tab.evaluate("document.querySelector('.mark-done').click()")
+        tab.wait_for("document.querySelector('.time-warning').innerText.includes('future')")
+        check_revised(printed(tab, is_unfit=False), cycles)
