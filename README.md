@@ -1,6 +1,6 @@
 # Battery Test Plan Writer
 
-An editor for a battery site's test procedure. Enter the site's figures and arrange the steps, and a formal plan rewrites itself alongside, with each step's start, finish and expected charge, a chart, and a closing notice to the grid operator. It runs in the browser, with no server.
+An editor for a battery site's test procedure. Enter the site's figures and arrange the steps, and a formal plan rewrites itself alongside, with each step's start, finish and expected charge, a chart, and a closing notice to the grid operator. Once the test is under way, record what's done, and the rest is reworked. It runs in the browser, with no server.
 
 It's written in Stet, whose pages are experimental, and has only been tried in Chromium.
 
@@ -13,7 +13,7 @@ It's written in Stet, whose pages are experimental, and has only been tried in C
 
 1. **A "Wait until" of more than 12 real hours is flagged,** unless its **Allow a long wait** is ticked. That catches a slip past its time. A missed time goes unflagged if the box is ticked, or if it's missed by 12 hours or more (11 if the clocks go forward an hour in between, and 13 if they go back).
 2. **A slip counts real minutes,** so a test can start at either of two times that the clocks repeat.
-3. **A start in the past gets a warning, and stays fit to issue.** The warning is in the bar above the preview, and never in the document, the print or the copied notice.
+3. **A start in the past gets a warning, and stays fit to issue.** The warning is in the bar above the preview until a step is done, and never in the document, the print or the copied notice.
 4. **The browser keeps one plan.** Once a replacement has been agreed to, only Undo or a saved file has the earlier one.
 5. **A comma in a figure is refused, and "1e3" is 1000.**
 
@@ -31,11 +31,11 @@ The page opens on a sample test. Change it, or choose **New**.
 ## A test that's under way
 
 - **Mark done** is on the first step that isn't done, if it's timed. It gives the step a record of its finish date, finish time and charge. They're filled once with the expected figures, as shown, and are then your typing. A repeated finish time offers first or second, as the start does.
-- A done step begins where the previous one ended, and ends as recorded. Later steps follow from there. Records are read with the present zone and capacity, and are kept through a reload and in a file. Older plans open with nothing done.
+- A done step begins where the previous one ended, and ends as recorded. Later steps follow from there. Records are read with the present zone and capacity, and are kept through a reload and in a file. Older plans open with nothing done. A file with more records than steps is refused.
 - **Reopen** clears a step's record and all later ones. One Undo restores them.
 - **A done step is flagged** only if a field of its record can't be read, or its finish is skipped by the clocks, before its start, or over a year (365 days) after it. It may last no minutes, and end at any charge from 0 to 100%.
 - **A done step can't be moved or removed,** and only its record and note can be changed. Its duplicate, or a step inserted below it, goes just after the last done step, and isn't done. The slip buttons are disabled, so add a rest instead. The site's figures and the start can still be typed.
-- **The document** marks each done step, gives its recorded charge, and says how far the test has got. The chart shades the done part, and draws no power there.
+- **The document** marks each done step, gives its recorded charge, and says how far the test has got. A done step keeps the instruction that it was given. If its power was blank, that reads "at the power limit" with no figure, since the limit can be changed afterward. The chart shades the done part, and draws no power there.
 - **The notice is a revised one.** It names the last done step and its finish, and replaces any earlier notice from then on. Its rows, totals and peaks cover only the steps that aren't done. It says so if no more power will flow, and when the test finished if every step is done. An incomplete notice never says that it replaces another.
 - **The bar** no longer warns of a past start, but of a recorded finish that's after the present minute. That too leaves the plan fit, and is never in the document or the notice. A narrow window has both warnings on its Edit tab as well.
 
@@ -49,8 +49,8 @@ These must always hold:
 
 - **Losses.** Power is constant, and measured at the grid connection. The losses are a share of what's drawn while charging. Nothing is lost at rest or in a discharge, and there's no taper or auxiliary load.
 - **Rounding.** A step's duration is rounded up to a whole minute, so power may stop during its last one, as the notice says. Charge is carried exactly, and shown to 0.1% and 1 kWh. The notice's totals add up its rounded rows.
-- **Impossible steps** are those that aim for a level already reached or passed, exceed the power limit, overfill or overdrain the battery, take over a year, wait for a time that the clocks skip, or wait over 12 hours without a tick.
-- **The steps after a flagged one get no times,** since nobody knows where they would begin. They're still flagged for a typing mistake, or if no starting charge would make them possible, but not for a wait's length.
+- **Impossible steps** are those, not yet done, that aim for a level already reached or passed, exceed the power limit, overfill or overdrain the battery, take over a year, wait for a time that the clocks skip, or wait over 12 hours without a tick.
+- **The steps after a flagged one get no times,** since nobody knows where they would begin. They're still flagged for a typing mistake, or if no starting charge would make them possible, but not for a wait's length. A done one is flagged for a record that can't be read, or a skipped finish.
 - **A plan is also unfit to issue** with no steps, title, site name or grid operator, or with a field that can't be read. A field with only spaces, even zero-width ones, is blank. Decimals take a point. A comma is refused, since "1,250" could be two numbers.
 - **A date that's half typed or doesn't exist** is blank after a reload, since the browser's date field doesn't pass it on.
 - **Clock changes.** Steps last real minutes, and times are shown in the site's zone. The document and the notice both warn of a change during the test. For a start that the clocks repeat, the editor offers both, such as 01:30 BST and 01:30 GMT. It's the first unless you or a slip chose the second. Typing keeps that choice, which has no effect on a start that isn't repeated, and a slip out of the repeated hour puts it back to the first. A slip only goes by the clock's face if the start is one that the clocks skip, or the zone can't be read. The zones' rules are built in, so rebuild the page with newer ones if a country changes its own.
@@ -59,25 +59,27 @@ These must always hold:
 
 | Rule | Proved | Only tested |
 |-|-|-|
-| Every step begins at the time and charge where the previous one ended | For every schedule, and no two steps overlap (schedule.stet) | Turning minutes into dates and clock times, including midnight and clock changes |
-| The plan is the one that was typed | It has the typed site, zone, start and starting charge. Each timed step has the typed direction, goal and power, or the site's limit if that's blank (reading.stet, plan.stet). A figure in range that's written with all its decimals, such as 1.250 MW, is read exactly (entry.stet) | Other ways to write a figure, and which are refused. Reading a date or a time, the instant that it stands for in the zone, which of two repeated times is which, and the length of a wait |
-| A step does what it says | It lasts its time, or ends in the minute that it reaches its level. The meter sees its power in every minute but perhaps the last, and only the charging losses go astray. The charge stays between empty and full, and the power within the limit (battery.stet) | The procedure's sentences and the chart |
-| The notice agrees with the steps | It has one row for each timed step that uses the grid, in order, with that step's number, times, direction and power, and its energy to the nearest kWh. It has no others. Each direction's total is the sum of its rows, and its peak is their highest power. If a step isn't timed, it says that it's incomplete and has no totals (notice.stet, notice_wording.stet) | Writing out a time, a power, an energy or a step's number. Which column shows what, the warning of a clock change, and the contact details |
+| Every step, done or not, begins at the time and charge where the previous one ended | For every schedule, and no two steps overlap (schedule.stet) | Turning minutes into dates and clock times, including midnight and clock changes |
+| The plan is the one that was typed | It has the typed site, zone, start and starting charge. Each timed step that isn't done has the typed direction, goal and power, or the site's limit if that's blank (reading.stet, plan.stet). A figure in range that's written with all its decimals, such as 1.250 MW, is read exactly (entry.stet) | Other ways to write a figure, and which are refused. Reading a date or a time, the instant that it stands for in the zone, which of two repeated times is which, and the length of a wait |
+| A step that isn't done does what it says | It lasts its time, or ends in the minute that it reaches its level. The meter sees its power in every minute but perhaps the last, and only the charging losses go astray. The charge stays between empty and full, and the power within the limit (battery.stet) | The procedure's sentences and the chart |
+| A done step ends as recorded | If it's timed, it ends at its record's finish, with its record's share of the present capacity. It's only flagged for a fault that its record has: a field that can't be read, or a finish that's skipped, before its start or over 365 days after it (plan.stet, reading.stet) | Reading the finish, and the instant that it stands for. Which step offers Mark done, and the figures that it fills in. The document's wording, and the chart |
+| Done steps come first, and keep their records | Records belong to the first steps, by their position. Marking done adds one for the next step alone, an edit changes just its field, and Reopen clears from its step on. No other change touches a record, or moves, removes or rewrites a done step, apart from its note. A slip does nothing once a step is done (draft.stet) | That the controls make those changes. Undo, a reload, a file and a second tab |
+| The notice agrees with the steps that aren't done | It has one row for each timed step that isn't done and uses the grid, in order, with that step's number, times, direction and power, and its energy to the nearest kWh. It has no others, and none begins before the last done step's finish. Each direction's total is the sum of its rows, and its peak is their highest power. If a step isn't timed, it opens by saying only that it's incomplete, and has no totals (notice.stet, notice_wording.stet) | Writing out a time, a power, an energy or a step's number. Which column shows what, the warning of a clock change, and the contact details. A revised notice's title, and the step and times that its opening names |
 | The copied notice is the one on the page | Below its heading it has the same opening, a sentence with each row's figures, and the same closing (notice_wording.stet). The page copies nothing but a fit plan's notice (app.stet) | The heading, and that the button uses the plan that's on the screen |
-| An impossible step is flagged where it stands | Once the site's figures and the start can be read, steps are timed up to the first that can't be done, and that one is flagged for a true reason. A later step is flagged just when a field that it uses can't be read, or it couldn't be done from any charge (plan.stet) | The sentence for each reason, and that a wait flagged for a skipped time really has one |
-| No "Wait until" lasts over 12 hours unless it's allowed | No such step is timed, so none is in a plan that's fit to issue. A step is only flagged for this if it's an unticked "Wait until" of over 12 hours (plan.stet). A new step is unticked, a duplicate has its original's tick, and no change but ticking or unticking alters one (draft.stet) | Working out how long a wait lasts, and the flag's sentence. That the box shows and sets the tick, and that an older plan opens unticked |
+| An impossible step is flagged where it stands | Once the site's figures and the start can be read, steps are timed up to the first that can't be done, and that one is flagged for a true reason. A later step that isn't done is flagged just when a field that it uses can't be read, or it couldn't be done from any charge (plan.stet) | The sentence for each reason, and that a wait flagged for a skipped time really has one |
+| No "Wait until" that's still to come lasts over 12 hours unless it's allowed | No such step is timed, so none is in a plan that's fit to issue. A step is only flagged for this if it's an unticked "Wait until" of over 12 hours (plan.stet). A new step is unticked, a duplicate has its original's tick, and no change but ticking or unticking alters one (draft.stet) | Working out how long a wait lasts, and the flag's sentence. That the box shows and sets the tick, and that an older plan opens unticked |
 | Typing is preserved | Entering text puts exactly that text in its field. That, a move, an added step, a removal and a change of kind leave all other typing as it was, and the other steps in order. A duplicate has every field of its original. A slip changes only the start, and nothing if its date or time can't be read. No change but a slip or a choice alters which of two repeated times is meant (draft.stet). Renumbering an opened file's steps changes no typing (plan_file.stet) | That each control makes the right change and shows the right field. Undo, a reload, and writing and reading a file |
 | A slip moves a real start by just its minutes, and the opposite one brings the times back | Nothing | Generated slips around eight nights, and slips across every zone's changes in 2027 (plan.tests). A slip out of the years 2000 to 2999 is flagged, and needs Undo to bring it back |
-| The document and the notice never depend on today's date | Nothing, though the present time is private to the warning's view (preview.stet) | That neither changes as the start passes. When the warning shows, and that it isn't printed or copied |
+| The document and the notice never depend on today's date | Nothing, though the present time is private to the warning's view (time_warning.stet) | That neither changes as the start passes. When each warning shows, and that it isn't printed or copied |
 | A plan isn't replaced without a question | New and Open only replace it after a yes, or after finding it to be the untouched sample or blank plan (app.stet) | Finding that it's untouched, and what the question says. Keeping the plan through a crash, and asking before an unsaved one is left |
 | The preview is unfit to issue until it's fixed | A plan is fit just when it has steps, all are timed, and it has a title, a site name and an operator. A field is listed as faulty just when it's needed and is blank, can't be read, or is a skipped start (plan.stet, reading.stet) | The stamps, on the screen and in print. The disabled buttons, and that Print plan prints |
 
 **Where the proofs stop.** Nothing that's drawn is proved. The claims are about calls that return, and none rules out a panic: the sums and indexes that the compiler can't prove safe are checked as the page runs. The claims about copying and replacing rest on Stet's experimental model of a page.
 
-**The tests.** Page tests read back the steps, the document, the chart and the notice. Generated plans are compared, from typed text to copied notice, with a battery that's run a minute at a time (reading.tests). They use decimals, sites from 1 kW to 10 GW, losses up to 50%, and eight nights in five zones, with clocks that go forward and back. In Chromium, the print styles are checked to lay out the whole document, its stamps, and nothing else. test/printing.py prints PDFs on A4, and checks that the warnings are in ink that can be read, that the notice begins a sheet, and that no step or period is split. It wouldn't notice text that something else covers. test/crash.py kills the browser after some typing.
+**The tests.** Page tests read back the steps, the document, the chart and the notice. Generated plans are compared, from typed text to copied notice, with a battery that's run a minute at a time (reading.tests). They use decimals, sites from 1 kW to 10 GW, losses up to 50%, and eight nights in five zones, with clocks that go forward and back. Some begin with done steps. In Chromium, the print styles are checked to lay out the whole document, its stamps, and nothing else. test/printing.py prints PDFs on A4, and checks that the warnings are in ink that can be read, that the notice begins a sheet, and that no step or period is split. It prints a revised plan too. It wouldn't notice text that something else covers. test/crash.py kills the browser after some typing.
 
 ## The code
 
-It's all in site/src. A `Draft` is what was typed, and is all that's stored. `reading` and `plan` work it out into a `Schedule`, from which `notice` is derived. `wording`, `notice_wording` and `advice` have the sentences, `workspace` has the state, and `app` puts the views together. `issuing` prints through a port, so that a test can see it happen.
+It's all in site/src. A `Draft` is what was typed, with a `Record` for each done step, and is all that's stored. `reading` and `plan` work it out into a `Schedule`, from which `notice` is derived. `wording`, `notice_wording` and `advice` have the sentences, `workspace` has the state, and `app` puts the views together. `issuing` prints through a port, so that a test can see it happen.
 
-The page uses Stet's look, icons, panes, sortable list, data table, combobox, dialog, menus, tabs, toasts, tooltips, shortcuts and file button. The chart is drawn by hand, as there's no part for one.
+The page uses Stet's look, icons, panes, sortable list, data table, combobox, dialog, menus, tabs, toasts, tooltips, shortcuts and file button. Done steps are a plain list above the sortable one, which can't pin a row. The chart is drawn by hand, as there's no part for one.
