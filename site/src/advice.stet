@@ -98,8 +98,14 @@ fn for_step_field(field: StepField, step: Step) -> Text {
 fn for_long_wait(minutes: Int, so_far: Timing) -> Text {
   start = so_far.clock.in_full(so_far.schedule.finish.minute)
   limit = units.duration(plan.longest_usual_wait)
+
   // Once a step is done, the start no longer moves this one.
-  cure = if so_far.schedule.legs.any(leg => leg.is_done()) { "its time" } else { "its time or the start" }
+  cure = if so_far.schedule.legs.any(leg => leg.is_done()) {
+    "its time"
+  } else {
+    "its time or the start"
+  }
+
   "This step would begin at {start}, and wait {units.duration(minutes)}. "
     + "Change {cure} so that it waits no more than {limit}, or tick “Allow a long wait”."
 }

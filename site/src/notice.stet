@@ -17,7 +17,8 @@ spec fn describes(period: Period, leg: Leg) -> Bool {
 pub fn periods(timetable: Schedule) -> List<Period> {
   spec legs = timetable.legs
 
-  // Each period is one of the steps, and each step that's yet to use the grid has one period, in order.
+  // Each period is one of the steps, and each step that's yet to use the grid has one period, in
+  // order.
   claim every period in result {
     period.step < legs.size and describes(period, legs[period.step])
   }

@@ -10,7 +10,11 @@ import ./units
 import ./wording
 
 pub fn title(typed: Draft) -> Text {
-  if typed.has_begun() { "Revised notice to the grid operator" } else { "Notice to the grid operator" }
+  if typed.has_begun() {
+    "Revised notice to the grid operator"
+  } else {
+    "Notice to the grid operator"
+  }
 }
 
 pub data When { time: Text, date: Text }
@@ -80,14 +84,18 @@ pub fn opening(typed: Draft, current: Plan) -> Text {
   // every step is a rest or is done.
   claim if current.whole_timing() is some(timing) {
     promised = promise(typed, timing.schedule.legs.any(leg => leg.action is :run(_, _)))
-    if typed.has_begun() { result == "{revision(typed, timing)} {promised}" } else { result == promised }
+    if typed.has_begun() {
+      result == "{revision(typed, timing)} {promised}"
+    } else {
+      result == promised
+    }
   } else {
-    result == "This notice is incomplete, and must not be sent. It has only the steps that could be timed."
+    result
+      == "This notice is incomplete, and must not be sent. It has only the steps that could be timed."
   }
 
-  timing = current.whole_timing() else {
-    return "This notice is incomplete, and must not be sent. It has only the steps that could be timed."
-  }
+  timing = current.whole_timing()
+    else return "This notice is incomplete, and must not be sent. It has only the steps that could be timed."
 
   text = promise(typed, not lines(current).is_empty())
   if typed.has_begun() { "{revision(typed, timing)} {text}" } else { text }

@@ -3,7 +3,14 @@ import zone { LocalTime }
 import ./site_clock { Showing }
 import ./workspace
 
-pub view RepeatedTime(group: HtmlName, verb: Str, wall: LocalTime?, chosen: Showing, on.choose: Showing, ...fieldset) {
+pub view RepeatedTime(
+  group: HtmlName,
+  verb: Str,
+  wall: LocalTime?,
+  chosen: Showing,
+  on.choose: Showing,
+  ...fieldset,
+) {
   clock = workspace.typed.clock() else return
   shown = wall else return
   first = clock.minute_of(shown, :first) else return

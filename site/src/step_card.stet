@@ -160,6 +160,8 @@ view StepMenu(row: Row) {
     view label() { <Icon name={icons.ellipsis}/> }
     <MenuItem on.click={add(:step(row.step.id, :add_after(:rest)))}>"Insert a step below"</MenuItem>
     <MenuItem on.click={add(:step(row.step.id, :duplicate))}>"Duplicate"</MenuItem>
-    if not row.is_done() { <MenuItem on.click={change(row, :remove)}>"Remove"</MenuItem> }
+    if not row.is_done() {
+      <MenuItem on.click={change(row, :remove)}>"Remove"</MenuItem>
+    }
   </Menu>
 }

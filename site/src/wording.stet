@@ -75,7 +75,9 @@ pub fn basis(typed: Draft, current: Plan) -> List<Text> {
     clock_note(timing),
   ]
   if typed.has_begun() {
-    clauses.push("The power limit, and clauses 2.2 and 2.3, apply only to the steps that aren't done. A done step ends at the time and charge that were recorded.")
+    clauses.push(
+      "The power limit, and clauses 2.2 and 2.3, apply only to the steps that aren't done. A done step ends at the time and charge that were recorded."
+    )
   }
 
   clauses
@@ -109,7 +111,8 @@ pub fn instruction(step: Step, leg: Leg, timing: Timing) -> Text {
   match reading.action_of(step, timing.schedule.battery, timing.clock, leg.start.minute) {
     some(:rest(minutes)) => "Rest for {units.duration(minutes)}."
     // The limit may have been changed since the step was done.
-    some(:run(flow, goal)) if leg.is_done() and step.power.is_blank() => "{aim(flow, goal)} at the power limit."
+    some(:run(flow, goal)) if leg.is_done() and step.power.is_blank() =>
+      "{aim(flow, goal)} at the power limit."
     some(:run(flow, goal)) => "{aim(flow, goal)} at {units.power(flow.power)}."
     else => instruction_as_typed(step)
   }
