@@ -9,6 +9,10 @@ It's written in Stet, whose pages are experimental, and has only been tried in C
     stet prove
     stet release        # writes the site to site/dist
 
+## An open question
+
+**What should happen when the standby load would empty the battery during a rest?** The ticket that added the load doesn't say. The charge can't go below empty, and a site that fell back on the grid would draw power that the notice doesn't give. So the rest is flagged, like any step that would overdrain the battery, and the flag says how many minutes the charge would last. A rest may end exactly at empty, but none of a minute or more can follow a discharge to empty. Like any flagged step, it can't be marked done until it's fixed.
+
 ## The owner's decisions
 
 1. **A "Wait until" of more than 12 real hours is flagged,** unless its **Allow a long wait** is ticked. That catches a slip past its time. A missed time goes unflagged if the box is ticked, or if it's missed by 12 hours or more (11 if the clocks go forward an hour in between, and 13 if they go back).
@@ -16,6 +20,8 @@ It's written in Stet, whose pages are experimental, and has only been tried in C
 3. **A start in the past gets a warning, and stays fit to issue.** The warning is in the bar above the preview until a step is done, and never in the document, the print or the copied notice.
 4. **The browser keeps one plan.** Once a replacement has been agreed to, only Undo or a saved file has the earlier one.
 5. **A comma in a figure is refused, and "1e3" is 1000.**
+6. **A timed notice that lacks a title, site or operator keeps its opening,** under its "Unfit to issue" stamp. So a revised one still says that it replaces earlier ones, though it can't be copied.
+7. **An older version of the page drops what it doesn't know when it saves,** such as the records or the standby load. That can happen after a rollback, or in a tab that was left open.
 
 ## Using it
 
@@ -28,6 +34,20 @@ The page opens on a sample test. Change it, or choose **New**.
 - **Print plan** puts the notice on a sheet of its own, and **Copy notice** gives it as text for an email. Both wait until the plan is fit to issue. The browser's own Print still works before then, with "Unfit to issue" stamped on the plan and on the notice, and in the top margin of every sheet if the browser prints there, as Chromium does.
 - The browser keeps one plan, as you type, even through a crash. If it can't, the page says so, and asks before you leave. **Save file** (Ctrl+S) and **Open** are for others. New and Open ask before they replace a plan that's been worked on. Outside a field, Ctrl+Z and Ctrl+Shift+Z undo and redo, as far back as the last reload or another tab's change.
 
+## The standby load
+
+Some sites run their cooling and controls from the battery while it's idle.
+
+- **Standby load** is one of the site's figures, from 0 to 10,000 MW, with up to three decimals. Blank means none, and it's blank in the sample, a new plan and older plans. While it can't be read, no step is timed.
+- During a **Rest for** or **Wait until** that isn't done, the charge falls by that load for each real minute, and later steps follow from the lower charge. It's ignored while charging or discharging.
+- It comes straight from the battery. The charging losses and the power limit don't apply to it, and it has no row in the notice and no power bar in the chart.
+- With a load above 0, clause 2.2 gives the figure, and no longer says that nothing is lost at rest.
+
+These must always hold:
+
+- With no standby load, a rest leaves the charge as it was, and no time or figure is affected.
+- The standby load never changes a record, or the charge that a done step ends at.
+
 ## A test that's under way
 
 - **Mark done** is on the first step that isn't done, if it's timed. It gives the step a record of its finish date, finish time and charge. They're filled once with the expected figures, as shown, and are then your typing. A repeated finish time offers first or second, as the start does.
@@ -35,8 +55,8 @@ The page opens on a sample test. Change it, or choose **New**.
 - **Reopen** clears a step's record and all later ones. One Undo restores them.
 - **A done step is flagged** only if a field of its record can't be read, or its finish is skipped by the clocks, before its start, or over a year (365 days) after it. It may last no minutes, and end at any charge from 0 to 100%.
 - **A done step can't be moved or removed,** and only its record and note can be changed. Its duplicate, or a step inserted below it, goes just after the last done step, and isn't done. The slip buttons are disabled, so add a rest instead. The site's figures and the start can still be typed.
-- **The document** marks each done step, gives its recorded charge, and says how far the test has got. A done step keeps the instruction that it was given. If its power was blank, that reads "at the power limit" with no figure, since the limit can be changed afterward. The chart shades the done part, and draws no power there.
-- **The notice is a revised one.** It names the last done step and its finish, and replaces any earlier notice from then on. Its rows, totals and peaks cover only the steps that aren't done. It says so if no more power will flow, and when the test finished if every step is done. An incomplete notice never says that it replaces another.
+- **The document** marks each done step, gives its recorded charge, and says how far the test has got. A done step keeps the instruction that it was given. If its power was blank, that reads "at the power limit" with no figure, since the limit can be changed afterward. The chart marks that part Done, however short it is, and draws no power there.
+- **The notice is a revised one.** It names the last done step and its finish, and replaces any earlier notice from then on. Its rows, totals and peaks cover only the steps that aren't done. Its totals begin "In the rest of this test," and are left out if it has no rows. It says so if no more power will flow, and when the test finished if every step is done. An incomplete notice never says that it replaces another.
 - **The bar** no longer warns of a past start, but of a recorded finish that's after the present minute. That too leaves the plan fit, and is never in the document or the notice. A narrow window has both warnings on its Edit tab as well.
 
 These must always hold:
@@ -47,10 +67,10 @@ These must always hold:
 
 ## Choices that the brief left open
 
-- **Losses.** Power is constant, and measured at the grid connection. The losses are a share of what's drawn while charging. Nothing is lost at rest or in a discharge, and there's no taper or auxiliary load.
+- **Losses.** Power is constant, and measured at the grid connection. The losses are a share of what's drawn while charging. Nothing is lost in a discharge, or at rest apart from the standby load, and there's no taper.
 - **Rounding.** A step's duration is rounded up to a whole minute, so power may stop during its last one, as the notice says. Charge is carried exactly, and shown to 0.1% and 1 kWh. The notice's totals add up its rounded rows.
-- **Impossible steps** are those, not yet done, that aim for a level already reached or passed, exceed the power limit, overfill or overdrain the battery, take over a year, wait for a time that the clocks skip, or wait over 12 hours without a tick.
-- **The steps after a flagged one get no times,** since nobody knows where they would begin. They're still flagged for a typing mistake, or if no starting charge would make them possible, but not for a wait's length. A done one is flagged for a record that can't be read, or a skipped finish.
+- **Impossible steps** are those, not yet done, that aim for a level already reached or passed, exceed the power limit, overfill or overdrain the battery (even by the standby load), take over a year, wait for a time that the clocks skip, or wait over 12 hours without a tick.
+- **The steps after a flagged one get no times,** since nobody knows where they would begin. They're still flagged for a typing mistake, or if no starting charge would make them possible, but not for a wait's length, or what the standby load would take in that time. A done one is flagged for a record that can't be read, or a skipped finish.
 - **A plan is also unfit to issue** with no steps, title, site name or grid operator, or with a field that can't be read. A field with only spaces, even zero-width ones, is blank. Decimals take a point. A comma is refused, since "1,250" could be two numbers.
 - **A date that's half typed or doesn't exist** is blank after a reload, since the browser's date field doesn't pass it on.
 - **Clock changes.** Steps last real minutes, and times are shown in the site's zone. The document and the notice both warn of a change during the test. For a start that the clocks repeat, the editor offers both, such as 01:30 BST and 01:30 GMT. It's the first unless you or a slip chose the second. Typing keeps that choice, which has no effect on a start that isn't repeated, and a slip out of the repeated hour puts it back to the first. A slip only goes by the clock's face if the start is one that the clocks skip, or the zone can't be read. The zones' rules are built in, so rebuild the page with newer ones if a country changes its own.
