@@ -2,14 +2,9 @@ import json
 import test_tabs { BrowserTab, css, open_tab, role }
 import ./draft { Change }
 import ./fixtures { sample_with }
-import ./page_fixtures { open_sample }
+import ./page_fixtures { open_sample, open_text }
 
 with test_tabs
-
-fn open_text(tab: BrowserTab, contents: [u8]) {
-  tab.add_file("plan.json", "application/json", contents)
-  tab.type(css("input[type=file]"), "plan.json")
-}
 
 test "a plan can be written from a blank page" {
   tab = open_sample()

@@ -1,5 +1,5 @@
 import json
-import test_tabs { BrowserTab, open_tab }
+import test_tabs { BrowserTab, css, open_tab }
 import ./draft { Change }
 import ./fixtures { sample_with }
 
@@ -8,4 +8,10 @@ pub fn open_sample(changes: List<Change> = []) -> BrowserTab {
   tab = open_tab("/")
   tab.store(:unsent, "draft", json.encode(sample_with(changes)))
   tab
+}
+
+// Opens a file that has these contents.
+pub fn open_text(tab: BrowserTab, contents: [u8]) {
+  tab.add_file("plan.json", "application/json", contents)
+  tab.type(css("input[type=file]"), "plan.json")
 }
