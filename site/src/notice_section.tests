@@ -57,6 +57,7 @@ test "a test that only rests says that no power will flow" {
   tab = open_sample(changes: [:step(1, :remove), :step(3, :remove), :step(5, :remove)])
   expect rows(tab).is_empty()
   expect tab.is_visible("Harrow Fen Storage will neither draw nor deliver power during this test.")
+  expect tab.is_visible("In all, the site will draw nothing, and deliver nothing.")
 }
 
 test "a long notice has every period" {
@@ -94,7 +95,7 @@ test "once a step is done, the notice is a revised one, of the steps that are le
   clauses = tab.texts(css("#notice p"))
   expect clauses[..2] == [
     "The last step done is step 3.1, which finished at 20:45 GMT on Fri 15 Jan 2027. From then on, this notice replaces any earlier notice of this test. During the rest of this test, Harrow Fen Storage will draw power from the grid or deliver power to it in these periods, and at no other time.",
-    "In all, the site will draw 43.478 MWh at up to 25 MW, and deliver 88 MWh at up to 50 MW.",
+    "In the rest of this test, the site will draw 43.478 MWh at up to 25 MW, and deliver 88 MWh at up to 50 MW.",
   ]
 
   tab.click("Copy notice")
@@ -110,6 +111,14 @@ test "a revised notice with only rests left says that no more power will flow" {
   expect rows(tab).is_empty() and tab.texts(css("#fitness")) == ["Fit to issue."]
   expect tab.texts(css("#notice p"))[0]
     == "The last step done is step 3.2, which finished at 21:50 GMT on Fri 15 Jan 2027. From then on, this notice replaces any earlier notice of this test. No more power will be drawn or delivered for this test."
+  expect tab.texts(css("#notice .clause-number")) == ["5.1", "5.2", "5.3"]
+  expect tab.texts(css("#notice p"))[1].starts_with("Times are by")
+}
+
+test "a revised notice with rows in one direction still has both totals" {
+  tab = open_sample(changes: [done(1, "20:45", "98"), :step(5, :remove)])
+  expect tab.texts(css("#notice p"))[1]
+    == "In the rest of this test, the site will draw nothing, and deliver 88 MWh at up to 50 MW."
 }
 
 test "an incomplete revised notice keeps its warning, and replaces nothing" {

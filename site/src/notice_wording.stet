@@ -159,22 +159,39 @@ spec fn stated_total(periods: [Period], direction: Direction) -> [u8] {
   "{units.kilowatt_hours(notice.total_kwh(periods, direction))} at up to {units.power(peak)}"
 }
 
-// An incomplete notice has no totals, since they would be too low.
+// An incomplete notice has no totals, since they would be too low. Nor has a revised one with no
+// rows, where "nothing" would seem to be said of the whole test.
 pub fn closing(typed: Draft, current: Plan) -> List<Text> {
   claim if current.whole_timing() is some(timing) {
     listed = notice.periods(timing.schedule)
     (drawn, delivered) = (stated_total(listed, :charge), stated_total(listed, :discharge))
-    result.size >= 2
-      and result[0] == "In all, the site will draw " + drawn + ", and deliver " + delivered + "."
-      and result[1].starts_with(wording.clock_note(timing))
+    totals = "the site will draw " + drawn + ", and deliver " + delivered + "."
+    rest = small_print(typed, timing)
+    if not typed.has_begun() {
+      result.size > 0 and result[0] == "In all, " + totals and result[1..] == rest
+    } else if listed.is_empty() {
+      result == rest
+    } else {
+      result.size > 0 and result[0] == "In the rest of this test, " + totals and result[1..] == rest
+    }
   } else {
     result.is_empty()
   }
 
   timing = current.whole_timing() else return []
   periods = notice.periods(timing.schedule)
+  if typed.has_begun() and periods.is_empty() { return small_print(typed, timing) }
+  span = if typed.has_begun() { "In the rest of this test" } else { "In all" }
+  totals: List<Text> = [
+    "{span}, the site will draw {total(periods, :charge)}, and deliver {total(periods, :discharge)}.",
+  ]
+  totals + small_print(typed, timing)
+}
+
+fn small_print(typed: Draft, timing: Timing) -> List<Text> {
+  claim result.size > 0 and result[0].starts_with(wording.clock_note(timing))
+
   var clauses: List<Text> = [
-    "In all, the site will draw {total(periods, :charge)}, and deliver {total(periods, :discharge)}.",
     "{wording.clock_note(timing)} Power may stop during a period's last minute, once its energy has been reached.",
   ]
   if contact(typed) is some(sentence) { clauses.push(sentence) }

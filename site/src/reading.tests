@@ -214,7 +214,14 @@ fn expect_to_match_model(
   totals = "draw {model.drawn.in_words()}, and deliver {model.delivered.in_words()}"
   announced = copied.lines().filter(line => line.starts_with("Step "))
   expect announced.map(line => copy line) == model.sentences
-  expect copied.contains("In all, the site will {totals}.")
+  if typed.records.is_empty() {
+    expect copied.contains("In all, the site will {totals}.")
+  } else if model.sentences.is_empty() {
+    expect not copied.contains("the site will")
+  } else {
+    expect copied.contains("In the rest of this test, the site will {totals}.")
+  }
+
   model.sentences
 }
 
