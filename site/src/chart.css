@@ -11,6 +11,7 @@ rect { fill: var(--kind); opacity: 0.85 }
 .done polyline { stroke-dasharray: 2 5 }
 .done-part rect { fill: var(--resting); opacity: 0.14 }
 .done-part text { fill: currentColor; font-weight: 700 }
+.sticks-out { text-anchor: start }
 
 @media screen {
   .attended polygon { opacity: 0.4 }

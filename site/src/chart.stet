@@ -50,7 +50,7 @@ pub view Chart(current: Plan, attended: Size?) {
       if done_width is none {
         "Figure 1. Expected charge,"
       } else {
-        "Figure 1. The shaded part is done. It joins the recorded charges, and shows no power, since none was recorded. Any other part shows expected charge,"
+        "Figure 1. The part marked Done joins the recorded charges, and shows no power, since none was recorded. Any other part shows expected charge,"
       }
       " and power at the grid connection up to the limit of {limit}."
       if current.whole_timing() is none { " It stops at the first flagged step." }
@@ -59,6 +59,8 @@ pub view Chart(current: Plan, attended: Size?) {
 }
 
 view DonePart(width: Int) {
+  is_narrow = width < least_labeled_width
+
   <g class="done-part">
     <rect
       x="0"
@@ -66,9 +68,14 @@ view DonePart(width: Int) {
       y={charge_top}
       height={axis - charge_top}
     />
-    if width >= least_labeled_width {
-      <text x={percent(width / 2)} y={charge_top + charge_height + 15}>"Done"</text>
-    }
+    // The caption refers to this label, so a part that's too narrow to hold it has it sticking out.
+    <text
+      class.sticks-out={is_narrow}
+      x={percent(if is_narrow { 0 } else { width / 2 })}
+      y={charge_top + charge_height + 15}
+    >
+      "Done"
+    </text>
   </g>
 }
 

@@ -78,5 +78,10 @@ test "the done part is shaded, with its recorded charge and no power" {
   expect tab.attribute(css(".plot .done polyline"), "points") == "0,600 258,20"
   expect tab.count(css(".plot .done rect")) == 0
     and tab.count(css(".plot g:not(.done-part) > rect")) == 2
-  expect tab.has_text(css("figcaption"), "The shaded part is done.")
+  expect tab.has_text(css("figcaption"), "The part marked Done joins the recorded charges")
+}
+
+test "a done part is marked however short it is, since the caption refers to its mark" {
+  tab = open_sample(changes: [done(1, each("19:00", "19:05"), "98")])
+  expect tab.texts(css(".done-part text")) == ["Done"]
 }
