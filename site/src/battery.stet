@@ -11,6 +11,7 @@ pub const max_minutes = 365 * 24 * 60
 pub const watt_minutes_per_kwh = 60_000
 
 pub type Kilowatts = Int where 1 <= it <= max_kilowatts
+pub type StandbyKilowatts = Int where 0 <= it <= max_kilowatts
 pub type KilowattHours = Int where 1 <= it <= max_kilowatt_hours
 pub type Minutes = Int where 0 <= it <= max_minutes
 
@@ -18,7 +19,13 @@ pub type Minutes = Int where 0 <= it <= max_minutes
 pub type Level = Int where 0 <= it <= 1000
 pub type Loss = Int where 0 <= it < 1000
 
-pub data Battery { capacity: KilowattHours, power_limit: Kilowatts, loss: Loss }
+// The standby load is taken straight from the battery while it rests, and never passes the meter.
+pub data Battery {
+  capacity: KilowattHours,
+  power_limit: Kilowatts,
+  loss: Loss,
+  standby_load: StandbyKilowatts = 0,
+}
 
 pub type Direction = charge | discharge
 pub type Goal = level(Level) | minutes(Minutes)
@@ -75,6 +82,7 @@ pub fn Direction.distance(self, from: Int, to: Int) -> Int {
 }
 
 pub spec fn is_possible(battery: Battery, charge: Int, action: Action) -> Bool {
+  if action is :rest(minutes) { return battery.standby_load * 1000 * minutes <= charge }
   :run(flow, goal) = action else return true
   sign = if flow.direction == :charge { 1 } else { -1 }
   flow.power <= battery.power_limit and match goal {
@@ -89,7 +97,7 @@ pub spec fn does_as_asked(battery: Battery, leg: Leg) -> Bool {
   elapsed = leg.finish.minute - leg.start.minute
   gain = leg.finish.charge - leg.start.charge
   match leg.action {
-    :rest(minutes) => elapsed == minutes and gain == 0
+    :rest(minutes) => elapsed == minutes and gain == -battery.standby_load * 1000 * minutes
     :done(minutes, level) => elapsed == minutes and leg.finish.charge == battery.charge_at(level)
     :run(flow, goal) => {
       moved = if flow.direction == :charge { gain } else { -gain }
@@ -110,7 +118,8 @@ pub spec fn does_no_harm(battery: Battery, leg: Leg) -> Bool {
   elapsed = leg.finish.minute - leg.start.minute
   gain = leg.finish.charge - leg.start.charge
   elapsed >= 0 and 0 <= leg.finish.charge <= battery.full() and match leg.action {
-    :rest(_) | :done(_, _) => leg.grid_energy == 0
+    :rest(_) => leg.grid_energy == 0 and gain <= 0
+    :done(_, _) => leg.grid_energy == 0
     :run(flow, _) => flow.power <= battery.power_limit
       and 0 <= leg.grid_energy <= flow.power * 1000 * elapsed
       and if flow.direction == :charge {
@@ -139,6 +148,13 @@ pub spec fn stands_in_way(
   charge: Int,
   action: Action,
 ) -> Bool {
+  if action is :rest(minutes) {
+    drain = battery.standby_load * 1000
+    return obstacle is :out_of_room(left)
+      and 0 <= left < minutes
+      and drain * left <= charge < drain * (left + 1)
+  }
+
   :run(flow, goal) = action else return false
   sign = if flow.direction == :charge { 1 } else { -1 }
   gain = sign * battery.rate(flow)
@@ -167,10 +183,7 @@ pub fn Battery.perform(self, action: Action, start: Point) -> Leg fails Obstacle
   }
 
   match action {
-    :rest(minutes) => {
-      finish = Point { ..start, minute: start.minute + minutes }
-      Leg { action, start, finish, grid_energy: 0 }
-    }
+    :rest(minutes) => Leg { action, start, finish: @rest_for(minutes, start), grid_energy: 0 }
     :done(minutes, level) => {
       finish = Point { minute: start.minute + minutes, charge: @charge_at(level) }
       Leg { action, start, finish, grid_energy: 0 }
@@ -196,13 +209,19 @@ pub fn Battery.best_charge_for(self, action: Action) -> Int {
     if is_possible(self, charge, action) { is_possible(self, result, action) }
   }
 
-  :run(flow, goal) = action else return 0
+  :run(flow, goal) = action else return @full()
   match (flow.direction, goal) {
     (:charge, :minutes(_)) => 0
     (:discharge, :minutes(_)) => @full()
     (:charge, :level(level)) => max(0, @charge_at(level) - 1)
     (:discharge, :level(level)) => min(@full(), @charge_at(level) + 1)
   }
+}
+
+fn Battery.rest_for(self, minutes: Minutes, start: Point) -> Point {
+  drain = @standby_load * 1000
+  if drain * minutes > start.charge { fail Obstacle.out_of_room(start.charge / drain) }
+  Point { minute: start.minute + minutes, charge: start.charge - drain * minutes }
 }
 
 fn Battery.run_to(self, level: Level, flow: Flow, start: Point) -> Point {

@@ -40,3 +40,26 @@ test "a level that has been reached or passed is impossible" {
 expect run(:charge, 50_001, :level(1000)) fails :over_power_limit
 expect run(:charge, 1, :level(1000)) fails :too_slow
 expect battery.perform(:rest(45), half_full).finish == Point { minute: 645, charge: 50 * mwh }
+
+fn rest(standby_load: StandbyKilowatts, minutes: Minutes) -> Leg {
+  Battery { ..battery, standby_load }.perform(:rest(minutes), half_full)
+}
+
+test "a rest loses its standby load, with no losses or limit, and nothing passes the meter" {
+  expect rest(500, 120).finish == Point { minute: 720, charge: 49 * mwh }
+  expect rest(60_000, 10).finish.charge == 40 * mwh and rest(60_000, 10).grid_energy == 0
+}
+
+test "a rest may end at empty, and go no further" {
+  expect rest(500, 6000).finish.charge == 0
+  expect rest(500, 6001) fails :out_of_room(6000)
+  expect rest(max_kilowatts, max_minutes) fails :out_of_room(0)
+  expect rest(max_kilowatts, 0).finish == half_full
+}
+
+test "the standby load is ignored while charging or discharging, and by a done step" {
+  flow = Flow { direction: each(Direction.all), power: 20_000 }
+  action = each(Action.run(flow, :minutes(30)), :done(30, 475))
+  expect Battery { ..battery, standby_load: 500 }.perform(action, half_full)
+    == battery.perform(action, half_full)
+}
