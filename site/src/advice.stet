@@ -12,7 +12,7 @@ const max_mw = battery.max_kilowatts / 1000
 const max_mwh = battery.max_kilowatt_hours / 1000
 
 pub fn for_field(field: Field, typed: Draft) -> Text {
-  is_figure = field is :capacity | :power_limit | :losses | :start_level
+  is_figure = field is :capacity | :power_limit | :losses | :standby_load | :start_level
   rule = rule_for_field(field, typed)
   if is_figure { with_comma_hint(rule, typed.text_of(field)) } else { rule }
 }
@@ -29,6 +29,7 @@ fn rule_for_field(field: Field, typed: Draft) -> Text {
     :capacity => "Enter a capacity from 0.001 to {max_mwh} MWh, with up to three decimals."
     :power_limit => "Enter a power limit from 0.001 to {max_mw} MW, with up to three decimals."
     :losses => "Enter charging losses from 0 to 99.9%, with up to one decimal."
+    :standby_load => "Enter a standby load from 0 to {max_mw} MW, with up to three decimals, or leave it blank for none."
     :start_level => "Enter a starting charge from 0 to 100%, with up to one decimal."
     :start_date =>
       "Enter a start date that exists, in the years {entry.first_year} to {entry.last_year}."

@@ -2,7 +2,7 @@ import ./fixtures { sample_with }
 
 // What's said when this is typed in each of the fields that take decimals.
 fn advice_for(text: Str) -> List<Text> {
-  of_site = [Field.capacity, :power_limit, :losses, :start_level].map(
+  of_site = [Field.capacity, :power_limit, :losses, :standby_load, :start_level].map(
     field => for_field(field, sample_with([:enter(field, text)]))
   )
   of_site + [StepField.level, :power].map(field => {

@@ -11,6 +11,7 @@ pub table Field | label: Str {
   capacity      | "Capacity"
   power_limit   | "Power limit"
   losses        | "Charging losses"
+  standby_load  | "Standby load"
   start_date    | "Date"
   start_time    | "Time"
   zone          | "Time zone"
@@ -58,6 +59,7 @@ pub data Draft {
   capacity: Text = "",
   power_limit: Text = "",
   losses: Text = "",
+  standby_load: Text = "",
   start_date: Text = "",
   start_time: Text = "",
   start_showing: Showing = :first,
@@ -81,6 +83,7 @@ pub fn Draft.text_of(self, field: Field) -> edit Text {
     :capacity => @capacity
     :power_limit => @power_limit
     :losses => @losses
+    :standby_load => @standby_load
     :start_date => @start_date
     :start_time => @start_time
     :zone => @zone

@@ -2,7 +2,7 @@
 // range, so nothing is rounded or guessed at. That's why "1,250" is refused: it's a thousand times
 // more in some countries than in others.
 import time { Date, TimeOfDay }
-import ./battery { KilowattHours, Kilowatts, Level, Loss, Minutes }
+import ./battery { KilowattHours, Kilowatts, Level, Loss, Minutes, StandbyKilowatts }
 
 // A date field passes through the years 2, 20 and 202 while 2027 is typed.
 pub const first_year = 2000
@@ -16,6 +16,13 @@ pub fn capacity(mwh: Str) -> KilowattHours? {
 }
 
 pub fn power(mw: Str) -> Kilowatts? { Kilowatts.of((try Thousandths.read(mw.trim())).units) }
+
+pub fn standby_load(mw: Str) -> StandbyKilowatts? {
+  claim if mw.is_blank() { result == 0 }
+
+  if mw.is_blank() { return 0 }
+  StandbyKilowatts.of((try Thousandths.read(mw.trim())).units)
+}
 
 pub fn level(percent: Str) -> Level? { Level.of(try tenths_of_percent(percent)) }
 
@@ -54,6 +61,10 @@ pub proof fn reads_figures(text: Str) {
 
   claim every kw: Kilowatts {
     if text == fixed_point_text(kw, 3) { power(text) == kw }
+  }
+
+  claim every kw: StandbyKilowatts {
+    if text == fixed_point_text(kw, 3) { standby_load(text) == kw }
   }
 
   claim every tenths: Level {

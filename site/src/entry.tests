@@ -10,6 +10,12 @@ test "a number that's unclear or out of range is refused, and never rounded" {
   expect power(each("0", "10000.001")) is none
 }
 
+test "a standby load is from 0 to 10,000 MW, and blank is none" {
+  expect standby_load(each("", " ", "\u{200B}", "0", "0.000")) == 0
+  expect standby_load(" 0.001 ") == 1 and standby_load("10000") == 10_000_000
+  expect standby_load(each("0,5", "-0.001", "0.0005", "10000.001", "none")) is none
+}
+
 test "levels stop at 100%, and losses just short of it" {
   expect level(each("", "100.1", "-1", "50.55")) is none
   expect loss("100") is none

@@ -1,14 +1,9 @@
-import test_tabs { BrowserTab, css }
+import test_tabs { css }
 import ./draft { Change }
 import ./fixtures { done }
-import ./page_fixtures { open_sample }
+import ./page_fixtures { open_sample, rows }
 
 with test_tabs
-
-fn rows(tab: BrowserTab) -> List<Text> {
-  cells = tab.texts(css("#notice tbody :is(td, th)"))
-  List.filled_by(cells.size / 6, row => cells[row * 6..row * 6 + 6].join(" | "))
-}
 
 test "the notice lists each period of power, with totals that its rows add up to" {
   tab = open_sample()

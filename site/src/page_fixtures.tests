@@ -10,6 +10,12 @@ pub fn open_sample(changes: List<Change> = []) -> BrowserTab {
   tab
 }
 
+// Each row of the notice's table, with bars between its cells.
+pub fn rows(tab: BrowserTab) -> List<Text> {
+  cells = tab.texts(css("#notice tbody :is(td, th)"))
+  List.filled_by(cells.size / 6, row => cells[row * 6..row * 6 + 6].join(" | "))
+}
+
 // Opens a file that has these contents.
 pub fn open_text(tab: BrowserTab, contents: [u8]) {
   tab.add_file("plan.json", "application/json", contents)

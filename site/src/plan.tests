@@ -35,7 +35,7 @@ test "a mistake in a field that the step doesn't use is ignored" {
 }
 
 test "only the optional fields may be left blank" (field: Field) {
-  is_optional = field is :reference | :connection | :author | :phone
+  is_optional = field is :standby_load | :reference | :connection | :author | :phone
   made = plan_with([:enter(field, each("", " ", "\u{A0}", "\u{200B}"))])
   expect made.is_fit_to_issue() == is_optional
   expect is_optional or made.faulty_fields == [field]

@@ -16,6 +16,7 @@ pub spec fn starts_as_typed(timetable: Schedule, typed: Draft, clock: SiteClock)
   entry.capacity(typed.capacity) == site.capacity
     and entry.power(typed.power_limit) == site.power_limit
     and entry.loss(typed.losses) == site.loss
+    and entry.standby_load(typed.standby_load) == site.standby_load
     and clock.minute_of(LocalTime { date, time }, typed.start_showing) == start.minute
     and start.charge * 1000 == site.full() * level
 }
@@ -29,6 +30,7 @@ pub fn empty_schedule(typed: Draft, clock: SiteClock) -> Schedule? {
     capacity: try entry.capacity(typed.capacity),
     power_limit: try entry.power(typed.power_limit),
     loss: try entry.loss(typed.losses),
+    standby_load: try entry.standby_load(typed.standby_load),
   }
 
   minute = try clock.minute_of(try typed.start(), typed.start_showing)
@@ -177,6 +179,7 @@ pub spec fn is_acceptable(field: Field, typed: Draft) -> Bool {
     :capacity => entry.capacity(text) is not none
     :power_limit => entry.power(text) is not none
     :losses => entry.loss(text) is not none
+    :standby_load => entry.standby_load(text) is not none
     :start_level => entry.level(text) is not none
     :start_date => entry.date(text) is not none
     :start_time => {
@@ -198,6 +201,7 @@ pub fn faulty_fields(typed: Draft) -> List<Field> {
     :capacity => entry.capacity(typed.capacity) is none
     :power_limit => entry.power(typed.power_limit) is none
     :losses => entry.loss(typed.losses) is none
+    :standby_load => entry.standby_load(typed.standby_load) is none
     :start_level => entry.level(typed.start_level) is none
     :start_date => entry.date(typed.start_date) is none
     :start_time => entry.time_of_day(typed.start_time) is none or is_start_skipped(typed)

@@ -8,11 +8,12 @@ import ./workspace
 import ./zone_search
 
 pub view SiteFields() {
-  <Group title="Site" fields={[:site_name, :capacity, :power_limit, :losses]}>
-    <Entry field={:site_name} is_wide/>
+  <Group title="Site" fields={[:site_name, :capacity, :power_limit, :losses, :standby_load]}>
+    <Entry field={:site_name}/>
     <Entry field={:capacity} unit="MWh"/>
     <Entry field={:power_limit} unit="MW"/>
     <Entry field={:losses} unit="%"/>
+    <Entry field={:standby_load} unit="MW" is_optional/>
   </Group>
 }
 
@@ -75,13 +76,20 @@ view Input(field: Field, ...input) {
 }
 
 view Entry(field: Field, unit: Str = "", is_wide: Bool = false, is_optional: Bool = false) {
+  placeholder = if is_optional { "Optional" } else { "" }
+
   <label class.long={is_wide}>
     {field.label}
     if unit.is_empty() {
-      <Input field={field} placeholder={if is_optional { "Optional" } else { "" }}/>
+      <Input field={field} placeholder={placeholder}/>
     } else {
       <span class="input">
-        <Input field={field} inputmode="decimal" aria-label="{field.label} in {unit}"/>
+        <Input
+          field={field}
+          inputmode="decimal"
+          placeholder={placeholder}
+          aria-label="{field.label} in {unit}"
+        />
         <span>{unit}</span>
       </span>
     }

@@ -1,8 +1,22 @@
 // The standby load, from its field to the copied notice.
-import test_tabs { BrowserTab, css, open_tab }
-import ./page_fixtures { open_sample, open_text }
+import test_tabs { BrowserTab, css, open_tab, role }
+import ./draft { Change }
+import ./page_fixtures { open_sample, open_text, rows }
 
 with test_tabs
+
+const load = "Standby load in MW"
+
+fn open_loaded(changes: List<Change> = []) -> BrowserTab {
+  tab = open_sample(changes: changes)
+  tab.type(load, "0.5")
+  tab
+}
+
+fn fitness(tab: BrowserTab) -> Text { tab.texts(css("#fitness"))[0] }
+
+// A step's finish, duration and charge in the document.
+fn outcome(tab: BrowserTab, id: Int) -> Text { tab.texts(css("#clause-{id} dd"))[1..].join(" | ") }
 
 // The page saved, showed and copied these before it had a standby load.
 const older_file: [u8] = embed "older_sample.json"
@@ -16,7 +30,16 @@ fn expect_older_sample(tab: BrowserTab) {
   expect tab.copied() is some(text) and text == older_notice.utf8_lossy().trim()
 }
 
-test "with no load, the sample is word for word what it was" { expect_older_sample(open_sample()) }
+test "with no load, the sample is word for word what it was" {
+  tab = open_sample()
+  expect tab.value(load) == ""
+  expect_older_sample(tab)
+  for text in ["0", "", " "] {
+    tab.type(load, "0.5")
+    tab.type(load, text)
+    expect_older_sample(tab)
+  }
+}
 
 test "a plan that was saved or kept before there was a load opens with none" {
   tab = open_tab("/")
@@ -26,5 +49,93 @@ test "a plan that was saved or kept before there was a load opens with none" {
     tab.store(:unsent, "draft", older_file.utf8_lossy())
   }
 
+  expect tab.value(load) == ""
   expect_older_sample(tab)
+}
+
+fn expect_loaded_sample(tab: BrowserTab) {
+  expect tab.value(load) == "0.5" and fitness(tab) == "Fit to issue."
+  expect tab.texts(css(".step .levels"))
+    == ["40% → 100%", "100% → 99.5%", "99.5% → 10%", "10% → 9.8%", "9.8% → 50%"]
+  expect outcome(tab, 1) == "20:19 GMT Fri 15 Jan 2027 | 1 h 19 min | 100% 100 MWh"
+  expect outcome(tab, 2) == "21:19 GMT Fri 15 Jan 2027 | 1 h | 99.5% 99.5 MWh"
+  expect outcome(tab, 4) == "23:37 GMT Fri 15 Jan 2027 | 30 min | 9.8% 9.75 MWh"
+  expect rows(tab) == [
+    "3.1 | Draw | 19:00 GMT Fri 15 Jan 2027 | 20:19 GMT Fri 15 Jan 2027 | 50 MW | 65.217 MWh",
+    "3.3 | Deliver | 21:19 GMT Fri 15 Jan 2027 | 23:07 GMT Fri 15 Jan 2027 | 50 MW | 89.5 MWh",
+    "3.5 | Draw | 23:37 GMT Fri 15 Jan 2027 | 01:22 GMT Sat 16 Jan 2027 | 25 MW | 43.75 MWh",
+  ]
+  expect tab.texts(css("#notice p"))[1]
+    == "In all, the site will draw 108.967 MWh at up to 50 MW, and deliver 89.5 MWh at up to 50 MW."
+  expect tab.texts(css("#basis p"))[1]
+    == "Of the energy drawn while charging, 8% is lost. None is lost while discharging. During a rest or a wait, a standby load of 0.5 MW is taken from the battery, and not from the grid."
+}
+
+test "the charge falls during each rest, after a reload and from a file too" {
+  tab = open_loaded()
+  expect_loaded_sample(tab)
+  tab.reload()
+  expect_loaded_sample(tab)
+  tab.click("Save file")
+  other = open_tab("/", browser: "colleague")
+  open_text(other, tab.downloads()[0].body)
+  expect_loaded_sample(other)
+}
+
+test "the chart shows the fall, with no bar for it" {
+  tab = open_loaded()
+  expect tab.attribute(css(".plot g:nth-last-of-type(4) polyline"), "points") == "206,0 363,5"
+  expect tab.count(css(".plot rect")) == 3 and tab.count(css(".plot .kind-rest rect")) == 0
+}
+
+const overnight: List<Change> = [
+  :step(2, :set_kind(:wait_until)), :step(2, :enter(:until, "07:00")),
+]
+
+test "an overnight wait costs less after a slip" {
+  tab = open_loaded(changes: overnight)
+  expect outcome(tab, 2) == "07:00 GMT Sat 16 Jan 2027 | 10 h 41 min | 94.7% 94.658 MWh"
+  expect rows(tab)[1]
+    == "3.3 | Deliver | 07:00 GMT Sat 16 Jan 2027 | 08:42 GMT Sat 16 Jan 2027 | 50 MW | 84.658 MWh"
+  expect tab.has_text(css("#summary"), "finishes at 10:57 GMT on Sat 16 Jan 2027")
+  tab.click("Start 1 h later")
+  expect rows(tab)[1]
+    == "3.3 | Deliver | 07:00 GMT Sat 16 Jan 2027 | 08:43 GMT Sat 16 Jan 2027 | 50 MW | 85.158 MWh"
+}
+
+test "the load runs for real minutes on the night that the clocks go back" {
+  tab = open_loaded(changes: overnight)
+  tab.type("Date", "2027-10-30")
+  expect outcome(tab, 2) == "07:00 GMT Sun 31 Oct 2027 | 11 h 41 min | 94.2% 94.158 MWh"
+  expect rows(tab)[1]
+    == "3.3 | Deliver | 07:00 GMT Sun 31 Oct 2027 | 08:41 GMT Sun 31 Oct 2027 | 50 MW | 84.158 MWh"
+}
+
+test "a full battery can be topped up after a rest, but only if there's a load" {
+  tab = open_loaded(changes: [:step(2, :add_after(:charge_to))])
+  expect fitness(tab) == "Fit to issue."
+  expect rows(tab)[1]
+    == "3.3 | Draw | 21:19 GMT Fri 15 Jan 2027 | 21:20 GMT Fri 15 Jan 2027 | 50 MW | 0.543 MWh"
+  tab.type(load, "")
+  expect fitness(tab) == "Unfit to issue. Fix: step 3.3."
+  expect tab.has_text(role(:alert), "The battery is already at 100% here")
+}
+
+test "a load that can't be read is marked and kept, and no step is timed" {
+  text = each("0,5", "-1", "0.0005", "10001")
+  tab = open_sample()
+  tab.type(load, text)
+  expect tab.value(load) == text and tab.attribute(load, "aria-invalid") == "true"
+  expect tab.has_text(role(:alert), "Enter a standby load from 0 to 10000 MW")
+  expect fitness(tab) == "Unfit to issue. Fix: standby load." and tab.count(css(".figures")) == 0
+  tab.click("Show me")
+  expect tab.is_focused(load)
+}
+
+test "a new plan has no load, and Undo brings back the one that was typed" {
+  tab = open_loaded()
+  for button in ["New", each("Blank plan", "Sample test"), "Replace"] { tab.click(button) }
+  expect tab.value(load) == ""
+  tab.click("Undo")
+  expect tab.value(load) == "0.5"
 }

@@ -68,9 +68,15 @@ fn progress(typed: Draft, current: Plan) -> Text {
 pub fn basis(typed: Draft, current: Plan) -> List<Text> {
   timing = current.timing else return ["The figures for the site or the start are incomplete."]
   site = timing.schedule.battery
+  other_losses: Text = if site.standby_load == 0 {
+    "None is lost at rest or while discharging."
+  } else {
+    "None is lost while discharging. During a rest or a wait, a standby load of {units.power(site.standby_load)} is taken from the battery, and not from the grid."
+  }
+
   var clauses: List<Text> = [
     "The usable capacity is {units.energy(site.full())}, and the power limit at the grid connection is {units.power(site.power_limit)} in either direction.",
-    "Of the energy drawn while charging, {units.percent(site.loss)} is lost. None is lost at rest or while discharging.",
+    "Of the energy drawn while charging, {units.percent(site.loss)} is lost. {other_losses}",
     "Power is constant throughout each step, and a step's duration is rounded up to a whole minute.",
     clock_note(timing),
   ]

@@ -84,6 +84,7 @@ test "every control keeps its typing in a place of its own, and shows it after a
     capacity: " Capacity in MWh ",
     power_limit: " Power limit in MW ",
     losses: " Charging losses in % ",
+    standby_load: " Standby load in MW ",
     start_time: " Time ",
     zone: " Time zone ",
     start_level: " Starting charge in % ",
