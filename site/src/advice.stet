@@ -1,6 +1,6 @@
 // Says what's wrong with a field or a step, and how to put it right.
 import ./battery { Obstacle }
-import ./draft { Draft, Field, Record, RecordField, Step, StepField }
+import ./draft { Draft, Field, Kind, Record, RecordField, Step, StepField }
 import ./entry
 import ./plan { Plan, Problem, Timing }
 import ./reading { RecordFault }
@@ -49,11 +49,13 @@ pub fn for_step(problem: Problem, step: Step, record: Record?, timing: Timing?) 
     :long_wait(minutes) =>
       for_long_wait(minutes, timing else panic("a wait is only timed once the start has been read"))
     :never_possible(:level_passed) => "No step can charge to empty, or discharge to full."
-    :never_possible(:out_of_room(minutes)) =>
-      "The whole battery is only enough for {minutes} min at this power."
+    :never_possible(:out_of_room(minutes)) => {
+      drain = if step.kind.uses_power { "power" } else { "standby load" }
+      "The whole battery is only enough for {minutes} min at this {drain}."
+    }
     :impossible(obstacle) | :never_possible(obstacle) => {
       so_far = timing else panic("a step is only tried once the site has been read")
-      for_obstacle(obstacle, step.kind is :charge_to | :charge_for, so_far.schedule)
+      for_obstacle(obstacle, step.kind, so_far.schedule)
     }
     :bad_record(fault) =>
       for_record(fault, record else panic("only a done step has this problem"), timing)
@@ -111,9 +113,9 @@ fn for_long_wait(minutes: Int, so_far: Timing) -> Text {
     + "Change {cure} so that it waits no more than {limit}, or tick “Allow a long wait”."
 }
 
-fn for_obstacle(obstacle: Obstacle, is_charging: Bool, so_far: Schedule) -> Text {
+fn for_obstacle(obstacle: Obstacle, kind: Kind, so_far: Schedule) -> Text {
   level = units.level(so_far.finish.charge, so_far.battery)
-  (verb, side, end) = if is_charging {
+  (verb, side, end) = if kind is :charge_to | :charge_for {
     ("charge", "above", "full")
   } else {
     ("discharge", "below", "empty")
@@ -124,6 +126,8 @@ fn for_obstacle(obstacle: Obstacle, is_charging: Bool, so_far: Schedule) -> Text
       "That's more than the site's limit of {units.power(so_far.battery.power_limit)}."
     :level_passed =>
       "The battery is already at {level} here, so it can only {verb} to a level {side} that."
+    :out_of_room(0) if not kind.uses_power => "The battery is at {level} here, which is too empty to supply the standby load for even a minute."
+    :out_of_room(minutes) if not kind.uses_power => "The battery would be empty before then. From {level}, it can supply the standby load for {minutes} min."
     :out_of_room(0) =>
       "The battery is at {level} here, which is too {end} to {verb} for even a minute."
     :out_of_room(minutes) => "The battery would be {end} before then. From {level}, it can {verb} for {minutes} min at this power."

@@ -196,6 +196,9 @@ fn Timing.obstacle_at_any_charge(self, step: Step) -> Obstacle? {
     could_be_done(self, step)
   }
 
+  // A wait's length depends on when it begins, and so does what the standby load would take.
+  if step.kind == :wait_until { return none }
+
   (site, now) = (@schedule.battery, @schedule.finish)
   action = try reading.action_of(step, site, @clock, now.minute)
   best_start = Point { ..now, charge: site.best_charge_for(action) }
@@ -280,10 +283,11 @@ spec fn waits_too_long(step: Step, action: Action) -> Bool {
   step.kind == :wait_until and minutes > 12 * 60 and not step.allows_long_wait
 }
 
+// Any wait could be, since it takes no time if it begins at its own.
 spec fn could_be_done(timing: Timing, step: Step) -> Bool {
+  if step.kind == :wait_until { return true }
   (site, now) = (timing.schedule.battery, timing.schedule.finish)
-  action =
-    reading.action_of(step, site, timing.clock, now.minute) else return step.kind == :wait_until
+  action = reading.action_of(step, site, timing.clock, now.minute) else return false
   any charge in 0..=site.full() { battery.is_possible(site, charge, action) }
 }
 

@@ -97,6 +97,7 @@ test "a wait below a flagged step isn't blamed for a length that's only a guess"
     :step(1, :enter(:level, "30")),
     :step(2, :set_kind(:wait_until)),
     :step(2, :enter(:until, "08:00")),
+    :enter(:standby_load, each("", "10")),  // That would empty the battery in 10 hours.
   ])
   expect made.verdicts[1] == :waiting
 }

@@ -139,3 +139,44 @@ test "a new plan has no load, and Undo brings back the one that was typed" {
   tab.click("Undo")
   expect tab.value(load) == "0.5"
 }
+
+// Step 3.4 begins at 23:07 with 10 MWh, which lasts 20 hours.
+test "a rest may end at empty, and a minute more is flagged" {
+  tab = open_loaded()
+  tab.type("Minutes for step 3.4", "1200")
+  expect fitness(tab) == "Fit to issue." and outcome(tab, 4).ends_with("20 h | 0% 0 MWh")
+  tab.type("Minutes for step 3.4", "1201")
+  expect fitness(tab) == "Unfit to issue. Fix: step 3.4." and tab.count(css(".figures")) == 3
+  expect tab.texts(css(".step .problem, #clause-4 .problem")) == List.filled(
+    2,
+    Text(
+      "The battery would be empty before then. From 10%, it can supply the standby load for 1200 min."
+    ),
+  )
+  tab.click("Show me")
+  expect tab.is_focused("Minutes for step 3.4") and tab.value("Minutes for step 3.4") == "1201"
+}
+
+test "a wait that would empty the battery is flagged, even if it's allowed to be long" {
+  tab = open_sample(changes: overnight + [Change.step(2, :allow_long_wait(each(false, true)))])
+  tab.type(load, "10")
+  expect tab.has_text(role(:alert), "From 100%, it can supply the standby load for 600 min.")
+  expect tab.attribute("Time for step 3.2", "aria-invalid") == "true"
+  expect tab.is_disabled("Copy notice")
+}
+
+test "an empty battery can't rest with a load" {
+  tab = open_loaded(changes: [:step(3, :enter(:level, "0"))])
+  expect tab.texts(role(:alert)) == [
+    "The battery is at 0% here, which is too empty to supply the standby load for even a minute.",
+  ]
+}
+
+test "a rest below a flagged step is only flagged if a full battery wouldn't last" {
+  tab = open_loaded(changes: [:step(1, :enter(:level, "30"))])
+  tab.type("Minutes for step 3.4", "12000")
+  expect fitness(tab) == "Unfit to issue. Fix: step 3.1."
+  tab.type("Minutes for step 3.4", "12001")
+  expect tab.texts(role(:alert))[1..]
+    == ["The whole battery is only enough for 12000 min at this standby load."]
+}
