@@ -12,6 +12,7 @@ type PowerLimit = Int where 1 <= it <= 10_000_000
 type MinutesOfStorage = Int where 5 <= it <= 240
 type TenthsLost = Int where 0 <= it <= 500
 type ThousandthsOfLimit = Int where 200 <= it <= 1040
+type StandbyThousandths = Int where 0 <= it <= 1200
 type Requests = List<Request> where it.size <= 200
 
 type TenthsFull = Int where 0 <= it <= 1000
@@ -21,7 +22,12 @@ type Outcomes = List<Outcome> where it.size <= 6
 type MinutesFromChange = Int where -720 <= it < 720
 type MinutesBeforeChange = Int where -90 <= it <= 400
 
-data Site { limit: PowerLimit, storage: MinutesOfStorage, loss: TenthsLost }
+data Site {
+  limit: PowerLimit,
+  storage: MinutesOfStorage,
+  loss: TenthsLost,
+  standby_share: StandbyThousandths? = none,
+}
 
 data Setting {
   site: Site,
@@ -49,6 +55,10 @@ fn Site.kilowatts(self, request: Request) -> Int {
   min(10_000_000, (@limit * (request.share else 1000)).ceil_div(1000))
 }
 
+fn Site.standby_kilowatts(self) -> Int {
+  min(10_000_000, (@limit * (@standby_share else 0)).ceil_div(1000))
+}
+
 fn in_thousands(count: Int) -> Text {
   "{count / 1000}.{(count % 1000).zero_pad(3)}".without_trailing_zeros()
 }
@@ -73,16 +83,23 @@ data Model {
 // Returns false if the step can't be done.
 fn Model.run(edit self, request: Request, number: Int) -> Bool {
   match request.kind {
-    :rest => @minute += request.minutes
+    :rest => @stand_by(request.minutes)
     :wait_until => {
       wait = @clock.wait(@clock.face_at_change() + request.until, @minute) else return false
       if wait > 720 and not request.allows_long_wait { return false }
-      @minute += wait
+      @stand_by(wait)
     }
-    else => return @use_grid(request, number)
+    else => @use_grid(request, number)
+  }
+}
+
+fn Model.stand_by(edit self, minutes: Int) -> Bool {
+  for _ in 0..minutes {
+    @charge -= @site.standby_kilowatts() * 1000
+    @minute += 1
   }
 
-  true
+  @charge >= 0
 }
 
 fn Model.use_grid(edit self, request: Request, number: Int) -> Bool {
@@ -119,6 +136,11 @@ fn typed_site(setting: Setting, start: Int) -> Draft {
     capacity: in_thousands(setting.site.kwh()),
     power_limit: in_thousands(setting.site.limit),
     losses: in_thousands(setting.site.loss * 100),
+    standby_load: if setting.site.standby_share is none {
+      ""
+    } else {
+      in_thousands(setting.site.standby_kilowatts())
+    },
     start_date: "{date_on(start)}",
     start_time: time_on(start),
     start_showing: setting.showing,
@@ -196,7 +218,11 @@ fn expect_to_match_model(
       expect if request.kind != :wait_until {
         problem is :impossible(_)
       } else if clock.wait(clock.face_at_change() + request.until, model.minute) is some(wait) {
-        problem == :long_wait(wait)
+        if wait > 720 and not request.allows_long_wait {
+          problem == :long_wait(wait)
+        } else {
+          problem is :impossible(:out_of_room(_))
+        }
       } else {
         problem is :skipped_time
       }
@@ -246,7 +272,7 @@ test "the rest of a test that's under way matches the model" (
 // its steps does.
 test "every kind of step matches the model through every change of the clocks" (night: Night) {
   set_time_limit(120s)
-  site = Site { limit: 49_950, storage: 71, loss: 83 }
+  site = Site { limit: 49_950, storage: 71, loss: 83, standby_share: each(none, some(3)) }
   requests = [
     Request { kind: :charge_to, level: 975 },
     Request { kind: :rest, minutes: 25 },

@@ -1,6 +1,7 @@
 // The standby load, from its field to the copied notice.
 import test_tabs { BrowserTab, css, open_tab, role }
 import ./draft { Change }
+import ./fixtures { done }
 import ./page_fixtures { open_sample, open_text, rows }
 
 with test_tabs
@@ -179,4 +180,39 @@ test "a rest below a flagged step is only flagged if a full battery wouldn't las
   tab.type("Minutes for step 3.4", "12001")
   expect tab.texts(role(:alert))[1..]
     == ["The whole battery is only enough for 12000 min at this standby load."]
+}
+
+test "a new load changes the steps that are left, and no record or done step" {
+  tab = open_loaded(changes: [done(1, "20:45", "98")])
+  expect tab.texts(css("#notice p"))[1]
+    == "In the rest of this test, the site will draw 43.75 MWh at up to 25 MW, and deliver 87.5 MWh at up to 50 MW."
+  tab.click("Mark done")
+  for text in ["0.5", "2"] {
+    tab.type(load, text)
+    expect tab.value("Finish time for step 3.2") == "21:45"
+    expect tab.value("Recorded charge for step 3.2") == "97.5"
+    expect outcome(tab, 2) == "21:45 GMT Fri 15 Jan 2027 | 1 h | 97.5% 97.5 MWh"
+  }
+
+  expect outcome(tab, 4).ends_with("9% 9 MWh")
+  expect rows(tab)[1]
+    == "3.5 | Draw | 00:00 GMT Sat 16 Jan 2027 | 01:47 GMT Sat 16 Jan 2027 | 25 MW | 44.565 MWh"
+
+  // This would empty the battery within the done rest.
+  tab.type(load, "10000")
+  expect fitness(tab) == "Unfit to issue. Fix: step 3.4."
+  expect outcome(tab, 2).ends_with("97.5% 97.5 MWh")
+}
+
+test "a test that's done as offered records each fall, and its notice has no totals" {
+  tab = open_loaded()
+  for _ in 0..5 { tab.click("Mark done") }
+  expect List.filled_by(5, i => tab.value("Recorded charge for step 3.{i + 1}"))
+    == ["100", "99.5", "10", "9.8", "50"]
+  expect fitness(tab) == "Fit to issue."
+  tab.click("Copy notice")
+  for text in [tab.texts(css("#notice"))[0], tab.copied() else panic("the plan is fit to issue")] {
+    expect text.contains("The test finished at 01:22 GMT on Sat 16 Jan 2027.")
+    expect not text.contains("the site will") and not text.contains("MWh")
+  }
 }
