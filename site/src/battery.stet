@@ -202,6 +202,21 @@ pub fn Battery.perform(self, action: Action, start: Point) -> Leg fails Obstacle
   }
 }
 
+// The standby load makes no difference to a charge, a discharge or a done step.
+pub proof fn standby_only_affects_rests(
+  site: Battery,
+  other: Battery,
+  action: Action,
+  start: Point,
+) {
+  require other == Battery { ..site, standby_load: other.standby_load }
+  require action is not :rest(_) and 0 <= start.charge <= site.full()
+  claim is_possible(site, start.charge, action) == is_possible(other, start.charge, action)
+  claim if site.perform(action, start) returns leg {
+    if other.perform(action, start) returns other_leg { leg == other_leg }
+  }
+}
+
 // The charge from which an action is easiest. If it can't be done from there, it never can.
 pub fn Battery.best_charge_for(self, action: Action) -> Int {
   claim 0 <= result <= @full()

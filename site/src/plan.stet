@@ -76,6 +76,17 @@ pub fn Plan.new(typed: Draft) -> Plan {
     }
   }
 
+  // A rest or a wait that isn't done loses the typed standby load for each real minute, and is
+  // never promised a charge that isn't there. It takes nothing from the grid.
+  claim every i, verdict in result.verdicts {
+    if verdict is :timed(leg) and i >= records.size and steps[i].kind is :rest | :wait_until {
+      entry.standby_load(typed.standby_load) is some(kilowatts)
+        and leg.start.charge - leg.finish.charge == kilowatts * 1000 * leg.minutes()
+        and leg.finish.charge >= 0
+        and leg.grid_energy == 0
+    }
+  }
+
   // Just the steps that have records are taken for done, and only a record can get one flagged.
   claim every i, verdict in result.verdicts {
     match verdict {
