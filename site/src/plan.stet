@@ -80,8 +80,12 @@ pub fn Plan.new(typed: Draft) -> Plan {
   // never promised a charge that isn't there. It takes nothing from the grid.
   claim every i, verdict in result.verdicts {
     if verdict is :timed(leg) and i >= records.size and steps[i].kind is :rest | :wait_until {
-      entry.standby_load(typed.standby_load) is some(kilowatts)
-        and leg.start.charge - leg.finish.charge == kilowatts * 1000 * leg.minutes()
+      leg.action is :rest(minutes)
+        and leg.minutes() == minutes
+        and result.timing is some(timing)
+        and entry.standby_load(typed.standby_load) == timing.schedule.battery.standby_load
+        and leg.finish.charge - leg.start.charge
+          == -timing.schedule.battery.standby_load * 1000 * minutes
         and leg.finish.charge >= 0
         and leg.grid_energy == 0
     }
