@@ -77,25 +77,36 @@ These must always hold:
 
 ## The rules, and how they're checked
 
-| Rule | Proved | Only tested |
-|-|-|-|
-| Every step, done or not, begins at the time and charge where the previous one ended | For every schedule, and no two steps overlap (schedule.stet) | Turning minutes into dates and clock times, including midnight and clock changes |
-| The plan is the one that was typed | It has the typed site, zone, start and starting charge. Each timed step that isn't done has the typed direction, goal and power, or the site's limit if that's blank (reading.stet, plan.stet). A figure in range that's written with all its decimals, such as 1.250 MW, is read exactly (entry.stet) | Other ways to write a figure, and which are refused. Reading a date or a time, the instant that it stands for in the zone, which of two repeated times is which, and the length of a wait |
-| A step that isn't done does what it says | It lasts its time, or ends in the minute that it reaches its level. The meter sees its power in every minute but perhaps the last, and only the charging losses go astray. The charge stays between empty and full, and the power within the limit (battery.stet) | The procedure's sentences and the chart |
-| A rest loses the standby load, and nothing else | A timed "Rest for" or "Wait until" that isn't done loses exactly the typed load for each of its minutes, takes nothing from the grid, and never ends below empty (plan.stet). A blank load is 0 (entry.stet). The load makes no difference to a charge, a discharge or a done step that begins from the same charge (battery.stet) | Clause 2.2, and how the editor, the document and the chart show the fall. That the sample with no load is word for word what the page gave before it had one |
-| A done step ends as recorded | If it's timed, it ends at its record's finish, with its record's share of the present capacity, whatever the standby load. It's only flagged for a fault that its record has: a field that can't be read, or a finish that's skipped, before its start or over 365 days after it (plan.stet, reading.stet) | Reading the finish, and the instant that it stands for. Which step offers Mark done, and the figures that it fills in. The document's wording, and the chart |
-| Done steps come first, and keep their records | Records belong to the first steps, by their position. Marking done adds one for the next step alone, an edit changes just its field, and Reopen clears from its step on. No other change touches a record, or moves, removes or rewrites a done step, apart from its note. A slip does nothing once a step is done (draft.stet) | That the controls make those changes. Undo, a reload, a file and a second tab |
-| The notice agrees with the steps that aren't done | It has one row for each timed step that isn't done and uses the grid, in order, with that step's number, times, direction and power, and its energy to the nearest kWh. It has no others, and none begins before the last done step's finish. Each direction's total is the sum of its rows, and its peak is their highest power. If a step isn't timed, it opens by saying only that it's incomplete, and has no totals. A revised notice's totals begin "In the rest of this test," and it has none if it has no rows (notice.stet, notice_wording.stet) | Writing out a time, a power, an energy or a step's number. Which column shows what, the warning of a clock change, and the contact details. A revised notice's title, and the step and times that its opening names |
-| The copied notice is the one on the page | Below its heading it has the same opening, a sentence with each row's figures, and the same closing (notice_wording.stet). The page copies nothing but a fit plan's notice (app.stet) | The heading, and that the button uses the plan that's on the screen |
-| An impossible step is flagged where it stands | Once the site's figures and the start can be read, steps are timed up to the first that can't be done, and that one is flagged for a true reason. A later step that isn't done is flagged just when a field that it uses can't be read, or it isn't a "Wait until" and couldn't be done from any charge (plan.stet) | The sentence for each reason, and that a wait flagged for a skipped time really has one |
-| No "Wait until" that's still to come lasts over 12 hours unless it's allowed | No such step is timed, so none is in a plan that's fit to issue. A step is only flagged for this if it's an unticked "Wait until" of over 12 hours (plan.stet). A new step is unticked, a duplicate has its original's tick, and no change but ticking or unticking alters one (draft.stet) | Working out how long a wait lasts, and the flag's sentence. That the box shows and sets the tick, and that an older plan opens unticked |
-| Typing is preserved | Entering text puts exactly that text in its field. That, a move, an added step, a removal and a change of kind leave all other typing as it was, and the other steps in order. A duplicate has every field of its original. A slip changes only the start, and nothing if its date or time can't be read. No change but a slip or a choice alters which of two repeated times is meant (draft.stet). Renumbering an opened file's steps changes no typing (plan_file.stet) | That each control makes the right change and shows the right field. Undo, a reload, and writing and reading a file |
-| A slip moves a real start by just its minutes, and the opposite one brings the times back | Nothing | Generated slips around eight nights, and slips across every zone's changes in 2027 (plan.tests). A slip out of the years 2000 to 2999 is flagged, and needs Undo to bring it back |
-| The document and the notice never depend on today's date | Nothing, though the present time is private to the warning's view (time_warning.stet) | That neither changes as the start passes. When each warning shows, and that it isn't printed or copied |
-| A plan isn't replaced without a question | New and Open only replace it after a yes, or after finding it to be the untouched sample or blank plan (app.stet) | Finding that it's untouched, and what the question says. Keeping the plan through a crash, and asking before an unsaved one is left |
-| The preview is unfit to issue until it's fixed | A plan is fit just when it has steps, all are timed, and it has a title, a site name and an operator. A field is listed as faulty just when it's needed and is blank, can't be read, or is a skipped start (plan.stet, reading.stet) | The stamps, on the screen and in print. The disabled buttons, and that Print plan prints |
+Here a step is *timed* if the page has given it a start and a finish. A flagged step isn't, and nor is any step below it.
 
-**Where the proofs stop.** Nothing that's drawn is proved. The claims are about calls that return, and none rules out a panic: the sums and indexes that the compiler can't prove safe are checked as the page runs. The claims about copying and replacing rest on Stet's experimental model of a page.
+**Where the proofs stop.** These are only tested, for every rule below:
+
+- **The screen and the printout.** The proofs cover what's worked out, but not what's drawn, or that each control makes the right change.
+- **Clock times.** The proofs count real minutes. Reading a date or a time, and turning it into minutes and back, is only tested. That includes midnight, clock changes, and that a "Wait until" ends at its time.
+- **Figures as they're usually typed.** A figure in range is proved to be read exactly if it has all its decimals, such as 0.500 MW, and so are whole minutes. Reading 0.5 or 50 MW, refusing a bad figure, and writing a figure out are only tested.
+- **Wording,** such as the procedure's sentences, clause 2.2 and each flag's explanation, apart from the notice's words that are named below.
+- **Keeping the plan:** Undo, a reload, a crash, a file and a second tab.
+
+No proof rules out the page stopping with an error, since some sums and indexes are only checked as it runs. The proofs about copying a notice and replacing a plan rest on Stet's experimental model of a page.
+
+| Rule | Proved | Also only tested |
+|-|-|-|
+| Every step begins at the time and charge where the previous one ended | For every timed step, done or not. No two steps overlap (schedule.stet) | |
+| The plan is the one that was typed | It uses the typed site figures, zone, start and starting charge. Each timed step that isn't done uses its typed kind, level or minutes, and power. A blank power is the site's limit (reading.stet, plan.stet) | |
+| A charge or discharge does what it says | If it's timed and isn't done, it lasts its minutes, or ends in the minute that it reaches its level. It runs at its power in every minute but perhaps the last, and loses only the charging losses. The charge stays between empty and full, and the power within the limit (battery.stet) | |
+| A rest loses the standby load, and nothing else | A timed rest or wait that isn't done loses exactly the load each minute, takes nothing from the grid, and never ends below empty. A blank load is 0. From the same starting charge, the load makes no difference to a charge, a discharge or a done step (plan.stet, entry.stet, battery.stet) | That with no load, the sample's document and notice are word for word as they were before the page had one |
+| A done step ends as recorded | If it's timed, it ends at the recorded finish, with the recorded percentage of the present capacity. It's only flagged for a real fault in its record (plan.stet, reading.stet) | The figures that Mark done fills in |
+| Done steps come first, and keep their records | Only the next step can be marked done. Editing a record changes just that field, and Reopen clears records from its step on. No other edit changes a record, or moves, removes or alters a done step, apart from its note. A slip does nothing once a step is done (draft.stet) | |
+| The notice agrees with the steps that aren't done | It has one row for each timed charge or discharge that isn't done, in order, and no others. A row has its step's number, times, direction and power, and its energy to the nearest kWh. None begins before the last done step's finish. Each total is the sum of its rows, and each peak is their highest power (notice.stet, notice_wording.stet) | The warning of a clock change, and the contact details |
+| The notice says when it covers only part of the test | If any step isn't timed, it opens by saying only that it's incomplete, and has no totals. A revised notice's totals begin "In the rest of this test," and are left out if it has no rows (notice_wording.stet) | A revised notice's title, and the step and times that its opening names |
+| The copied notice is the one on the page | It has the notice's opening, a sentence with each row's figures, and its closing. Only a fit plan's notice is ever copied (notice_wording.stet, app.stet) | Its heading, and that the plan that's copied is the one on the screen |
+| An impossible step is flagged where it stands | Once the site's figures and the start can be read, steps are timed up to the first impossible one, which is flagged for a true reason. A later step that isn't done is flagged if, and only if, it has a field that can't be read or no starting charge would allow it. A later "Wait until" is only flagged if its time can't be read (plan.stet) | That a time that's flagged as skipped by the clocks really is |
+| No "Wait until" that's still to come lasts over 12 hours unless it's allowed | Such a step is never timed, so it's never in a fit plan. No other step is flagged as a long wait. A new step is unticked, a duplicate has its original's tick, and no other edit ticks or unticks one (plan.stet, draft.stet) | That an older plan opens unticked |
+| Typing is preserved | A field that can be edited holds exactly what was typed. Typing, or moving, adding or removing a step or changing its kind, leaves all other typing as it was, and the other steps in order. A duplicate has every field of its original. A slip changes only the start, and nothing if that can't be read. Only a slip or your own choice changes which of two repeated start times is meant. Once a file has been read, its typing is kept whole (draft.stet, plan_file.stet) | |
+| A slip moves the start by just its real minutes, and the opposite slip brings the times back | Nothing | Slips around eight nights, and across every zone's clock changes in 2027 (plan.tests). A slip out of the years 2000 to 2999 is flagged, and needs Undo to bring it back |
+| The document and the notice never depend on today's date | Nothing, though only the bar's warning can see the present time (time_warning.stet) | That neither changes as the start passes, and that no warning about the present time is printed or copied |
+| A plan isn't replaced without a question | New and Open only replace it after a yes, or after finding it to be the untouched sample or blank plan (app.stet) | Finding that it's untouched, and asking before an unsaved plan is left |
+| The preview is unfit to issue until it's fixed | A plan is fit if, and only if, it has steps, all are timed, and it has a title, a site name and an operator. A field outside the steps is listed to fix if, and only if, it's needed and blank, can't be read, or is a start that the clocks skip (plan.stet, reading.stet) | The "Unfit to issue" stamps, and that Print plan waits for a fit plan |
 
 **The tests.** Page tests read back the steps, the document, the chart and the notice. Generated plans are compared, from typed text to copied notice, with a battery that's run a minute at a time (reading.tests). They use decimals, sites from 1 kW to 10 GW, losses up to 50%, standby loads from none to above the power limit, and eight nights in five zones, with clocks that go forward and back. Some begin with done steps. In Chromium, the print styles are checked to lay out the whole document, its stamps, and nothing else. test/printing.py prints PDFs on A4, and checks that the warnings are in ink that can be read, that the notice begins a sheet, and that no step or period is split. It prints a revised plan too. It wouldn't notice text that something else covers. test/crash.py kills the browser after some typing.
 
