@@ -87,6 +87,12 @@ class Chromium:
         self.evaluate(f"{field}.focus(), {field}.select()")
         self.call("Input.insertText", text=text)
 
+    def press(self, key, code, modifiers=0):
+        """Presses the key whose place on the keyboard is `code`, such as KeyS."""
+        for kind in ["rawKeyDown", "keyUp"]:
+            self.call("Input.dispatchKeyEvent", type=kind, key=key, code=code, modifiers=modifiers,
+                      windowsVirtualKeyCode=ord(code[-1]))
+
     def print_on_a4(self):
         printed = self.call("Page.printToPDF", paperWidth=8.27, paperHeight=11.69)
         return base64.b64decode(printed["data"])
