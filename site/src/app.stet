@@ -44,7 +44,7 @@ task follow_window {
 }
 
 view Page() {
-  <div class="app" on.keydown={toolbar.press(event)}>
+  <div class="app">
     <Toolbar/>
     <main>
       if @is_wide {

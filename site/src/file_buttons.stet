@@ -12,6 +12,8 @@ import ./workspace
 // A plan that's waiting to take this one's place, and what to call it.
 var offered: (Draft, Text)? = none
 
+pub live is_asking = @offered is not none
+
 fn switch_to(other: Draft, name: Str) { @offered = (other, name) }
 
 // The page asks this itself. Stet declines a question from the file button's handler, because it

@@ -1,4 +1,5 @@
 // The bar along the top of the page, and the keys that do the same things.
+import browser
 import icons { Icon }
 import widgets/shortcuts
 import ./file_buttons { FileButtons }
@@ -13,18 +14,35 @@ const commands = [
   shortcuts.Command { id: Command.save, label: "Save file", keys: "mod+s" },
 ]
 
-var listener = shortcuts.Listener()
+// The window hears a key wherever it's pressed. A handler in the page wouldn't hear one in a
+// dialog.
+fn listen_for_commands() { window.on_keydown(key => press(key), capture: true) }
 
-pub fn press(key: KeyEvent) {
-  match @listener.press(key, commands) else return {
-    :undo => workspace.go_back()
-    :redo => workspace.go_forward()
+fn press(key: KeyboardEvent) {
+  command = command_of(key) else return
+  if key.in_text_field and command != :save { return }
+  key.prevent_default()
+  run(command)
+}
+
+fn command_of(key: KeyboardEvent) -> Command? {
+  if key.is_composing { return none }
+  (shift, ctrl, alt, meta) = (key.shift_key, key.ctrl_key, key.alt_key, key.meta_key)
+  keys = try shortcuts.keys_of(KeyEvent { key: key.key, code: key.code, shift, ctrl, alt, meta })
+  commands.first_where(command => command.keys == keys)?.id
+}
+
+// The Replace question is about the plan as it stands, so that can only be saved meanwhile.
+fn run(command: Command) {
+  match command {
+    :undo => if not file_buttons.is_asking { workspace.go_back() }
+    :redo => if not file_buttons.is_asking { workspace.go_forward() }
     :save => file_buttons.save()
   }
 }
 
 pub view Toolbar() {
-  <header class="top-bar">
+  <header class="top-bar" on.mount={listen_for_commands()}>
     <span class="app-name"><Icon name={icons.battery_charging}/>"Battery Test Plan Writer"</span>
     <FileButtons/>
     <button
