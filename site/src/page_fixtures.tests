@@ -10,6 +10,13 @@ pub fn open_sample(changes: List<Change> = []) -> BrowserTab {
   tab
 }
 
+// Only Chromium has a real cursor, and an undo of its own. Asking for the layout moves a test there.
+pub fn open_in_chromium(changes: List<Change> = []) -> BrowserTab {
+  tab = open_sample(changes: changes)
+  _ = tab.bounding_box(css("html"))
+  tab
+}
+
 // Each row of the notice's table, with bars between its cells.
 pub fn rows(tab: BrowserTab) -> List<Text> {
   cells = tab.texts(css("#notice tbody :is(td, th)"))

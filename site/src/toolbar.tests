@@ -1,10 +1,11 @@
 // The keys that do what the bar's buttons do.
 import test_tabs { BrowserTab, css }
-import ./page_fixtures { open_sample, open_text }
+import ./page_fixtures { open_in_chromium, open_sample, open_text, rows }
 
 with test_tabs
 
 const capacity = "Capacity in MWh"
+const losses = "Charging losses in %"
 const question = "Replace this plan with a blank plan?"
 
 fn steps_and_capacity(tab: BrowserTab) -> (Int, Text) {
@@ -67,4 +68,45 @@ test "Ctrl+S does just what Save file does, wherever the keyboard is" {
     expect tab.downloads().last() == tab.downloads()[0] and tab.screen() == shown
     tab.press("escape")
   }
+}
+
+test "Ctrl+Z takes back a new step, and then the whole of the figure that was typed before it" {
+  tab = open_in_chromium()
+  tab.type(capacity, "120")
+  tab.click("Add step: Rest")
+  tab.press("ctrl+z")
+  expect steps_and_capacity(tab) == (5, "120")
+  expect rows(tab)[1]
+    == "3.3 | Deliver | 21:34 GMT Fri 15 Jan 2027 | 23:44 GMT Fri 15 Jan 2027 | 50 MW | 108 MWh"
+  tab.press("ctrl+z")
+  expect steps_and_capacity(tab) == (5, "100")
+  for _ in 0..2 { tab.press("ctrl+shift+z") }
+  expect steps_and_capacity(tab) == (6, "120")
+}
+
+test "Ctrl+Z in the date takes back the date, and with nothing left it changes nothing" {
+  tab = open_in_chromium()
+  tab.type(capacity, "120")
+  tab.press_in("Date", "right")
+  tab.press("up")
+  expect tab.value("Date") == "2027-01-16"
+  tab.press("ctrl+z")
+  expect (tab.value("Date"), tab.value(capacity)) == ("2027-01-15", "120")
+  tab.type(losses, "9")
+  for expected in ["120", "100", "100"] {
+    tab.press("ctrl+z")
+    expect (tab.value(losses), tab.value(capacity)) == ("8", expected)
+  }
+}
+
+test "Ctrl+Z after Mark done leaves the record before it alone" {
+  tab = open_in_chromium()
+  tab.click("Mark done")
+  tab.type("Finish time for step 3.1", "20:45")
+  tab.type("Recorded charge for step 3.1", "98")
+  tab.click("Mark done")
+  tab.press("ctrl+z")
+  expect tab.count(css(".record")) == 1
+  expect tab.value("Finish time for step 3.1") == "20:45"
+  expect tab.value("Recorded charge for step 3.1") == "98"
 }
