@@ -36,3 +36,11 @@ test "the notice is one click away" {
   tab.click("Notice")
   expect tab.bounding_box(css(".periods")).y < 700.0
 }
+
+test "no step stays highlighted once Ctrl+Z has taken away the field that had the cursor" {
+  tab = open_sample()
+  tab.click("Mark done")
+  expect tab.texts(css(".attended .clause-number")) == ["3.1"]
+  tab.press("ctrl+z")
+  expect tab.count(css(".record")) == 0 and tab.count(css(".attended")) == 0
+}

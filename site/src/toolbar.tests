@@ -110,3 +110,12 @@ test "Ctrl+Z after Mark done leaves the record before it alone" {
   expect tab.value("Finish time for step 3.1") == "20:45"
   expect tab.value("Recorded charge for step 3.1") == "98"
 }
+
+test "Ctrl+Shift+Z with nothing to redo doesn't cut an edit in two" {
+  tab = open_in_chromium()
+  tab.type(capacity, "12")
+  for key in ["ctrl+shift+z", "0"] { tab.press(key) }
+  expect tab.value(capacity) == "120"
+  tab.press("ctrl+z")
+  expect tab.value(capacity) == "100" and tab.is_disabled("Undo")
+}
