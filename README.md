@@ -32,7 +32,12 @@ The page opens on a sample test. Change it, or choose **New**.
 - A **Wait until** ends the next time that the clock shows its time. If you mean that to be more than 12 hours away, tick **Allow a long wait**. A slip never changes the tick.
 - **Time zone** searches as you type. Enter takes a zone's whole name or its city. Anything less has to be picked from the list. Zones such as Etc/GMT+1, which is an hour *behind* GMT, are only found by their whole names.
 - **Print plan** puts the notice on a sheet of its own, and **Copy notice** gives it as text for an email. Both wait until the plan is fit to issue. The browser's own Print still works before then, with "Unfit to issue" stamped on the plan and on the notice, and in the top margin of every sheet if the browser prints there, as Chromium does.
-- The browser keeps one plan, as you type, even through a crash. If it can't, the page says so, and asks before you leave. **Save file** (Ctrl+S) and **Open** are for others. New and Open ask before they replace a plan that's been worked on. Ctrl+S saves that plan during the question too, and leaves the question open. Outside a field, Ctrl+Z and Ctrl+Shift+Z undo and redo, as far back as the last reload or another tab's change.
+- The browser keeps one plan, as you type, even through a crash. If it can't, the page says so, and asks before you leave. **Save file** (Ctrl+S) and **Open** are for others. New and Open ask before they replace a plan that's been worked on. Ctrl+S saves that plan during the question too, and leaves the question open.
+- Ctrl+Z and Ctrl+Shift+Z do just what **Undo** and **Redo** do, wherever the cursor is, and the Undo in the browser's menus is the page's too. All that's typed in one visit to a field is one edit. They go back up to 1,000 edits, but not past a reload or another tab's change. With nothing to undo or redo, or during the Replace question, they change nothing.
+
+This must always hold:
+
+- Undo and Redo, by button or by key, take back or restore whole edits, one at a time and in order, and change nothing else.
 
 ## The standby load
 

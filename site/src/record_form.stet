@@ -2,6 +2,7 @@
 import icons { Icon }
 import ./advice
 import ./battery { Point }
+import ./date_field { FollowDate }
 import ./draft { Record, RecordChange, RecordField }
 import ./plan { Timing }
 import ./repeated_time { RepeatedTime }
@@ -51,6 +52,7 @@ pub view RecordForm(row: Row, record: Record) {
         type="date"
         aria-label="Finish date for {row.name()}"
       />
+      <FollowDate id="record-{row.step.id}-date" date={record.date}/>
     </label>
     <label>
       "Finish time"

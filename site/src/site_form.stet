@@ -1,6 +1,7 @@
 // The fields that describe the site, the start of the test and the document.
 import widgets/combobox { Combobox }
 import ./advice
+import ./date_field { FollowDate }
 import ./draft { Field }
 import ./repeated_time { RepeatedTime }
 import ./units
@@ -98,6 +99,7 @@ view Entry(field: Field, unit: Str = "", is_wide: Bool = false, is_optional: Boo
 
 view DateEntry() {
   <label class="long">"Date" <Input field={:start_date} type="date"/></label>
+  <FollowDate id="field-start_date" date={workspace.typed.start_date}/>
 }
 
 view ZoneEntry() {

@@ -27,6 +27,12 @@ pub fn add(addition: Change) {
 }
 
 pub view StepCard(row: Row, is_next: Bool = false) {
+  // An undo can remove this while it has the focus, and then no `focusout` comes.
+  task lose_attention {
+    on_exit(() => if attention.step == row.step.id { attention.set_step(none) })
+    await until false
+  }
+
   <div
     class="step kind-{row.step.kind.name}"
     class.flagged={row.verdict is :flagged(_)}

@@ -15,13 +15,28 @@ const commands = [
 ]
 
 // The window hears a key wherever it's pressed. A handler in the page wouldn't hear one in a
-// dialog.
-fn listen_for_commands() { window.on_keydown(key => press(key), capture: true) }
+// dialog, and a shortcuts.Listener would leave Ctrl+Z in a field to the browser.
+fn listen_for_commands() {
+  window.on_keydown(key => press(key), capture: true)
+  window.on_beforeinput(input => replace_own_undo(input), capture: true)
+}
 
 fn press(key: KeyboardEvent) {
   command = command_of(key) else return
-  if key.in_text_field and command != :save { return }
   key.prevent_default()
+  run(command)
+}
+
+// The browser's own undo, which its menus offer too, would take back part of an edit, and perhaps
+// in some other field.
+fn replace_own_undo(input: InputEvent) {
+  command: Command = match input.input_type {
+    "historyUndo" => :undo
+    "historyRedo" => :redo
+    else => return
+  }
+
+  input.prevent_default()
   run(command)
 }
 

@@ -66,13 +66,15 @@ pub fn finish_typing() { @is_typing = false }
 
 pub fn go_back() {
   var version = copy @typed
-  if @history.undo(edit version) { @store.set(version) }
+  if not @history.undo(edit version) { return }
+  @store.set(version)
   finish_typing()
 }
 
 pub fn go_forward() {
   var version = copy @typed
-  if @history.redo(edit version) { @store.set(version) }
+  if not @history.redo(edit version) { return }
+  @store.set(version)
   finish_typing()
 }
 
