@@ -22,6 +22,8 @@ fn listen_for_commands() {
 }
 
 fn press(key: KeyboardEvent) {
+  // Once the focused control is disabled or gone, Stet sends a copy of each key as well.
+  if not key.is_trusted { return }
   command = command_of(key) else return
   key.prevent_default()
   run(command)

@@ -119,3 +119,11 @@ test "Ctrl+Shift+Z with nothing to redo doesn't cut an edit in two" {
   tab.press("ctrl+z")
   expect tab.value(capacity) == "100" and tab.is_disabled("Undo")
 }
+
+test "a key acts once when nothing has the focus" {
+  tab = open_in_chromium()
+  for button in ["Start 1 h later", "Start 1 h later", "Undo", "Redo"] { tab.click(button) }
+  expect tab.count(css(":focus")) == 0
+  for key in ["ctrl+z", "ctrl+s"] { tab.press(key) }
+  expect tab.value("Time") == "20:00" and tab.downloads().size == 1
+}
