@@ -28,6 +28,7 @@ type Act =
   | undo_button
   | redo_button
   | keys_in_question
+  | turn
 
 // All that's kept, and what each field shows.
 fn version(tab: BrowserTab) -> (Text?, List<Text>) {
@@ -78,6 +79,11 @@ fn Model.perform(edit self, tab: BrowserTab, act: Act, control: Control) {
       for key in ["ctrl+z", "ctrl+shift+z", "ctrl+shift+z"] { tab.press(key) }
       tab.click("Cancel")
       @typing_in = none
+    }
+    :turn => if tab.count(css("[role=tab]")) == 0 {
+      tab.resize(820, 1180)
+    } else {
+      tab.resize(1180, 820)
     }
   }
 }
