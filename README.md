@@ -34,10 +34,12 @@ The page opens on a sample test. Change it, or choose **New**.
 - **Print plan** puts the notice on a sheet of its own, and **Copy notice** gives it as text for an email. Both wait until the plan is fit to issue. The browser's own Print still works before then, with "Unfit to issue" stamped on the plan and on the notice, and in the top margin of every sheet if the browser prints there, as Chromium does.
 - The browser keeps one plan, as you type, even through a crash. If it can't, the page says so, and asks before you leave. **Save file** (Ctrl+S) and **Open** are for others. New and Open ask before they replace a plan that's been worked on. Ctrl+S saves that plan during the question too, and leaves the question open.
 - Ctrl+Z and Ctrl+Shift+Z do just what **Undo** and **Redo** do, wherever the cursor is, and the Undo in the browser's menus is the page's too. All that's typed in one visit to a field is one edit. They go back up to 1,000 edits, but not past a reload or another tab's change. With nothing to undo or redo, or during the Replace question, they change nothing.
+- When the window changes size, as when a tablet is turned, the cursor stays where it was in its field, and that field is shown, on the Edit tab if the window is narrow. Undo takes the same steps as if the size hadn't changed.
 
-This must always hold:
+These must always hold:
 
 - Undo and Redo, by button or by key, take back or restore whole edits, one at a time and in order, and change nothing else.
+- The window's size never changes what's been typed, even half a date.
 
 ## The standby load
 

@@ -14,8 +14,11 @@
   .app { display: grid; grid-template: auto minmax(0, 1fr) / minmax(0, 1fr); height: 100dvh }
   .app > main { display: flex; flex-direction: column }
   .app > main > [role=tablist] { flex: none; padding-inline: 1rem }
-  .one-side { flex: 1; min-height: 0; margin: 0; padding: 0 }
-  .one-side.showing-editor .preview, .one-side.showing-preview .editor { display: none }
+  .sides { flex: 1; min-height: 0; margin: 0; padding: 0 }
+
+  /* One pane fills a narrow window. The panes' own sizes are inline styles. */
+  .one-side .panes > .pane { flex: 1 !important; min-width: 0 }
+  .one-side .panes-divider, .one-side.showing-editor .pane:last-child, .one-side.showing-preview .pane:first-child { display: none }
 }
 
 .top-bar { display: flex; align-items: center; gap: 0.5rem; min-height: 3rem; padding: 0.25rem 1rem; border-bottom: 1px solid var(--border); background: var(--card) }

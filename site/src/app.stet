@@ -40,6 +40,7 @@ task follow_window {
   loop {
     await Window.wait_for(["resize"])
     @is_wide = has_room_for_both()
+    attention.keep_cursor_in_sight()
   }
 }
 
@@ -47,15 +48,8 @@ view Page() {
   <div class="app">
     <Toolbar/>
     <main>
-      if @is_wide {
-        <Panes panes={side_by_side}>
-          view pane(index) {
-            if index == 0 { <Editor/> } else { <Preview/> }
-          }
-        </Panes>
-      } else {
-        <OneSideAtATime/>
-      }
+      if not @is_wide { <SideTabs/> }
+      <Sides/>
     </main>
     <dialog.ConfirmDialog/>
     <toasts.ToastList/>
@@ -63,9 +57,25 @@ view Page() {
   </div>
 }
 
-// Both sides are always drawn, and the styles hide one, so that the plan can be printed from
-// either.
-view OneSideAtATime() {
+// The same two sides are drawn at every width, and in a narrow window the styles hide one. So a
+// change of size disturbs no field, and the plan can be printed from either tab.
+view Sides() {
+  <tabs.Panel
+    id="sides"
+    role={if not @is_wide { "tabpanel" }}
+    tabindex={if not @is_wide { "0" }}
+    class="sides showing-{attention.side.name}"
+    class.one-side={not @is_wide}
+  >
+    <Panes panes={side_by_side}>
+      view pane(index) {
+        if index == 0 { <Editor/> } else { <Preview/> }
+      }
+    </Panes>
+  </tabs.Panel>
+}
+
+view SideTabs() {
   <tabs.Tabs
     id="sides"
     aria-label="Views"
@@ -82,9 +92,6 @@ view OneSideAtATime() {
     }
   </tabs.Tabs>
   if attention.side == :editor { <TimeWarning/> }
-  <tabs.Panel id="sides" class="one-side showing-{attention.side.name}">
-    <Editor/><Preview/>
-  </tabs.Panel>
 }
 
 view Editor() {

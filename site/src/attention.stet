@@ -1,4 +1,5 @@
 // Where the engineer is looking. None of this is part of the plan.
+import browser
 import ./advice
 import ./workspace
 
@@ -16,6 +17,17 @@ pub var step: Int? = none
 pub fn show(chosen: Side) { @side = chosen }
 
 pub fn set_step(id: Int?) { @step = id }
+
+// A new size could leave the field that has the cursor on the hidden tab, or scrolled out of view.
+pub action keep_cursor_in_sight() {
+  restart if running
+
+  field = document.active_element else return
+  if not field.matches(".editor :is(input, select, textarea)") { return }
+  @side = :editor
+  await next_draw()
+  field.scroll_into_view(block: :nearest)
+}
 
 pub fn go_to_first_problem() {
   @side = :editor
