@@ -1,3 +1,4 @@
+import clock { FakeClock }
 import test_tabs { BrowserTab, css, wait }
 import time
 import ./fixtures { done }
@@ -103,4 +104,37 @@ test "any record is warned of until its minute comes, even one that's flagged" {
   expect tab.is_visible(future_warning)
   wait_until("2027-03-01T09:01:01Z")
   expect not tab.is_visible(future_warning) and not warns(tab)
+}
+
+fn bar(tab: BrowserTab) -> List<Text> { tab.texts(css(".status-bar b")) }
+
+fn late(step: Str) -> List<Text> {
+  ["Fit to issue.", "Step {step} should have finished by now."]
+}
+
+// The clock begins at 21:19 on 15 January 2027, in the minute that step 3.2 is to finish.
+test "a stalled test is warned of as the clock passes, and its notice stays as it was"
+    with Clock = FakeClock { ms: 1_800_047_940_000 } {
+  set_time_limit(120s)
+  tab = open_sample()
+  tab.click("Mark done")
+  tab.click("Copy notice")
+  (document, notice) = (tab.texts(css(".paper")), tab.copied())
+  wait_until("2027-01-15T21:19:59Z")
+  expect bar(tab) == ["Fit to issue."]
+  wait_until("2027-01-15T21:20:01Z")
+  expect bar(tab) == late("3.2")
+  tab.set_clipboard("")
+  tab.click("Copy notice")
+  expect tab.texts(css(".paper")) == document and tab.copied() == notice
+  tab.type("Minutes for step 3.2", "90")
+  expect bar(tab) == ["Fit to issue."]
+
+  wait_until("2027-01-16T12:00:00Z")
+  for step in ["3.2", "3.3", "3.4", "3.5"] {
+    expect bar(tab) == late(step)
+    tab.click("Mark done")
+  }
+
+  expect bar(tab) == ["Fit to issue."]
 }
