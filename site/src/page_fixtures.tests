@@ -10,7 +10,8 @@ pub fn open_sample(changes: List<Change> = []) -> BrowserTab {
   tab
 }
 
-// Only Chromium has a real cursor, and an undo of its own. Asking for the layout moves a test there.
+// Only Chromium has a real cursor, and an undo of its own. Asking for the layout moves a test
+// there.
 pub fn open_in_chromium(changes: List<Change> = []) -> BrowserTab {
   tab = open_sample(changes: changes)
   _ = tab.bounding_box(css("html"))

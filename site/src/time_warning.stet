@@ -1,5 +1,5 @@
 // Warns of a time in the plan that's at odds with the present one.
-import ./reading
+import ./present_time { Warning }
 import ./site_clock
 import ./workspace
 
@@ -16,12 +16,15 @@ pub view TimeWarning(is_in_bar: Bool = false) {
   }
 
   <p class="time-warning" class.in-bar={is_in_bar} role="status">
-    if workspace.typed.has_begun() {
-      if reading.has_future_finish(workspace.typed, @present_minute) {
-        <b>"A recorded finish is in the future."</b>
-      }
-    } else if reading.has_start_passed(workspace.typed, @present_minute) {
-      <b>"This test's start has passed."</b>
+    if present_time.warning(workspace.typed, workspace.current, @present_minute) is some(warning) {
+      <b>{in_words(warning)}</b>
     }
   </p>
+}
+
+fn in_words(warning: Warning) -> Text {
+  match warning {
+    :start_passed => "This test's start has passed."
+    :future_finish => "A recorded finish is in the future."
+  }
 }
