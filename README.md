@@ -64,13 +64,14 @@ These must always hold:
 - **A done step can't be moved or removed,** and only its record and note can be changed. Its duplicate, or a step inserted below it, goes just after the last done step, and isn't done. The slip buttons are disabled, so add a rest instead. The site's figures and the start can still be typed.
 - **The document** marks each done step, gives its recorded charge, and says how far the test has got. A done step keeps the instruction that it was given. If its power was blank, that reads "at the power limit" with no figure, since the limit can be changed afterward. The chart marks that part Done, however short it is, and draws no power there.
 - **The notice is a revised one.** It names the last done step and its finish, and replaces any earlier notice from then on. Its rows, totals and peaks cover only the steps that aren't done. Its totals begin "In the rest of this test," and are left out if it has no rows. It says so if no more power will flow, and when the test finished if every step is done. An incomplete notice never says that it replaces another.
-- **The bar** no longer warns of a past start, but of a recorded finish that's after the present minute. That too leaves the plan fit, and is never in the document or the notice. A narrow window has both warnings on its Edit tab as well.
+- **The bar** no longer warns of a past start, but of a recorded finish that's after the present minute. And if the first step that isn't done is timed to finish before the present minute, it says "Step 3.2 should have finished by now.", with that step's number. These too come as the clock passes, leave the plan fit, and are never in the document, the print or the copied notice. A narrow window has all three warnings on its Edit tab as well.
 
 These must always hold:
 
 - Done steps come first. A record changes only when you edit it, reopen, undo or redo, or replace the plan.
 - Every step, done or not, begins at the time and charge where the previous one ended.
 - The notice agrees with the steps that aren't done.
+- The document and the notice never depend on today's date.
 
 ## Choices that the brief left open
 
@@ -111,7 +112,8 @@ No proof rules out the page stopping with an error, since some sums and indexes 
 | No "Wait until" that's still to come lasts over 12 hours unless it's allowed | Such a step is never timed, so it's never in a fit plan. No other step is flagged as a long wait. A new step is unticked, a duplicate has its original's tick, and no other edit ticks or unticks one (plan.stet, draft.stet) | That an older plan opens unticked |
 | Typing is preserved | A field that can be edited holds exactly what was typed. Typing, or moving, adding or removing a step or changing its kind, leaves all other typing as it was, and the other steps in order. A duplicate has every field of its original. A slip changes only the start, and nothing if that can't be read. Only a slip or your own choice changes which of two repeated start times is meant. Once a file has been read, its typing is kept whole (draft.stet, plan_file.stet) | |
 | A slip moves the start by just its real minutes, and the opposite slip brings the times back | Nothing | Slips around eight nights, and across every zone's clock changes in 2027 (plan.tests). A slip out of the years 2000 to 2999 is flagged, and needs Undo to bring it back |
-| The document and the notice never depend on today's date | Nothing, though only the bar's warning can see the present time (time_warning.stet) | That neither changes as the start passes, and that no warning about the present time is printed or copied |
+| The document and the notice never depend on today's date | Nothing, though only the bar's warning can see the present time (time_warning.stet) | That neither changes as the start or a step's finish passes, and that no warning about the present time is printed or copied |
+| A notice that's out of date gets a warning | If any row of the notice ends before the present minute, there's a warning for the bar. It names a step if, and only if, that one follows the last done step, and is timed to finish before the present minute (present_time.stet) | Reading the clock, and just when the other two warnings come |
 | A plan isn't replaced without a question | New and Open only replace it after a yes, or after finding it to be the untouched sample or blank plan (app.stet) | Finding that it's untouched, and asking before an unsaved plan is left |
 | The preview is unfit to issue until it's fixed | A plan is fit if, and only if, it has steps, all are timed, and it has a title, a site name and an operator. A field outside the steps is listed to fix if, and only if, it's needed and blank, can't be read, or is a start that the clocks skip (plan.stet, reading.stet) | The "Unfit to issue" stamps, and that Print plan waits for a fit plan |
 

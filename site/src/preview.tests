@@ -73,12 +73,13 @@ test "a narrow window has the warning once on each tab, however far the editor i
   expect tab.is_visible(css(".paper")) and not tab.is_visible(warning)
 }
 
-test "on a phone's Edit tab, Mark done ends one warning, and a future finish brings the other" {
+test "on a phone's Edit tab, Mark done changes the warning, and so does a future finish" {
   tab = open_sample(changes: [:enter(:start_date, "2020-01-15")])
   tab.resize(390, 800)
   expect tab.is_visible(warning)
   tab.click("Mark done")
-  expect tab.texts(css(".time-warning b")).is_empty()
+  expect tab.texts(css(".time-warning b")) == ["Step 3.2 should have finished by now."]
+  expect not tab.overflows_horizontally(css("html"))
   tab.type("Finish date for step 3.1", "2099-01-15")
   expect tab.texts(css(".time-warning b")) == [future_warning]
   expect not tab.overflows_horizontally(css(".editor"))
@@ -129,12 +130,31 @@ test "a stalled test is warned of as the clock passes, and its notice stays as i
   expect tab.texts(css(".paper")) == document and tab.copied() == notice
   tab.type("Minutes for step 3.2", "90")
   expect bar(tab) == ["Fit to issue."]
+  wait_until("2027-01-15T21:50:01Z")
+  expect bar(tab) == late("3.2")
+}
 
-  wait_until("2027-01-16T12:00:00Z")
+// The clock begins at noon on 16 January 2027.
+test "the next day, each step is named in turn until all are done"
+    with Clock = FakeClock { ms: 1_800_100_800_000 } {
+  tab = open_sample()
+  tab.click("Mark done")
+  tab.type("Minutes for step 3.2", "90")
   for step in ["3.2", "3.3", "3.4", "3.5"] {
     expect bar(tab) == late(step)
     tab.click("Mark done")
   }
 
   expect bar(tab) == ["Fit to issue."]
+}
+
+test "a late step's warning isn't printed, and a step that isn't timed has none" {
+  tab = open_sample(changes: [done(1, "20:45", "98")])
+  tab.type("Level for step 3.5", "ten")
+  expect bar(tab) == ["Unfit to issue.", "Step 3.2 should have finished by now."]
+  tab.set_printing(true)
+  expect tab.is_visible(css(".paper")) and not tab.has_text(css("body"), "by now")
+  tab.set_printing(false)
+  tab.type("Minutes for step 3.2", "")
+  expect bar(tab) == ["Unfit to issue."]
 }

@@ -1,6 +1,7 @@
 // Warns of a time in the plan that's at odds with the present one.
 import ./present_time { Warning }
 import ./site_clock
+import ./wording
 import ./workspace
 
 // The present time is kept in this view, where the document and the notice can't read it.
@@ -26,5 +27,6 @@ fn in_words(warning: Warning) -> Text {
   match warning {
     :start_passed => "This test's start has passed."
     :future_finish => "A recorded finish is in the future."
+    :overdue(position) => "Step {wording.step_number(position)} should have finished by now."
   }
 }
