@@ -216,3 +216,56 @@ test "a test that's done as offered records each fall, and its notice has no tot
     expect not text.contains("the site will") and not text.contains("MWh")
   }
 }
+
+fn offering(tab: BrowserTab) -> List<Text> { tab.texts(css(".step:has(.mark-done) .step-number")) }
+
+fn record_of_rest(tab: BrowserTab) -> List<Text> {
+  ["Finish date", "Finish time", "Recorded charge"].map(field => tab.value("{field} for step 3.4"))
+}
+
+// Step 3.3 is recorded as ending at 23:07, at 0%.
+fn open_emptied() -> BrowserTab {
+  tab = open_loaded()
+  for _ in 0..3 { tab.click("Mark done") }
+  tab.type("Recorded charge for step 3.3", "0")
+  tab
+}
+
+test "a rest that the load would run flat is flagged until it's marked done, at 0%" {
+  tab = open_emptied()
+  expect fitness(tab) == "Unfit to issue. Fix: step 3.4." and offering(tab) == ["3.4"]
+  tab.click("Mark done")
+  expect record_of_rest(tab) == ["2027-01-15", "23:37", "0"] and fitness(tab) == "Fit to issue."
+  expect rows(tab)
+    == ["3.5 | Draw | 23:37 GMT Fri 15 Jan 2027 | 01:48 GMT Sat 16 Jan 2027 | 25 MW | 54.348 MWh"]
+  tab.click("Reopen step 3.4")
+  expect fitness(tab) == "Unfit to issue. Fix: step 3.4."
+}
+
+test "so is a wait, but a step that has any other fault has no Mark done" {
+  tab = open_emptied()
+  tab.type("Kind of step 3.4", "Wait until")
+  tab.type("Time for step 3.4", "07:00")
+  tab.click("Mark done")
+  expect record_of_rest(tab) == ["2027-01-16", "07:00", "0"]
+  tab.click("Reopen step 3.4")
+  tab.type("Time for step 3.4", "13:00")
+  expect offering(tab).is_empty()
+  tab.click("Allow a long wait for step 3.4")
+  expect offering(tab) == ["3.4"]
+  tab.type("Kind of step 3.4", "Discharge to")
+  tab.type("Level for step 3.4", "10")
+  expect offering(tab).is_empty()
+
+  // This would run the battery flat too, but not by the load.
+  tab.type("Kind of step 3.4", "Discharge for")
+  expect fitness(tab) == "Unfit to issue. Fix: step 3.4." and offering(tab).is_empty()
+}
+
+test "a rest has no Mark done while the record above it is flagged" {
+  tab = open_emptied()
+  tab.type("Minutes for step 3.4", each("30", "12001"))
+  expect offering(tab) == ["3.4"]
+  tab.type("Finish time for step 3.3", "19:00")
+  expect offering(tab).is_empty()
+}
