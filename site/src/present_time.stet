@@ -23,7 +23,9 @@ pub proof fn overdue_step_is_named(typed: Draft, present_minute: Int) {
   claim if Plan(typed) returns current and warning(typed, current, present_minute) returns found {
     every i, verdict in current.verdicts {
       (found == some(:overdue(i)))
-        == (i == typed.records.size > 0 and verdict is :timed(leg) and leg.finish.minute < present_minute)
+        == (i == typed.records.size > 0
+          and verdict is :timed(leg)
+          and leg.finish.minute < present_minute)
     }
   }
 }

@@ -1,5 +1,6 @@
 // Compares whole plans, from typed text to the copied notice, with a model that shares none of
 // their code.
+import ./battery { Point }
 import ./clock_fixtures { ModelClock, Night, date_on, time_on }
 import ./draft { Kind, Record }
 import ./fixtures { sample_with }
@@ -210,7 +211,16 @@ fn expect_to_match_model(
     typed.steps.push(typed_step(typed.steps.size, request, site, clock))
     made = Plan(typed)
     var next = copy model
-    if next.run(request, typed.steps.size) {
+    is_possible = next.run(request, typed.steps.size)
+
+    // Mark done has the model's finish, even if the standby load has taken it below empty.
+    if typed.steps.size == typed.records.size + 1 {
+      has_run_flat = not request.kind.uses_power and next.charge < 0
+      expected = Point { minute: next.minute, charge: max(0, next.charge) }
+      expect made.next_finish(typed) == if is_possible or has_run_flat { expected } else { none }
+    }
+
+    if is_possible {
       model = next
       expect made.is_fit_to_issue()
     } else {

@@ -32,10 +32,10 @@ fn reopen(row: Row) {
 }
 
 pub view MarkDone(row: Row) {
-  :timed(leg) = row.verdict else return
+  expected = workspace.current.next_finish(workspace.typed) else return
   timing = workspace.current.timing else return
 
-  <button class="small mark-done" on.click={mark_done(row, leg.finish, timing)}>
+  <button class="small mark-done" on.click={mark_done(row, expected, timing)}>
     <Icon name={icons.check}/>
     "Mark done"
   </button>
