@@ -9,10 +9,6 @@ It's written in Stet, whose pages are experimental, and has only been tried in C
     stet prove
     stet release        # writes the site to site/dist
 
-## An open question
-
-**What should happen when the standby load would empty the battery during a rest?** The ticket that added the load doesn't say. The charge can't go below empty, and a site that fell back on the grid would draw power that the notice doesn't give. So the rest is flagged, like any step that would overdrain the battery, and the flag says how many minutes the charge would last. A rest may end exactly at empty, but none of a minute or more can follow a discharge to empty. Like any flagged step, it can't be marked done until it's fixed.
-
 ## The owner's decisions
 
 1. **A "Wait until" of more than 12 real hours is flagged,** unless its **Allow a long wait** is ticked. That catches a slip past its time. A missed time goes unflagged if the box is ticked, or if it's missed by 12 hours or more (11 if the clocks go forward an hour in between, and 13 if they go back).
@@ -22,6 +18,7 @@ It's written in Stet, whose pages are experimental, and has only been tried in C
 5. **A comma in a figure is refused, and "1e3" is 1000.**
 6. **A timed notice that lacks a title, site or operator keeps its opening,** under its "Unfit to issue" stamp. So a revised one still says that it replaces earlier ones, though it can't be copied.
 7. **An older version of the page drops what it doesn't know when it saves,** such as the records or the standby load. That can happen after a rollback, or in a tab that was left open.
+8. **A rest or wait that the standby load would run flat is flagged until it's done.** The flag says how many minutes the charge would last. A rest may end exactly at empty, but none of a minute or more can be planned after a discharge to empty. If it takes place anyway, it can be marked done.
 
 ## Using it
 
@@ -58,6 +55,7 @@ These must always hold:
 ## A test that's under way
 
 - **Mark done** is on the first step that isn't done, if it's timed. It gives the step a record of its finish date, finish time and charge. They're filled once with the expected figures, as shown, and are then your typing. A repeated finish time offers first or second, as the start does.
+- Mark done is on that step too if it's a rest or wait whose only fault is that the standby load would run it flat. It fills in the finish that the step would have had, and 0%. No other flagged step has it.
 - A done step begins where the previous one ended, and ends as recorded. Later steps follow from there. Records are read with the present zone and capacity, and are kept through a reload and in a file. Older plans open with nothing done. A file with more records than steps is refused.
 - **Reopen** clears a step's record and all later ones. One Undo restores them.
 - **A done step is flagged** only if a field of its record can't be read, or its finish is skipped by the clocks, before its start, or over a year (365 days) after it. It may last no minutes, and end at any charge from 0 to 100%.
@@ -103,7 +101,8 @@ No proof rules out the page stopping with an error, since some sums and indexes 
 | The plan is the one that was typed | It uses the typed site figures, zone, start and starting charge. Each timed step that isn't done uses its typed kind, level or minutes, and power. A blank power is the site's limit (reading.stet, plan.stet) | |
 | A charge or discharge does what it says | If it's timed and isn't done, it lasts its minutes, or ends in the minute that it reaches its level. It runs at its power in every minute but perhaps the last, and loses only the charging losses. The charge stays between empty and full, and the power within the limit (battery.stet) | |
 | A rest loses the standby load, and nothing else | A timed rest or wait that isn't done loses exactly the load each minute, takes nothing from the grid, and never ends below empty. A blank load is 0. From the same starting charge, the load makes no difference to a charge, a discharge or a done step (plan.stet, entry.stet, battery.stet) | That with no load, the sample's document and notice are word for word as they were before the page had one |
-| A done step ends as recorded | If it's timed, it ends at the recorded finish, with the recorded percentage of the present capacity. It's only flagged for a real fault in its record (plan.stet, reading.stet) | The figures that Mark done fills in |
+| A done step ends as recorded | If it's timed, it ends at the recorded finish, with the recorded percentage of the present capacity. It's only flagged for a real fault in its record (plan.stet, reading.stet) | |
+| Mark done is offered just where a step can be recorded | If the first step that isn't done is timed, it's offered with that finish and charge. If it's a rest or wait that's flagged only for the charge, it's offered with its whole length and an empty battery. Otherwise it isn't offered (plan.stet) | Writing those figures into the record |
 | Done steps come first, and keep their records | Only the next step can be marked done. Editing a record changes just that field, and Reopen clears records from its step on. No other edit changes a record, or moves, removes or alters a done step, apart from its note. A slip does nothing once a step is done (draft.stet) | |
 | The notice agrees with the steps that aren't done | It has one row for each timed charge or discharge that isn't done, in order, and no others. A row has its step's number, times, direction and power, and its energy to the nearest kWh. None begins before the last done step's finish. Each total is the sum of its rows, and each peak is their highest power (notice.stet, notice_wording.stet) | The warning of a clock change, and the contact details |
 | The notice says when it covers only part of the test | If any step isn't timed, it opens by saying only that it's incomplete, and has no totals. A revised notice's totals begin "In the rest of this test," and are left out if it has no rows (notice_wording.stet) | A revised notice's title, and the step and times that its opening names |

@@ -45,8 +45,19 @@ pub fn Plan.whole_timing(self) -> read Timing? {
 
 // What Mark done fills in for the first step that isn't done, or none if it isn't offered.
 pub fn Plan.next_finish(self, typed: Draft) -> Point? {
-  some(:timed(leg)) = @verdicts.get(typed.records.size) else return none
-  leg.finish
+  next = typed.records.size
+  match try @verdicts.get(next) {
+    :timed(leg) => leg.finish
+
+    // The site still rests for the whole time if the standby load runs it flat.
+    :flagged(:impossible(:out_of_room(_))) => {
+      timing = try @timing
+      (site, now) = (timing.schedule.battery, timing.schedule.finish.minute)
+      action = try reading.action_of(typed.steps[next], site, timing.clock, now)
+      if action is :rest(minutes) { Point { minute: now + minutes, charge: 0 } } else { none }
+    }
+    else => none
+  }
 }
 
 // A timed step is offered as it was expected to end. Whatever the charge, a rest or a wait whose
@@ -149,7 +160,8 @@ pub fn Plan.new(typed: Draft) -> Plan {
   // The schedule only stops short at a step that can't be done, and that step is flagged.
   claim if result.timing is some(timing) and timing.schedule.legs.size < steps.size {
     stop = timing.schedule.legs.size
-    result.verdicts[stop] is :flagged(_)
+    result.verdicts[stop] is :flagged(problem)
+      and problem is not :never_possible(_)
       and not can_come_next(timing, steps[stop], records.get(stop))
   }
 
@@ -361,8 +373,9 @@ spec fn is_reason(problem: Problem, timing: Timing, step: Step, record: Record?)
     :skipped_time => step.kind == :wait_until and faulty.is_empty() and action is none
     :long_wait(minutes) =>
       action is some(:rest(wait)) and wait == minutes and waits_too_long(step, :rest(wait))
-    :impossible(obstacle) =>
-      action is some(asked) and battery.stands_in_way(obstacle, site, now.charge, asked)
+    :impossible(obstacle) => action is some(asked)
+      and not waits_too_long(step, asked)
+      and battery.stands_in_way(obstacle, site, now.charge, asked)
     :never_possible(_) | :bad_record(_) => false
   }
 }
