@@ -91,7 +91,7 @@ Here a step is *timed* if the page has given it a start and a finish. A flagged 
 - **Clock times.** The proofs count real minutes. Reading a date or a time, and turning it into minutes and back, is only tested. That includes midnight, clock changes, and that a "Wait until" ends at its time.
 - **Figures as they're usually typed.** A figure in range is proved to be read exactly if it has all its decimals, such as 0.500 MW, and so are whole minutes. Reading 0.5 or 50 MW, refusing a bad figure, and writing a figure out are only tested.
 - **Wording,** such as the procedure's sentences, clause 2.2 and each flag's explanation, apart from the notice's words that are named below.
-- **Keeping the plan:** Undo, a reload, a crash, a file and a second tab.
+- **Keeping the plan:** Undo, the keys, a change of the window's size, a reload, a crash, a file and a second tab.
 
 No proof rules out the page stopping with an error, since some sums and indexes are only checked as it runs. The proofs about copying a notice and replacing a plan rest on Stet's experimental model of a page.
 
@@ -116,10 +116,10 @@ No proof rules out the page stopping with an error, since some sums and indexes 
 | A plan isn't replaced without a question | New and Open only replace it after a yes, or after finding it to be the untouched sample or blank plan (app.stet) | Finding that it's untouched, and asking before an unsaved plan is left |
 | The preview is unfit to issue until it's fixed | A plan is fit if, and only if, it has steps, all are timed, and it has a title, a site name and an operator. A field outside the steps is listed to fix if, and only if, it's needed and blank, can't be read, or is a start that the clocks skip (plan.stet, reading.stet) | The "Unfit to issue" stamps, and that Print plan waits for a fit plan |
 
-**The tests.** Page tests read back the steps, the document, the chart and the notice. Generated plans are compared, from typed text to copied notice, with a battery that's run a minute at a time (reading.tests). They use decimals, sites from 1 kW to 10 GW, losses up to 50%, standby loads from none to above the power limit, and eight nights in five zones, with clocks that go forward and back. Some begin with done steps. In Chromium, the print styles are checked to lay out the whole document, its stamps, and nothing else. test/printing.py prints PDFs on A4, and checks that the warnings are in ink that can be read, that the notice begins a sheet, and that no step or period is split. It prints a revised plan too. It wouldn't notice text that something else covers. test/crash.py kills the browser after some typing.
+**The tests.** Page tests read back the steps, the document, the chart and the notice. Generated plans are compared, from typed text to copied notice, with a battery that's run a minute at a time (reading.tests). They use decimals, sites from 1 kW to 10 GW, losses up to 50%, standby loads from none to above the power limit, and eight nights in five zones, with clocks that go forward and back. Some begin with done steps. In Chromium, the print styles are checked to lay out the whole document, its stamps, and nothing else. test/printing.py prints PDFs on A4, and checks that the warnings are in ink that can be read, that the notice begins a sheet, and that no step or period is split. It prints a revised plan too. It wouldn't notice text that something else covers. test/crash.py kills the browser after some typing. Undo and Redo are compared with a list of the plan's versions, through drawn sessions of real keys, clicks and turns of a tablet (undoing.tests). test/keys.py checks that the browser's own Save and Undo don't run.
 
 ## The code
 
-It's all in site/src. A `Draft` is what was typed, with a `Record` for each done step, and is all that's stored. `reading` and `plan` work it out into a `Schedule`, from which `notice` is derived. `wording`, `notice_wording` and `advice` have the sentences, `workspace` has the state, and `app` puts the views together. `issuing` prints through a port, so that a test can see it happen.
+It's all in site/src. A `Draft` is what was typed, with a `Record` for each done step, and is all that's stored. `reading` and `plan` work it out into a `Schedule`, from which `notice` is derived. `present_time` chooses the bar's warning. `wording`, `notice_wording` and `advice` have the sentences, `workspace` has the state, and `app` puts the views together. `issuing` prints through a port, so that a test can see it happen.
 
-The page uses Stet's look, icons, panes, sortable list, data table, combobox, dialog, menus, tabs, toasts, tooltips, shortcuts and file button. Done steps are a plain list above the sortable one, which can't pin a row. The chart is drawn by hand, as there's no part for one.
+The page uses Stet's look, icons, panes, sortable list, data table, combobox, dialog, menus, tabs, toasts, tooltips and file button. It names keys with the shortcuts widget, but listens at the window, since that widget's listener leaves Ctrl+Z in a field to the browser, and can't hear a key in a dialog. The panes are drawn at every width, so that no field is ever replaced. Done steps are a plain list above the sortable one, which can't pin a row. The chart is drawn by hand, as there's no part for one.
