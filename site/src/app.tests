@@ -1,14 +1,13 @@
 import test_tabs { BrowserTab, css }
 import ./fixtures { done }
-import ./page_fixtures { open_sample }
+import ./page_fixtures { capacity, energies, finishes, open_sample, starts }
 
 with test_tabs
 
 // Reads the specification's rules back from what the page shows.
 fn expect_rules(tab: BrowserTab) {
-  starts = tab.texts(css(".figures > :nth-child(1) dd"))
-  finishes = tab.texts(css(".figures > :nth-child(2) dd"))
-  for i in 1..starts.size { expect starts[i] == finishes[i - 1] }
+  (begun, ended) = (starts(tab), finishes(tab))
+  for i in 1..begun.size { expect begun[i] == ended[i - 1] }
 
   clauses = ".procedure-step:not(.kind-rest):not(.kind-wait_until):not(:has(.done-mark))"
   powered = "{clauses} .figures"
@@ -66,10 +65,10 @@ test "every kind of step is worded, and agrees with the notice through a repeate
 
 test "the largest site, with nearly all of its charging lost, is worked out exactly" {
   tab = open_sample()
-  tab.type("Capacity in MWh", "100000")
+  tab.type(capacity, "100000")
   tab.type("Power limit in MW", "10000")
   tab.type("Charging losses in %", "99.9")
   expect tab.texts(css("#clause-1 dd"))[2..] == ["6000 h", "100% 100000 MWh"]
-  expect tab.texts(css(".periods tbody tr > :last-child")) == ["60000000 MWh", "90000 MWh"]
+  expect energies(tab) == ["60000000 MWh", "90000 MWh"]
   expect tab.texts(css(".step .problem")) == ["That would take more than a year at this power."]
 }

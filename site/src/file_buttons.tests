@@ -2,7 +2,7 @@ import json
 import test_tabs { BrowserTab, css, open_tab, role }
 import ./draft { Change }
 import ./fixtures { sample_with }
-import ./page_fixtures { open_sample, open_text }
+import ./page_fixtures { capacity, fitness, open_sample, open_text, send_to_colleague, times }
 
 with test_tabs
 
@@ -12,13 +12,13 @@ test "a plan can be written from a blank page" {
   tab.click("Blank plan")
   tab.click("Replace")
   for field in ["Site name", "Test title", "Grid operator"] { tab.type(field, "Kestrel") }
-  tab.type("Capacity in MWh", "4")
+  tab.type(capacity, "4")
   tab.type("Power limit in MW", "2.5")
   tab.type("Charging losses in %", "20")
-  expect tab.texts(css("#fitness")) == ["Unfit to issue. Add a step."]
+  expect fitness(tab) == "Unfit to issue. Add a step."
   tab.click("Add step: Charge")
-  expect tab.texts(css("#fitness")) == ["Fit to issue."]
-  expect tab.texts(css(".step .times")) == ["09:00 → 10:00"]
+  expect fitness(tab) == "Fit to issue."
+  expect times(tab) == ["09:00 → 10:00"]
   expect tab.is_visible("In all, the site will draw 2.5 MWh at up to 2.5 MW, and deliver nothing.")
 }
 
@@ -103,7 +103,7 @@ const missed_wait: List<Change> = [
 ]
 
 fn expect_wait_to_next_day(tab: BrowserTab) {
-  expect tab.texts(css("#fitness")) == ["Fit to issue."]
+  expect fitness(tab) == "Fit to issue."
   expect tab.texts(css(".periods tbody tr > *"))[6..10]
     == ["3.3", "Deliver", "21:00 GMT Sat 16 Jan 2027", "22:48 GMT Sat 16 Jan 2027"]
   expect tab.has_text(css("#summary"), "finishes at 01:03 GMT on Sun 17 Jan 2027")
@@ -115,18 +115,14 @@ test "a long wait that's allowed runs to the next day, after a reload and from a
   expect_wait_to_next_day(tab)
   tab.reload()
   expect_wait_to_next_day(tab)
-  tab.click("Save file")
-  other = open_tab("/", browser: "colleague")
-  open_text(other, tab.downloads()[0].body)
+  other = send_to_colleague(tab)
   expect_wait_to_next_day(other)
 }
 
 test "a saved file keeps a start at the second of two repeated times" {
   tab = open_sample(changes: [:enter(:start_date, "2027-10-31"), :enter(:start_time, "01:30")])
   tab.click(role(:radio, "01:30 GMT"))
-  tab.click("Save file")
-  other = open_tab("/", browser: "colleague")
-  open_text(other, tab.downloads()[0].body)
+  other = send_to_colleague(tab)
   expect other.has_text(css("#summary"), "starts at 01:30 GMT on Sun 31 Oct 2027")
 }
 
@@ -141,7 +137,7 @@ test "an older file or stored plan opens with all its typing, and its missed wai
   }
 
   tab.reload()
-  expect tab.texts(css("#fitness")) == ["Unfit to issue. Fix: step 3.2."]
+  expect fitness(tab) == "Unfit to issue. Fix: step 3.2."
   tab.click("Save file")
   expect tab.downloads()[0].text() == json.encode(sample_with(missed_wait))
 }

@@ -1,7 +1,7 @@
 import test_tabs { css }
 import ./draft { Change }
 import ./fixtures { done }
-import ./page_fixtures { open_sample, rows }
+import ./page_fixtures { fitness, open_sample, rows }
 
 with test_tabs
 
@@ -103,7 +103,7 @@ test "a revised notice with only rests left says that no more power will flow" {
   tab = open_sample(changes: [
     done(1, "20:45", "98"), done(2, "21:50", "98"), :step(3, :remove), :step(5, :remove),
   ])
-  expect rows(tab).is_empty() and tab.texts(css("#fitness")) == ["Fit to issue."]
+  expect rows(tab).is_empty() and fitness(tab) == "Fit to issue."
   expect tab.texts(css("#notice p"))[0]
     == "The last step done is step 3.2, which finished at 21:50 GMT on Fri 15 Jan 2027. From then on, this notice replaces any earlier notice of this test. No more power will be drawn or delivered for this test."
   expect tab.texts(css("#notice .clause-number")) == ["5.1", "5.2", "5.3"]

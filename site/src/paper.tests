@@ -1,7 +1,7 @@
 import test_tabs { css }
 import ./draft { Change }
 import ./fixtures { done }
-import ./page_fixtures { open_sample }
+import ./page_fixtures { capacity, fitness, open_sample }
 
 with test_tabs
 
@@ -16,7 +16,7 @@ test "the document words each step, with its start, finish and expected charge" 
     "Charge to 50% at 25 MW.",
   ]
   expect tab.texts(css("#clause-2 p")) == ["Rest for 1 h. Log cell voltages and temperatures."]
-  tab.type("Capacity in MWh", "92")
+  tab.type(capacity, "92")
   expect tab.texts(css("#clause-5 dt")) == ["Start", "Finish", "Duration", "Expected charge"]
   expect tab.texts(css("#clause-5 dd"))
     == ["23:22 GMT Fri 15 Jan 2027", "00:58 GMT Sat 16 Jan 2027", "1 h 36 min", "50% 46 MWh"]
@@ -52,7 +52,7 @@ test "a clock change moves the finish, and is spelled out" {
 test "the preview is unfit to issue until an impossible step is fixed" {
   tab = open_sample()
   tab.type("Level for step 3.5", "5")
-  expect tab.texts(css("#fitness")) == ["Unfit to issue. Fix: step 3.5."]
+  expect fitness(tab) == "Unfit to issue. Fix: step 3.5."
   expect tab.is_visible(css("header .stamp"))
   expect tab.texts(css("#clause-5 p")) == [
     "Charge to 5% at 25 MW.",
@@ -61,7 +61,7 @@ test "the preview is unfit to issue until an impossible step is fixed" {
   expect tab.texts(css("#summary p"))[1] == "The test can't yet be timed from start to finish."
 
   tab.type("Level for step 3.5", "55")
-  expect tab.texts(css("#fitness")) == ["Fit to issue."] and tab.count(css(".stamp")) == 0
+  expect fitness(tab) == "Fit to issue." and tab.count(css(".stamp")) == 0
 }
 
 test "steps that can't be timed are quoted as they were typed" {
@@ -86,7 +86,7 @@ test "no times are shown while a figure of the site can't be read" {
   tab = open_sample()
   tab.type("Charging losses in %", "")
   tab.type("Grid operator", "")
-  expect tab.texts(css("#fitness")) == ["Unfit to issue. Fix: charging losses, grid operator."]
+  expect fitness(tab) == "Unfit to issue. Fix: charging losses, grid operator."
   expect tab.count(css(".figures")) == 0 and tab.count(css("#procedure .gap")) == 5
 }
 

@@ -2,7 +2,7 @@ import clock { FakeClock }
 import test_tabs { BrowserTab, css, wait }
 import time
 import ./fixtures { done }
-import ./page_fixtures { open_sample }
+import ./page_fixtures { fitness, open_sample }
 
 with test_tabs
 
@@ -20,7 +20,7 @@ test "a start in the past gets a warning, and the plan stays fit" {
   tab.type("Date", "2020-01-15")
   expect tab.texts(css(".status-bar p")) == ["Fit to issue.", warning]
   tab.type("Date", "2099-01-15")
-  expect not warns(tab) and tab.texts(css("#fitness")) == ["Fit to issue."]
+  expect not warns(tab) and fitness(tab) == "Fit to issue."
 }
 
 test "an unfit plan is warned too, so long as its start can be read" {

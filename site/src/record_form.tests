@@ -1,21 +1,12 @@
 import test_tabs { BrowserTab, css, open_tab, role }
 import ./fixtures { done }
-import ./page_fixtures { open_sample }
+import ./page_fixtures {
+  capacity, energies, fitness, offering, open_sample, record_of, send_to_colleague, times,
+}
 
 with test_tabs
 
 fn open_under_way() -> BrowserTab { open_sample(changes: [done(1, "20:45", "98")]) }
-
-fn times(tab: BrowserTab) -> List<Text> { tab.texts(css(".step .times")) }
-fn fitness(tab: BrowserTab) -> Text { tab.texts(css("#fitness"))[0] }
-fn energies(tab: BrowserTab) -> List<Text> { tab.texts(css(".periods tbody tr > :last-child")) }
-fn offering(tab: BrowserTab) -> List<Text> { tab.texts(css(".step:has(.mark-done) .step-number")) }
-
-fn record_of(tab: BrowserTab, step: Str) -> List<Text> {
-  ["Finish date", "Finish time", "Recorded charge"].map(
-    field => tab.value("{field} for step {step}")
-  )
-}
 
 fn enter_record(tab: BrowserTab, step: Str, time: Str, level: Str) {
   tab.type("Finish time for step {step}", time)
@@ -51,17 +42,14 @@ test "records survive a reload and a saved file" {
   enter_record(tab, "3.1", "2045", "98.0")
   document = tab.texts(css(".paper"))
   tab.reload()
-  tab.click("Save file")
-  other = open_tab("/", browser: "colleague")
-  other.add_file("plan.json", "application/json", tab.downloads()[0].body)
-  other.type(css("input[type=file]"), "plan.json")
+  other = send_to_colleague(tab)
   expect tab.texts(css(".paper")) == document and other.texts(css(".paper")) == document
   expect record_of(other, "3.1") == ["2027-01-15", "2045", "98.0"]
 }
 
 test "a record is read with the present capacity and zone" {
   tab = open_under_way()
-  tab.type("Capacity in MWh", "200")
+  tab.type(capacity, "200")
   tab.type("Power limit in MW", "40")
   tab.type("Starting charge in %", "100")
   expect fitness(tab) == "Fit to issue."

@@ -1,11 +1,9 @@
 // A change of the window's size, in the middle of an edit.
 import test_tabs { BrowserTab, css, role }
 import ./fixtures { done }
-import ./page_fixtures { open_in_chromium }
+import ./page_fixtures { capacity, open_in_chromium }
 
 with test_tabs
-
-const capacity = "Capacity in MWh"
 
 test "turning a tablet keeps the cursor, keeps two edits apart, and keeps half a date" {
   tab = open_in_chromium()

@@ -1,5 +1,5 @@
 import test_tabs { BrowserTab, css, open_blank_tab, role }
-import ./page_fixtures { open_sample }
+import ./page_fixtures { capacity, finishes, fitness, open_sample, starts }
 
 with test_tabs
 
@@ -12,14 +12,14 @@ test "a first visit shows the sample, in the reader's time zone" {
 
 test "a mistake is flagged and kept as it was typed, even after a reload" {
   tab = open_sample()
-  tab.type("Capacity in MWh", "1,00")
+  tab.type(capacity, "1,00")
   tab.reload()
-  expect tab.value("Capacity in MWh") == "1,00"
-  expect tab.attribute("Capacity in MWh", "aria-invalid") == "true"
+  expect tab.value(capacity) == "1,00"
+  expect tab.attribute(capacity, "aria-invalid") == "true"
   expect tab.texts(role(:alert)) == [
     "Enter a capacity from 0.001 to 100000 MWh, with up to three decimals. Use a point for decimals, and no commas.",
   ]
-  tab.type("Capacity in MWh", "100")
+  tab.type(capacity, "100")
   expect tab.count(role(:alert)) == 0
 }
 
@@ -72,9 +72,6 @@ test "a zone that's only partly named is picked with the arrows" {
   expect tab.value("Time zone") == "Europe/Amsterdam"
 }
 
-fn starts(tab: BrowserTab) -> List<Text> { tab.texts(css(".figures > :nth-child(1) dd")) }
-fn finishes(tab: BrowserTab) -> List<Text> { tab.texts(css(".figures > :nth-child(2) dd")) }
-
 fn chosen(tab: BrowserTab) -> List<Text> {
   tab.texts(css(".repeated-start label")).filter(name => tab.is_checked(role(:radio, name)))
 }
@@ -104,7 +101,7 @@ test "an hour's slip into a repeated hour is one real hour" {
 test "an hour's slip jumps the hour that the clocks skip, and back" {
   tab = open_sample(changes: [:enter(:start_date, "2027-03-28"), :enter(:start_time, "00:30")])
   tab.click("Start 1 h later")
-  expect tab.texts(css("#fitness")) == ["Fit to issue."]
+  expect fitness(tab) == "Fit to issue."
   expect starts(tab)[0] == "02:30 BST Sun 28 Mar 2027"
   expect finishes(tab)[4] == "08:52 BST Sun 28 Mar 2027"
   tab.click("Start 1 h earlier")

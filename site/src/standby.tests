@@ -2,7 +2,9 @@
 import test_tabs { BrowserTab, css, open_tab, role }
 import ./draft { Change }
 import ./fixtures { done }
-import ./page_fixtures { open_sample, open_text, rows }
+import ./page_fixtures {
+  fitness, offering, open_sample, open_text, record_of, rows, send_to_colleague,
+}
 
 with test_tabs
 
@@ -13,8 +15,6 @@ fn open_loaded(changes: List<Change> = []) -> BrowserTab {
   tab.type(load, "0.5")
   tab
 }
-
-fn fitness(tab: BrowserTab) -> Text { tab.texts(css("#fitness"))[0] }
 
 // A step's finish, duration and charge in the document.
 fn outcome(tab: BrowserTab, id: Int) -> Text { tab.texts(css("#clause-{id} dd"))[1..].join(" | ") }
@@ -77,9 +77,7 @@ test "the charge falls during each rest, after a reload and from a file too" {
   expect_loaded_sample(tab)
   tab.reload()
   expect_loaded_sample(tab)
-  tab.click("Save file")
-  other = open_tab("/", browser: "colleague")
-  open_text(other, tab.downloads()[0].body)
+  other = send_to_colleague(tab)
   expect_loaded_sample(other)
 }
 
@@ -217,12 +215,6 @@ test "a test that's done as offered records each fall, and its notice has no tot
   }
 }
 
-fn offering(tab: BrowserTab) -> List<Text> { tab.texts(css(".step:has(.mark-done) .step-number")) }
-
-fn record_of_rest(tab: BrowserTab) -> List<Text> {
-  ["Finish date", "Finish time", "Recorded charge"].map(field => tab.value("{field} for step 3.4"))
-}
-
 // Step 3.3 is recorded as ending at 23:07, at 0%.
 fn open_emptied() -> BrowserTab {
   tab = open_loaded()
@@ -235,7 +227,7 @@ test "a rest that the load would run flat is flagged until it's marked done, at 
   tab = open_emptied()
   expect fitness(tab) == "Unfit to issue. Fix: step 3.4." and offering(tab) == ["3.4"]
   tab.click("Mark done")
-  expect record_of_rest(tab) == ["2027-01-15", "23:37", "0"] and fitness(tab) == "Fit to issue."
+  expect record_of(tab, "3.4") == ["2027-01-15", "23:37", "0"] and fitness(tab) == "Fit to issue."
   expect rows(tab)
     == ["3.5 | Draw | 23:37 GMT Fri 15 Jan 2027 | 01:48 GMT Sat 16 Jan 2027 | 25 MW | 54.348 MWh"]
   tab.click("Reopen step 3.4")
@@ -247,7 +239,7 @@ test "so is a wait, but a step that has any other fault has no Mark done" {
   tab.type("Kind of step 3.4", "Wait until")
   tab.type("Time for step 3.4", "07:00")
   tab.click("Mark done")
-  expect record_of_rest(tab) == ["2027-01-16", "07:00", "0"]
+  expect record_of(tab, "3.4") == ["2027-01-16", "07:00", "0"]
   tab.click("Reopen step 3.4")
   tab.type("Time for step 3.4", "13:00")
   expect offering(tab).is_empty()

@@ -1,12 +1,12 @@
 import test_tabs { css, role }
 import ./fixtures { done }
-import ./page_fixtures { open_sample }
+import ./page_fixtures { fitness, open_sample, times }
 
 with test_tabs
 
 test "each step shows its times and levels, with the day once that has changed" {
   tab = open_sample()
-  expect tab.texts(css(".step .times"))
+  expect times(tab)
     == ["19:00 → 20:19", "20:19 → 21:19", "21:19 → 23:07", "23:07 → 23:37", "23:37 → 01:22 16 Jan"]
   expect tab.texts(css(".step .duration"))
     == ["1 h 19 min", "1 h", "1 h 48 min", "30 min", "1 h 45 min"]
@@ -69,10 +69,10 @@ test "a new step gets the cursor, and moves the ones after it" {
   tab.click("More for step 3.3")
   tab.click("Insert a step below")
   expect tab.is_focused("Minutes for step 3.4")
-  expect tab.texts(css(".step .times")).last() == "00:07 → 01:52 16 Jan"
+  expect times(tab).last() == "00:07 → 01:52 16 Jan"
   tab.click("Add step: Wait until")
   expect tab.is_focused("Time for step 3.7")
-  expect tab.texts(css(".step .times")).last() == "01:52 → 06:00 16 Jan"
+  expect times(tab).last() == "01:52 → 06:00 16 Jan"
 }
 
 test "a duplicated discharge is flagged until one of the two is removed" {
@@ -104,7 +104,7 @@ test "a step that's moved takes its note along, and the times follow" {
   tab.press("down")
   tab.press("space")
   expect tab.value("Note for step 3.3") == "Log cell voltages and temperatures."
-  expect tab.texts(css(".step .times"))[1..3] == ["20:19 → 22:07", "22:07 → 23:07"]
+  expect times(tab)[1..3] == ["20:19 → 22:07", "22:07 → 23:07"]
 }
 
 test "a step's gauge shows the charge that stays and the charge that moves" {
@@ -116,7 +116,7 @@ test "a step's gauge shows the charge that stays and the charge that moves" {
 test "a step above the power limit is flagged, even below another flagged step" {
   tab = open_sample(changes: [:step(3, :enter(:power, "40"))])
   tab.type("Power limit in MW", "20")
-  expect tab.texts(css("#fitness")) == ["Unfit to issue. Fix: step 3.3, step 3.5."]
+  expect fitness(tab) == "Unfit to issue. Fix: step 3.3, step 3.5."
   expect tab.attribute("Power for step 3.5", "aria-invalid") == "true"
 }
 
@@ -133,7 +133,7 @@ test "a later step is flagged just when no starting charge would allow it" {
   ]
   tab.type("Level for step 3.3", "99.9")
   tab.type("Minutes for step 3.4", "120")
-  expect tab.texts(css("#fitness")) == ["Unfit to issue. Fix: step 3.1."]
+  expect fitness(tab) == "Unfit to issue. Fix: step 3.1."
 }
 
 test "a power that's refused for its decimals says so" {
@@ -147,19 +147,19 @@ test "a slip past a wait is flagged, until it's slipped back" {
   tab.type("Kind of step 3.2", "Wait until")
   tab.type("Time for step 3.2", "21:00")
   expect tab.texts(css(".step .duration"))[1] == "41 min"
-  expect tab.texts(css("#fitness")) == ["Fit to issue."]
+  expect fitness(tab) == "Fit to issue."
 
   tab.click("Start 1 h later")
-  expect tab.texts(css("#fitness")) == ["Unfit to issue. Fix: step 3.2."]
+  expect fitness(tab) == "Unfit to issue. Fix: step 3.2."
   expect tab.texts(role(:alert)) == [
     "This step would begin at 21:19 GMT on Fri 15 Jan 2027, and wait 23 h 41 min. Change its time or the start so that it waits no more than 12 h, or tick “Allow a long wait”.",
   ]
   expect tab.value("Time for step 3.2") == "21:00"
   expect tab.attribute("Time for step 3.2", "aria-invalid") == "true"
-  expect tab.texts(css(".step .times")) == ["20:00 → 21:19"]
+  expect times(tab) == ["20:00 → 21:19"]
 
   tab.click("Start 1 h earlier")
-  expect tab.texts(css("#fitness")) == ["Fit to issue."]
+  expect fitness(tab) == "Fit to issue."
 }
 
 test "only a wait has a box to allow a long one, and it starts unticked" {
@@ -227,7 +227,7 @@ test "neither the keys nor a drag put a step above one that's done" {
     tab.drag("Move step 3.4", "Note for step 3.1")
   }
 
-  expect tab.texts(css(".step .times"))[..4]
+  expect times(tab)[..4]
     == ["19:00 → 20:45", "20:45 → 21:45", "21:45 → 22:15", "22:15 → 00:01 16 Jan"]
 }
 
@@ -236,5 +236,5 @@ test "while a step is done, the start can be typed but not slipped" {
   expect tab.count(css(".slips button:disabled")) == 4
     and tab.has_text(css("#slip-hint"), "Add a rest instead.")
   tab.type("Time", "19:10")
-  expect tab.texts(css(".step .times"))[..2] == ["19:10 → 20:45", "20:45 → 21:45"]
+  expect times(tab)[..2] == ["19:10 → 20:45", "20:45 → 21:45"]
 }

@@ -1,10 +1,9 @@
 // The keys that do what the bar's buttons do.
 import test_tabs { BrowserTab, css }
-import ./page_fixtures { open_in_chromium, open_sample, open_text, rows }
+import ./page_fixtures { capacity, open_in_chromium, open_sample, open_text, rows }
 
 with test_tabs
 
-const capacity = "Capacity in MWh"
 const losses = "Charging losses in %"
 const question = "Replace this plan with a blank plan?"
 

@@ -2,7 +2,7 @@ import json
 import test_tabs { BrowserTab, css, open_tab }
 import ./draft { Field, Step, StepField }
 import ./fixtures { sample_with }
-import ./page_fixtures { open_sample }
+import ./page_fixtures { capacity, open_sample, times }
 
 with test_tabs
 
@@ -42,8 +42,8 @@ test "two tabs share a plan, and one can't undo the other's work" {
   second = open_tab("/")
   first.type("Minutes for step 3.2", "90")
   second.type("Minutes for step 3.4", "45")
-  expect first.texts(css(".step .times")).last() == "00:22 → 02:07 16 Jan"
-  expect first.texts(css(".step .times")) == second.texts(css(".step .times"))
+  expect times(first).last() == "00:22 → 02:07 16 Jan"
+  expect times(first) == times(second)
   expect first.is_disabled("Undo") and not second.is_disabled("Undo")
 }
 
@@ -51,9 +51,9 @@ test "typing is kept on the page when the browser can't save it" {
   tab = open_sample()
   tab.set_storage_full(true)
   tab.type("Site name", "A site with a much longer name")
-  tab.type("Capacity in MWh", "120")
+  tab.type(capacity, "120")
   expect tab.value("Site name") == "A site with a much longer name"
-  expect tab.value("Capacity in MWh") == "120"
+  expect tab.value(capacity) == "120"
 }
 
 test "the page says so if the kept plan can't be read" {
