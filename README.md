@@ -116,7 +116,7 @@ No proof rules out the page stopping with an error, since some sums and indexes 
 | A plan isn't replaced without a question | New and Open only replace it after a yes, or after finding it to be the untouched sample or blank plan (app.stet) | Finding that it's untouched, and asking before an unsaved plan is left |
 | The preview is unfit to issue until it's fixed | A plan is fit if, and only if, it has steps, all are timed, and it has a title, a site name and an operator. A field outside the steps is listed to fix if, and only if, it's needed and blank, can't be read, or is a start that the clocks skip (plan.stet, reading.stet) | The "Unfit to issue" stamps, and that Print plan waits for a fit plan |
 
-**The tests.** Page tests read back the steps, the document, the chart and the notice. Generated plans are compared, from typed text to copied notice, with a battery that's run a minute at a time (reading.tests). They use decimals, sites from 1 kW to 10 GW, losses up to 50%, standby loads from none to above the power limit, and eight nights in five zones, with clocks that go forward and back. Some begin with done steps. In Chromium, the print styles are checked to lay out the whole document, its stamps, and nothing else. test/printing.py prints PDFs on A4, and checks that the warnings are in ink that can be read, that the notice begins a sheet, and that no step or period is split. It prints a revised plan too. It wouldn't notice text that something else covers. test/crash.py kills the browser after some typing. Undo and Redo are compared with a list of the plan's versions, through drawn sessions of real keys, clicks and turns of a tablet (undoing.tests). test/keys.py checks that the browser's own Save and Undo don't run.
+**The tests.** Page tests read back the steps, the document, the chart and the notice. Generated plans are compared, from typed text to copied notice, with a battery that's run a minute at a time (whole_plan.tests). They use decimals, sites from 1 kW to 10 GW, losses up to 50%, standby loads from none to above the power limit, and eight nights in five zones, with clocks that go forward and back. Some begin with done steps. In Chromium, the print styles are checked to lay out the whole document, its stamps, and nothing else. test/printing.py prints PDFs on A4, and checks that the warnings are in ink that can be read, that the notice begins a sheet, and that no step or period is split. It prints a revised plan too. It wouldn't notice text that something else covers. test/crash.py kills the browser after some typing. Undo and Redo are compared with a list of the plan's versions, through drawn sessions of real keys, clicks and turns of a tablet (undoing.tests). test/keys.py checks that the browser's own Save and Undo don't run.
 
 ## The code
 

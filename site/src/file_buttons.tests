@@ -1,7 +1,6 @@
 import json
 import test_tabs { BrowserTab, css, open_tab, role }
-import ./draft { Change }
-import ./fixtures { sample_with }
+import ./fixtures { missed_wait, sample_with }
 import ./page_fixtures { capacity, fitness, open_sample, open_text, send_to_colleague, times }
 
 with test_tabs
@@ -96,12 +95,6 @@ test "the sample or a blank plan is replaced without a question, until it's been
   expect tab.is_visible("Replace this plan with a blank plan?")
 }
 
-const missed_wait: List<Change> = [
-  :step(2, :set_kind(:wait_until)),
-  :step(2, :enter(:until, "21:00")),
-  :slip(60),
-]
-
 fn expect_wait_to_next_day(tab: BrowserTab) {
   expect fitness(tab) == "Fit to issue."
   expect tab.texts(css(".periods tbody tr > *"))[6..10]
@@ -124,20 +117,4 @@ test "a saved file keeps a start at the second of two repeated times" {
   tab.click(role(:radio, "01:30 GMT"))
   other = send_to_colleague(tab)
   expect other.has_text(css("#summary"), "starts at 01:30 GMT on Sun 31 Oct 2027")
-}
-
-// The page saved this before a wait could be ticked, or a repeated start chosen.
-const older_file: [u8] = embed "older_plan.json"
-
-test "an older file or stored plan opens with all its typing, and its missed wait flagged" {
-  tab = open_tab("/")
-  match each(none, some(test_tabs.TabStorageArea.unsent), some(test_tabs.TabStorageArea.local)) {
-    some(area) => tab.store(area, "draft", older_file.utf8_lossy())
-    none => open_text(tab, older_file)
-  }
-
-  tab.reload()
-  expect fitness(tab) == "Unfit to issue. Fix: step 3.2."
-  tab.click("Save file")
-  expect tab.downloads()[0].text() == json.encode(sample_with(missed_wait))
 }

@@ -13,3 +13,10 @@ pub fn sample_with(changes: [Change]) -> Draft {
 pub fn done(id: Int, time: Str, level: Str, date: Str = "2027-01-15") -> Change {
   :record(id, :mark_done(Record { date, time, level }))
 }
+
+// Step 3.2 waits until 21:00, and a slip makes it begin at 21:19.
+pub const missed_wait: List<Change> = [
+  :step(2, :set_kind(:wait_until)),
+  :step(2, :enter(:until, "21:00")),
+  :slip(60),
+]

@@ -4,7 +4,9 @@ import test_tabs { BrowserTab, css, open_tab }
 import ./draft { Change }
 import ./fixtures { sample_with }
 
+// The labels of fields that several files type in.
 pub const capacity = "Capacity in MWh"
+pub const standby_load = "Standby load in MW"
 
 // Opens the page on the sample for Friday 15 January 2027 in London, with these changes made to it.
 pub fn open_sample(changes: List<Change> = []) -> BrowserTab {

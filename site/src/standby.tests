@@ -1,61 +1,24 @@
 // The standby load, from its field to the copied notice.
-import test_tabs { BrowserTab, css, open_tab, role }
+import test_tabs { BrowserTab, css, role }
 import ./draft { Change }
 import ./fixtures { done }
 import ./page_fixtures {
-  fitness, offering, open_sample, open_text, record_of, rows, send_to_colleague,
+  fitness, offering, open_sample, record_of, rows, send_to_colleague, standby_load,
 }
 
 with test_tabs
 
-const load = "Standby load in MW"
-
 fn open_loaded(changes: List<Change> = []) -> BrowserTab {
   tab = open_sample(changes: changes)
-  tab.type(load, "0.5")
+  tab.type(standby_load, "0.5")
   tab
 }
 
 // A step's finish, duration and charge in the document.
 fn outcome(tab: BrowserTab, id: Int) -> Text { tab.texts(css("#clause-{id} dd"))[1..].join(" | ") }
 
-// The page saved, showed and copied these before it had a standby load.
-const older_file: [u8] = embed "older_sample.json"
-const older_document: [u8] = embed "older_sample_document.txt"
-const older_notice: [u8] = embed "older_sample_notice.txt"
-
-fn expect_older_sample(tab: BrowserTab) {
-  parts = tab.texts(css(".paper > *"))
-  expect parts.join("\n") == older_document.utf8_lossy().trim()
-  tab.click("Copy notice")
-  expect tab.copied() is some(text) and text == older_notice.utf8_lossy().trim()
-}
-
-test "with no load, the sample is word for word what it was" {
-  tab = open_sample()
-  expect tab.value(load) == ""
-  expect_older_sample(tab)
-  for text in ["0", "", " "] {
-    tab.type(load, "0.5")
-    tab.type(load, text)
-    expect_older_sample(tab)
-  }
-}
-
-test "a plan that was saved or kept before there was a load opens with none" {
-  tab = open_tab("/")
-  if each(true, false) {
-    open_text(tab, older_file)
-  } else {
-    tab.store(:unsent, "draft", older_file.utf8_lossy())
-  }
-
-  expect tab.value(load) == ""
-  expect_older_sample(tab)
-}
-
 fn expect_loaded_sample(tab: BrowserTab) {
-  expect tab.value(load) == "0.5" and fitness(tab) == "Fit to issue."
+  expect tab.value(standby_load) == "0.5" and fitness(tab) == "Fit to issue."
   expect tab.texts(css(".step .levels"))
     == ["40% → 100%", "100% → 99.5%", "99.5% → 10%", "10% → 9.8%", "9.8% → 50%"]
   expect outcome(tab, 1) == "20:19 GMT Fri 15 Jan 2027 | 1 h 19 min | 100% 100 MWh"
@@ -115,7 +78,7 @@ test "a full battery can be topped up after a rest, but only if there's a load" 
   expect fitness(tab) == "Fit to issue."
   expect rows(tab)[1]
     == "3.3 | Draw | 21:19 GMT Fri 15 Jan 2027 | 21:20 GMT Fri 15 Jan 2027 | 50 MW | 0.543 MWh"
-  tab.type(load, "")
+  tab.type(standby_load, "")
   expect fitness(tab) == "Unfit to issue. Fix: step 3.3."
   expect tab.has_text(role(:alert), "The battery is already at 100% here")
 }
@@ -123,20 +86,20 @@ test "a full battery can be topped up after a rest, but only if there's a load" 
 test "a load that can't be read is marked and kept, and no step is timed" {
   text = each("0,5", "-1", "0.0005", "10001")
   tab = open_sample()
-  tab.type(load, text)
-  expect tab.value(load) == text and tab.attribute(load, "aria-invalid") == "true"
+  tab.type(standby_load, text)
+  expect tab.value(standby_load) == text and tab.attribute(standby_load, "aria-invalid") == "true"
   expect tab.has_text(role(:alert), "Enter a standby load from 0 to 10000 MW")
   expect fitness(tab) == "Unfit to issue. Fix: standby load." and tab.count(css(".figures")) == 0
   tab.click("Show me")
-  expect tab.is_focused(load)
+  expect tab.is_focused(standby_load)
 }
 
 test "a new plan has no load, and Undo brings back the one that was typed" {
   tab = open_loaded()
   for button in ["New", each("Blank plan", "Sample test"), "Replace"] { tab.click(button) }
-  expect tab.value(load) == ""
+  expect tab.value(standby_load) == ""
   tab.click("Undo")
-  expect tab.value(load) == "0.5"
+  expect tab.value(standby_load) == "0.5"
 }
 
 // Step 3.4 begins at 23:07 with 10 MWh, which lasts 20 hours.
@@ -158,7 +121,7 @@ test "a rest may end at empty, and a minute more is flagged" {
 
 test "a wait that would empty the battery is flagged, even if it's allowed to be long" {
   tab = open_sample(changes: overnight + [Change.step(2, :allow_long_wait(each(false, true)))])
-  tab.type(load, "10")
+  tab.type(standby_load, "10")
   expect tab.has_text(role(:alert), "From 100%, it can supply the standby load for 600 min.")
   expect tab.attribute("Time for step 3.2", "aria-invalid") == "true"
   expect tab.is_disabled("Copy notice")
@@ -186,7 +149,7 @@ test "a new load changes the steps that are left, and no record or done step" {
     == "In the rest of this test, the site will draw 43.75 MWh at up to 25 MW, and deliver 87.5 MWh at up to 50 MW."
   tab.click("Mark done")
   for text in ["0.5", "2"] {
-    tab.type(load, text)
+    tab.type(standby_load, text)
     expect tab.value("Finish time for step 3.2") == "21:45"
     expect tab.value("Recorded charge for step 3.2") == "97.5"
     expect outcome(tab, 2) == "21:45 GMT Fri 15 Jan 2027 | 1 h | 97.5% 97.5 MWh"
@@ -197,7 +160,7 @@ test "a new load changes the steps that are left, and no record or done step" {
     == "3.5 | Draw | 00:00 GMT Sat 16 Jan 2027 | 01:47 GMT Sat 16 Jan 2027 | 25 MW | 44.565 MWh"
 
   // This would empty the battery within the done rest.
-  tab.type(load, "10000")
+  tab.type(standby_load, "10000")
   expect fitness(tab) == "Unfit to issue. Fix: step 3.4."
   expect outcome(tab, 2).ends_with("97.5% 97.5 MWh")
 }

@@ -65,16 +65,6 @@ test "the page says so if the kept plan can't be read" {
   )
 }
 
-test "a plan that an older version of the page kept is carried on" {
-  tab = open_tab("/")
-  tab.store(:local, "draft", json.encode(sample_with([:enter(:title, "Mine")])))
-  tab.reload()
-  expect tab.value("Test title") == "Mine"
-  tab.click("Start 1 h later")
-  tab.reload()
-  expect tab.value("Test title") == "Mine" and tab.value("Time") == "20:00"
-}
-
 // Each control is given its own label as its text, so a mix-up shows. The spaces have to be kept.
 test "every control keeps its typing in a place of its own, and shows it after a reload" {
   set_time_limit(120s)

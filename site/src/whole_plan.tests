@@ -2,7 +2,7 @@
 // their code.
 import ./battery { Point }
 import ./clock_fixtures { ModelClock, Night, date_on, time_on }
-import ./draft { Kind, Record }
+import ./draft { Draft, Kind, Record, Step }
 import ./fixtures { sample_with }
 import ./notice_wording
 import ./plan { Plan }
@@ -60,14 +60,14 @@ fn Site.standby_kilowatts(self) -> Int {
   min(10_000_000, (@limit * (@standby_share else 0)).ceil_div(1000))
 }
 
-fn in_thousands(count: Int) -> Text {
+fn thousandths(count: Int) -> Text {
   "{count / 1000}.{(count % 1000).zero_pad(3)}".without_trailing_zeros()
 }
 
 data Tally { kwh: Int = 0, peak: Int = 0 }
 
 fn Tally.in_words(self) -> Text {
-  if @peak == 0 { "nothing" } else { "{in_thousands(@kwh)} MWh at up to {in_thousands(@peak)} MW" }
+  if @peak == 0 { "nothing" } else { "{thousandths(@kwh)} MWh at up to {thousandths(@peak)} MW" }
 }
 
 // A battery that's run a minute at a time. Its charge is in watt-minutes.
@@ -125,28 +125,28 @@ fn Model.use_grid(edit self, request: Request, number: Int) -> Bool {
   edit tally = if is_charging { @drawn } else { @delivered }
   tally.kwh += kwh
   tally.peak = max(tally.peak, kilowatts)
-  flow = "{if is_charging { "Draw" } else { "Deliver" }} {in_thousands(kilowatts)} MW"
+  flow = "{if is_charging { "Draw" } else { "Deliver" }} {thousandths(kilowatts)} MW"
   span = "from {@clock.in_full(began)} until {@clock.in_full(@minute)}"
-  @sentences.push("Step 3.{number}: {flow} {span} ({in_thousands(kwh)} MWh).")
+  @sentences.push("Step 3.{number}: {flow} {span} ({thousandths(kwh)} MWh).")
   @minute > began and kilowatts <= @site.limit and 0 <= @charge <= full
 }
 
 fn typed_site(setting: Setting, start: Int) -> Draft {
   Draft {
     ..sample_with([]),
-    capacity: in_thousands(setting.site.kwh()),
-    power_limit: in_thousands(setting.site.limit),
-    losses: in_thousands(setting.site.loss * 100),
+    capacity: thousandths(setting.site.kwh()),
+    power_limit: thousandths(setting.site.limit),
+    losses: thousandths(setting.site.loss * 100),
     standby_load: if setting.site.standby_share is none {
       ""
     } else {
-      in_thousands(setting.site.standby_kilowatts())
+      thousandths(setting.site.standby_kilowatts())
     },
     start_date: "{date_on(start)}",
     start_time: time_on(start),
     start_showing: setting.showing,
     zone: setting.night.zone,
-    start_level: in_thousands(setting.level * 100),
+    start_level: thousandths(setting.level * 100),
     steps: [],
   }
 }
@@ -155,10 +155,10 @@ fn typed_step(id: Int, request: Request, site: Site, clock: ModelClock) -> Step 
   Step {
     id,
     kind: request.kind,
-    level: in_thousands(request.level * 100),
+    level: thousandths(request.level * 100),
     minutes: "{request.minutes}",
     until: time_on(clock.face_at_change() + request.until),
-    power: if request.share is none { "" } else { in_thousands(site.kilowatts(request)) },
+    power: if request.share is none { "" } else { thousandths(site.kilowatts(request)) },
     allows_long_wait: request.allows_long_wait,
   }
 }
@@ -168,7 +168,7 @@ fn typed_record(minute: Int, level: Int, clock: ModelClock) -> Record {
   Record {
     date: "{date_on(face)}",
     time: time_on(face),
-    level: in_thousands(level * 100),
+    level: thousandths(level * 100),
     showing: if clock.first_showing(face) == minute { :first } else { :second },
   }
 }

@@ -1,3 +1,4 @@
+// The bar's warnings about the present time.
 import clock { FakeClock }
 import test_tabs { BrowserTab, css, wait }
 import time
