@@ -70,3 +70,8 @@ pub fn rows(tab: BrowserTab) -> List<Text> {
 
 // The last column of the notice's table.
 pub fn energies(tab: BrowserTab) -> List<Text> { tab.texts(css(".periods tbody tr > :last-child")) }
+
+// How many steps the editor has, and what its capacity field holds.
+pub fn steps_and_capacity(tab: BrowserTab) -> (Int, Text) {
+  (tab.count(css(".step")), tab.value(capacity))
+}

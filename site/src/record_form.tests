@@ -168,16 +168,6 @@ test "a finish that the clocks skip is flagged" {
   expect tab.texts(role(:alert)) == ["The clocks go forward over that finish time. Choose another."]
 }
 
-test "one visit to a record's field is one step to undo, and marking it done is another" {
-  tab = open_sample()
-  tab.click("Mark done")
-  for text in ["20:", "20:4", "20:45"] { tab.type("Finish time for step 3.1", text) }
-  tab.click("Undo")
-  expect record_of(tab, "3.1")[1] == "20:19"
-  tab.click("Undo")
-  expect offering(tab) == ["3.1"] and tab.is_disabled("Undo")
-}
-
 test "a step that another tab marks done while it's held stays where it is" {
   first = open_sample()
   second = open_tab("/")

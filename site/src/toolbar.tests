@@ -1,15 +1,10 @@
-// The keys that do what the bar's buttons do.
+// Where the keys are heard. What Ctrl+Z and Ctrl+Shift+Z take back is in undoing.tests.
 import test_tabs { BrowserTab, css }
-import ./page_fixtures { capacity, open_in_chromium, open_sample, open_text, rows }
+import ./page_fixtures { capacity, open_in_chromium, open_sample, open_text, steps_and_capacity }
 
 with test_tabs
 
-const losses = "Charging losses in %"
 const question = "Replace this plan with a blank plan?"
-
-fn steps_and_capacity(tab: BrowserTab) -> (Int, Text) {
-  (tab.count(css(".step")), tab.value(capacity))
-}
 
 fn ask_to_replace(tab: BrowserTab) {
   tab.click("New")
@@ -67,56 +62,6 @@ test "Ctrl+S does just what Save file does, wherever the keyboard is" {
     expect tab.downloads().last() == tab.downloads()[0] and tab.screen() == shown
     tab.press("escape")
   }
-}
-
-test "Ctrl+Z takes back a new step, and then the whole of the figure that was typed before it" {
-  tab = open_in_chromium()
-  tab.type(capacity, "120")
-  tab.click("Add step: Rest")
-  tab.press("ctrl+z")
-  expect steps_and_capacity(tab) == (5, "120")
-  expect rows(tab)[1]
-    == "3.3 | Deliver | 21:34 GMT Fri 15 Jan 2027 | 23:44 GMT Fri 15 Jan 2027 | 50 MW | 108 MWh"
-  tab.press("ctrl+z")
-  expect steps_and_capacity(tab) == (5, "100")
-  for _ in 0..2 { tab.press("ctrl+shift+z") }
-  expect steps_and_capacity(tab) == (6, "120")
-}
-
-test "Ctrl+Z in the date takes back the date, and with nothing left it changes nothing" {
-  tab = open_in_chromium()
-  tab.type(capacity, "120")
-  tab.press_in("Date", "right")
-  tab.press("up")
-  expect tab.value("Date") == "2027-01-16"
-  tab.press("ctrl+z")
-  expect (tab.value("Date"), tab.value(capacity)) == ("2027-01-15", "120")
-  tab.type(losses, "9")
-  for expected in ["120", "100", "100"] {
-    tab.press("ctrl+z")
-    expect (tab.value(losses), tab.value(capacity)) == ("8", expected)
-  }
-}
-
-test "Ctrl+Z after Mark done leaves the record before it alone" {
-  tab = open_in_chromium()
-  tab.click("Mark done")
-  tab.type("Finish time for step 3.1", "20:45")
-  tab.type("Recorded charge for step 3.1", "98")
-  tab.click("Mark done")
-  tab.press("ctrl+z")
-  expect tab.count(css(".record")) == 1
-  expect tab.value("Finish time for step 3.1") == "20:45"
-  expect tab.value("Recorded charge for step 3.1") == "98"
-}
-
-test "Ctrl+Shift+Z with nothing to redo doesn't cut an edit in two" {
-  tab = open_in_chromium()
-  tab.type(capacity, "12")
-  for key in ["ctrl+shift+z", "0"] { tab.press(key) }
-  expect tab.value(capacity) == "120"
-  tab.press("ctrl+z")
-  expect tab.value(capacity) == "100" and tab.is_disabled("Undo")
 }
 
 test "a key acts once when nothing has the focus" {

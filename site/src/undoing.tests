@@ -1,10 +1,118 @@
-// Compares Undo and Redo, in drawn sessions, with a plain list of the plan's versions.
+// Undo and Redo, by button and by key.
 import random
-import test_tabs { BrowserTab, css }
+import test_tabs { BrowserTab, css, open_tab }
 import ./fixtures { done }
-import ./page_fixtures { open_in_chromium }
+import ./page_fixtures {
+  capacity, offering, open_in_chromium, open_sample, record_of, rows, steps_and_capacity, times,
+}
 
 with test_tabs
+
+const losses = "Charging losses in %"
+
+test "one visit to a field is one step to undo" {
+  tab = open_sample()
+  for text in ["", "9", "95"] { tab.type("Level for step 3.1", text) }
+  tab.focus("Site name")
+  tab.type("Level for step 3.1", "80")
+  tab.click("Undo")
+  expect tab.value("Level for step 3.1") == "95"
+  tab.click("Undo")
+  expect tab.value("Level for step 3.1") == "100" and tab.is_disabled("Undo")
+  tab.click("Redo")
+  expect tab.value("Level for step 3.1") == "95"
+}
+
+test "one visit to a record's field is one step to undo, and marking it done is another" {
+  tab = open_sample()
+  tab.click("Mark done")
+  for text in ["20:", "20:4", "20:45"] { tab.type("Finish time for step 3.1", text) }
+  tab.click("Undo")
+  expect record_of(tab, "3.1")[1] == "20:19"
+  tab.click("Undo")
+  expect offering(tab) == ["3.1"] and tab.is_disabled("Undo")
+}
+
+test "each slip is undone by itself, by the keys too" {
+  tab = open_sample()
+  tab.click("Start 1 h later")
+  tab.click("Start 1 h later")
+  tab.press("ctrl+z")
+  expect tab.value("Time") == "20:00"
+  tab.press("ctrl+shift+z")
+  expect tab.value("Time") == "21:00" and tab.is_disabled("Redo")
+}
+
+test "a removed step comes back with its note" {
+  tab = open_sample()
+  tab.click("More for step 3.2")
+  tab.click("Remove")
+  tab.click("Undo")
+  expect tab.value("Note for step 3.2") == "Log cell voltages and temperatures."
+}
+
+test "two tabs share a plan, and one can't undo the other's work" {
+  first = open_sample()
+  second = open_tab("/")
+  first.type("Minutes for step 3.2", "90")
+  second.type("Minutes for step 3.4", "45")
+  expect times(first).last() == "00:22 → 02:07 16 Jan"
+  expect times(first) == times(second)
+  expect first.is_disabled("Undo") and not second.is_disabled("Undo")
+}
+
+test "Ctrl+Z takes back a new step, and then the whole of the figure that was typed before it" {
+  tab = open_in_chromium()
+  tab.type(capacity, "120")
+  tab.click("Add step: Rest")
+  tab.press("ctrl+z")
+  expect steps_and_capacity(tab) == (5, "120")
+  expect rows(tab)[1]
+    == "3.3 | Deliver | 21:34 GMT Fri 15 Jan 2027 | 23:44 GMT Fri 15 Jan 2027 | 50 MW | 108 MWh"
+  tab.press("ctrl+z")
+  expect steps_and_capacity(tab) == (5, "100")
+  for _ in 0..2 { tab.press("ctrl+shift+z") }
+  expect steps_and_capacity(tab) == (6, "120")
+}
+
+test "Ctrl+Z in the date takes back the date, and with nothing left it changes nothing" {
+  tab = open_in_chromium()
+  tab.type(capacity, "120")
+  tab.press_in("Date", "right")
+  tab.press("up")
+  expect tab.value("Date") == "2027-01-16"
+  tab.press("ctrl+z")
+  expect (tab.value("Date"), tab.value(capacity)) == ("2027-01-15", "120")
+  tab.type(losses, "9")
+  for expected in ["120", "100", "100"] {
+    tab.press("ctrl+z")
+    expect (tab.value(losses), tab.value(capacity)) == ("8", expected)
+  }
+}
+
+test "Ctrl+Z after Mark done leaves the record before it alone" {
+  tab = open_in_chromium()
+  tab.click("Mark done")
+  tab.type("Finish time for step 3.1", "20:45")
+  tab.type("Recorded charge for step 3.1", "98")
+  tab.click("Mark done")
+  tab.press("ctrl+z")
+  expect tab.count(css(".record")) == 1
+  expect tab.value("Finish time for step 3.1") == "20:45"
+  expect tab.value("Recorded charge for step 3.1") == "98"
+}
+
+test "Ctrl+Shift+Z with nothing to redo doesn't cut an edit in two" {
+  tab = open_in_chromium()
+  tab.type(capacity, "12")
+  for key in ["ctrl+shift+z", "0"] { tab.press(key) }
+  expect tab.value(capacity) == "120"
+  tab.press("ctrl+z")
+  expect tab.value(capacity) == "100" and tab.is_disabled("Undo")
+}
+
+// The rest of this file compares Undo and Redo, in drawn sessions, with a plain list of the plan's
+// versions.
 
 // A field of each kind, with a key that changes it. A choice is an edit by itself, and isn't
 // typing.

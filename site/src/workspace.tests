@@ -2,50 +2,9 @@ import json
 import test_tabs { BrowserTab, css, open_tab }
 import ./draft { Field, Step, StepField }
 import ./fixtures { sample_with }
-import ./page_fixtures { capacity, open_sample, times }
+import ./page_fixtures { capacity, open_sample }
 
 with test_tabs
-
-test "one visit to a field is one step to undo" {
-  tab = open_sample()
-  for text in ["", "9", "95"] { tab.type("Level for step 3.1", text) }
-  tab.focus("Site name")
-  tab.type("Level for step 3.1", "80")
-  tab.click("Undo")
-  expect tab.value("Level for step 3.1") == "95"
-  tab.click("Undo")
-  expect tab.value("Level for step 3.1") == "100" and tab.is_disabled("Undo")
-  tab.click("Redo")
-  expect tab.value("Level for step 3.1") == "95"
-}
-
-test "each slip is undone by itself, by the keys too" {
-  tab = open_sample()
-  tab.click("Start 1 h later")
-  tab.click("Start 1 h later")
-  tab.press("ctrl+z")
-  expect tab.value("Time") == "20:00"
-  tab.press("ctrl+shift+z")
-  expect tab.value("Time") == "21:00" and tab.is_disabled("Redo")
-}
-
-test "a removed step comes back with its note" {
-  tab = open_sample()
-  tab.click("More for step 3.2")
-  tab.click("Remove")
-  tab.click("Undo")
-  expect tab.value("Note for step 3.2") == "Log cell voltages and temperatures."
-}
-
-test "two tabs share a plan, and one can't undo the other's work" {
-  first = open_sample()
-  second = open_tab("/")
-  first.type("Minutes for step 3.2", "90")
-  second.type("Minutes for step 3.4", "45")
-  expect times(first).last() == "00:22 → 02:07 16 Jan"
-  expect times(first) == times(second)
-  expect first.is_disabled("Undo") and not second.is_disabled("Undo")
-}
 
 test "typing is kept on the page when the browser can't save it" {
   tab = open_sample()
