@@ -5,6 +5,22 @@ import ./page_fixtures { capacity, fitness, open_sample, open_text, send_to_coll
 
 with test_tabs
 
+// A test's clock begins on 1 March 2027.
+test "a blank plan starts in a week's time, and says what it lacks" {
+  tab = open_tab("/")
+  tab.click("New")
+  tab.click("Blank plan")
+  expect tab.is_visible("Opened a blank plan. Undo brings back the plan that you had.")
+  expect ["Date", "Time", "Starting charge in %"].map(field => tab.value(field))
+    == ["2027-03-08", "09:00", "50"]
+  expect fitness(tab)
+    == "Unfit to issue. Fix: site name, capacity, power limit, charging losses, test title, grid operator."
+  expect tab.texts(css(".paper h1")) == ["[Test title]"]
+  expect tab.texts(css("#basis .clause-number, #basis p"))
+    == ["2.1", "The figures for the site or the start are incomplete."]
+  expect tab.texts(css("#procedure p")) == ["No steps have been entered."]
+}
+
 test "a plan can be written from a blank page" {
   tab = open_sample()
   tab.click("New")

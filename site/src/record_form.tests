@@ -1,7 +1,7 @@
 import test_tabs { BrowserTab, css, open_tab, role }
 import ./fixtures { done }
 import ./page_fixtures {
-  capacity, energies, fitness, offering, open_sample, record_of, send_to_colleague, times,
+  capacity, energies, fitness, offering, open_sample, record_of, rows, send_to_colleague, times,
 }
 
 with test_tabs
@@ -150,6 +150,19 @@ test "a finished test's notice says when, and reopening it brings back the plan 
   expect times(tab)[0] == "20:00 → 21:19"
 }
 
+test "a step that's added to a finished test puts it under way again" {
+  tab = open_sample()
+  for _ in 0..5 { tab.click("Mark done") }
+  expect tab.texts(css("#summary p"))[0]
+    .ends_with("and gives Eastern Grid Control notice that the test has finished.")
+  expect tab.has_text(css("#notice"), "The test finished")
+  tab.click("Add step: Discharge")
+  expect tab.texts(css("#summary p"))[2].starts_with("The test has 5 of 6 steps done.")
+  expect not tab.has_text(css("#notice"), "The test finished")
+  expect rows(tab)
+    == ["3.6 | Deliver | 01:22 GMT Sat 16 Jan 2027 | 01:58 GMT Sat 16 Jan 2027 | 50 MW | 30 MWh"]
+}
+
 test "a finish that the clocks repeat offers both times" {
   tab = open_sample(changes: [:enter(:start_date, "2027-10-31"), :enter(:start_time, "01:30")])
   tab.click("Mark done")
@@ -159,6 +172,24 @@ test "a finish that the clocks repeat offers both times" {
   expect tab.texts(css(".step .duration"))[0] == "19 min"
     and tab.is_checked(role(:radio, "01:30 BST"))
   expect tab.texts(css("#clause-3 dd"))[0] == "01:49 GMT Sun 31 Oct 2027"
+}
+
+// Which of a repeated finish's two times is chosen.
+fn chosen_finish(tab: BrowserTab, step: Str) -> List<Text> {
+  tab.texts(css("[aria-label='Record of step {step}'] label:has(:checked)"))
+}
+
+test "two records can have the same repeated time, an hour apart" {
+  tab = open_sample(changes: [:enter(:start_date, "2027-10-31"), :enter(:start_time, "00:11")])
+  for _ in 0..2 { tab.click("Mark done") }
+  for step in ["3.1", "3.2"] {
+    expect record_of(tab, step) == ["2027-10-31", "01:30", "100"]
+  }
+
+  expect chosen_finish(tab, "3.1") == ["01:30 BST"] and chosen_finish(tab, "3.2") == ["01:30 GMT"]
+  expect tab.texts(css(".step .duration"))[1] == "1 h"
+  expect rows(tab)[0]
+    == "3.3 | Deliver | 01:30 GMT Sun 31 Oct 2027 | 03:18 GMT Sun 31 Oct 2027 | 50 MW | 90 MWh"
 }
 
 test "a finish that the clocks skip is flagged" {

@@ -1,5 +1,5 @@
 import test_tabs { BrowserTab, css, open_blank_tab, role }
-import ./page_fixtures { capacity, finishes, fitness, open_sample, starts }
+import ./page_fixtures { capacity, finishes, fitness, open_sample, rows, starts }
 
 with test_tabs
 
@@ -52,6 +52,17 @@ test "a time zone is found by its city" {
   tab.type("Time zone", "new york")
   tab.press("enter")
   expect tab.value("Time zone") == "America/New_York"
+}
+
+test "typing a city and pressing Enter is one edit, and the notice follows its clock" {
+  tab = open_sample()
+  tab.type("Time zone", "paris")
+  tab.press("enter")
+  expect tab.value("Time zone") == "Europe/Paris"
+  expect rows(tab)[0]
+    == "3.1 | Draw | 19:00 CET Fri 15 Jan 2027 | 20:19 CET Fri 15 Jan 2027 | 50 MW | 65.217 MWh"
+  tab.click("Undo")
+  expect tab.value("Time zone") == "Europe/London" and tab.is_disabled("Undo")
 }
 
 test "Enter doesn't swap what was typed for a zone on another clock" {

@@ -217,6 +217,16 @@ test "so is a wait, but a step that has any other fault has no Mark done" {
   expect fitness(tab) == "Unfit to issue. Fix: step 3.4." and offering(tab).is_empty()
 }
 
+test "a rest that runs flat only in its last minute is recorded whole, at 0%" {
+  tab = open_loaded()
+  tab.type("Minutes for step 3.4", "1201")
+  for _ in 0..4 { tab.click("Mark done") }
+  expect tab.texts(css(".step .levels"))[3] == "10% → 0%"
+  expect record_of(tab, "3.4") == ["2027-01-16", "19:08", "0"] and fitness(tab) == "Fit to issue."
+  expect rows(tab)
+    == ["3.5 | Draw | 19:08 GMT Sat 16 Jan 2027 | 21:19 GMT Sat 16 Jan 2027 | 25 MW | 54.348 MWh"]
+}
+
 test "a rest has no Mark done while the record above it is flagged" {
   tab = open_emptied()
   tab.type("Minutes for step 3.4", each("30", "12001"))
