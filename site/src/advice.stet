@@ -2,9 +2,10 @@
 import ./battery { Obstacle }
 import ./draft { Draft, Field, Kind, Record, RecordField, Step, StepField }
 import ./entry
-import ./plan { Plan, Problem, Timing }
+import ./plan { Plan }
 import ./reading { RecordFault }
 import ./schedule { Schedule }
+import ./timing { Problem, Timing, longest_usual_wait }
 import ./units
 import ./wording
 
@@ -100,7 +101,7 @@ fn for_step_field(field: StepField, step: Step) -> Text {
 
 fn for_long_wait(minutes: Int, so_far: Timing) -> Text {
   start = so_far.clock.in_full(so_far.schedule.finish.minute)
-  limit = units.duration(plan.longest_usual_wait)
+  limit = units.duration(longest_usual_wait)
 
   // Once a step is done, the start no longer moves this one.
   cure = if so_far.schedule.legs.any(leg => leg.is_done()) {

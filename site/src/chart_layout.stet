@@ -1,8 +1,8 @@
 // Where things go on the chart of a schedule. Every measure is in thousandths: of the test's
 // length, of the battery's capacity, or of the power limit.
 import ./battery { Direction }
-import ./plan { Timing }
 import ./schedule { Schedule }
+import ./timing { Timing }
 
 const max_gaps = 7
 const minutes_per_day = 24 * 60

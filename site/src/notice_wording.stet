@@ -4,8 +4,9 @@ import fields
 import ./battery { Direction }
 import ./draft { Draft }
 import ./notice { Period }
-import ./plan { Plan, Timing }
+import ./plan { Plan }
 import ./site_clock { SiteClock }
+import ./timing { Timing }
 import ./units
 import ./wording
 

@@ -5,7 +5,8 @@ import ./chart { Chart }
 import ./clauses { Clause, Clauses, Facts, Section }
 import ./draft { Draft, Record, Step }
 import ./notice_section { NoticeSection }
-import ./plan { Plan, Timing }
+import ./plan { Plan }
+import ./timing { Timing }
 import ./units
 import ./wording
 

@@ -1,28 +1,17 @@
 // Works a draft out into a plan: a verdict on each step, and whether the whole is fit to issue.
-import ./battery { Action, Leg, Minutes, Obstacle, Point }
-import ./draft { Draft, Field, Record, Step, StepField }
+import ./battery { Leg, Minutes, Point }
+import ./draft { Draft, Field, Record, Step }
 import ./entry
-import ./reading { RecordFault }
-import ./schedule { Schedule }
+import ./reading
 import ./site_clock { SiteClock }
-
-// The page can't know which day a "Wait until" means, so a longer one has to be allowed.
-pub const longest_usual_wait = 12 * 60
-
-pub type Problem =
-  | unreadable(List<StepField>)
-  | skipped_time
-  | long_wait(minutes: Int)
-  | impossible(Obstacle)
-  | never_possible(Obstacle)  // The step's starting charge isn't known, but none would do.
-  | bad_record(RecordFault)
+import ./timing {
+  Problem, Timing, can_come_next, could_be_done, follows, is_always_in_way, is_reason,
+  waits_too_long,
+}
 
 // Once one step is flagged, nobody knows when or at what charge the next would begin. So the steps
 // after it are `waiting`, and aren't given times or blamed for a charge that's only a guess.
 pub type Verdict = timed(Leg) | flagged(Problem) | waiting
-
-// The schedule has the steps that come before the first flagged one.
-pub data Timing { clock: SiteClock, schedule: Schedule }
 
 pub type Plan {
   pub readonly faulty_fields: List<Field>,
@@ -248,134 +237,4 @@ fn untimed_record(record: Record, timing: Timing?, problem: Problem?) -> Verdict
   }
 
   :waiting
-}
-
-fn Timing.obstacle_at_any_charge(self, step: Step) -> Obstacle? {
-  claim if result is some(obstacle) { is_always_in_way(obstacle, self, step) }
-  claim if result is none and reading.faulty_step_fields(step).is_empty() {
-    could_be_done(self, step)
-  }
-
-  // A wait's length depends on when it begins, and so does what the standby load would take.
-  if step.kind == :wait_until { return none }
-
-  (site, now) = (@schedule.battery, @schedule.finish)
-  action = try reading.action_of(step, site, @clock, now.minute)
-  best_start = Point { ..now, charge: site.best_charge_for(action) }
-  _ = site.perform(action, best_start) catch obstacle { return obstacle }
-  none
-}
-
-fn Timing.at_start(typed: Draft) -> Timing? {
-  claim (result is none) == any field: Field {
-    field is not :site_name | :title | :operator and not reading.is_acceptable(field, typed)
-  }
-
-  clock = try typed.clock()
-  Timing { clock, schedule: try reading.empty_schedule(typed, clock) }
-}
-
-// Adds steps until one can't be done, and returns what was wrong with that one.
-fn Timing.add_all(edit self, steps: [Step], records: [Record]) -> Problem? {
-  require @schedule.legs.is_empty()
-  claim follows(self, steps, records)
-  claim every i, leg in @schedule.legs { not waits_too_long(steps[i], leg.action) }
-  claim every leg in @schedule.legs {
-    leg.action is not :run(_, _) or leg.start.minute < leg.finish.minute
-  }
-
-  claim identical(@clock, old @clock)
-  claim @schedule.battery == old @schedule.battery and @schedule.start == old @schedule.start
-  claim (result is none) == (@schedule.legs.size == steps.size)
-  claim result is none
-    or not can_come_next(self, steps[@schedule.legs.size], records.get(@schedule.legs.size))
-  claim if result is some(problem) {
-    is_reason(problem, self, steps[@schedule.legs.size], records.get(@schedule.legs.size))
-  }
-
-  for position, step in steps {
-    now = @schedule.finish.minute
-    action = if records.get(position) is some(record) {
-      reading.as_recorded(record, @clock, now) catch fault { return :bad_record(fault) }
-    } else {
-      reading.action_of(step, @schedule.battery, @clock, now) else {
-        faulty = reading.faulty_step_fields(step)
-        return if faulty.is_empty() { :skipped_time } else { :unreadable(faulty) }
-      }
-    }
-
-    is_limited = step.kind == :wait_until and not step.allows_long_wait
-    if is_limited and action is :rest(minutes) and minutes > longest_usual_wait {
-      return :long_wait(minutes)
-    }
-
-    @schedule.add(action) catch obstacle { return :impossible(obstacle) }
-  }
-
-  none
-}
-
-// Each leg of the schedule carries out the step that's in the same position, or else its record.
-spec fn follows(timing: Timing, steps: [Step], records: [Record]) -> Bool {
-  timing.schedule.legs.size <= steps.size and every i, leg in timing.schedule.legs {
-    if i < records.size {
-      reading.is_as_recorded(leg.action, records[i], timing.clock, leg.start.minute)
-    } else {
-      reading.action_of(steps[i], timing.schedule.battery, timing.clock, leg.start.minute)
-        == leg.action
-    }
-  }
-}
-
-spec fn can_come_next(timing: Timing, step: Step, record: Record?) -> Bool {
-  (site, now) = (timing.schedule.battery, timing.schedule.finish)
-  if record is some(recorded) {
-    finish = reading.finish_of(recorded, timing.clock) else return false
-    return 0 <= finish - now.minute <= 365 * 24 * 60 and entry.level(recorded.level) is not none
-  }
-
-  action = reading.action_of(step, site, timing.clock, now.minute) else return false
-  battery.is_possible(site, now.charge, action) and not waits_too_long(step, action)
-}
-
-spec fn waits_too_long(step: Step, action: Action) -> Bool {
-  :rest(minutes) = action else return false
-  step.kind == :wait_until and minutes > 12 * 60 and not step.allows_long_wait
-}
-
-// Any wait could be, since it takes no time if it begins at its own.
-spec fn could_be_done(timing: Timing, step: Step) -> Bool {
-  if step.kind == :wait_until { return true }
-  (site, now) = (timing.schedule.battery, timing.schedule.finish)
-  action = reading.action_of(step, site, timing.clock, now.minute) else return false
-  any charge in 0..=site.full() { battery.is_possible(site, charge, action) }
-}
-
-spec fn is_always_in_way(obstacle: Obstacle, timing: Timing, step: Step) -> Bool {
-  (site, now) = (timing.schedule.battery, timing.schedule.finish)
-  action = reading.action_of(step, site, timing.clock, now.minute) else return false
-  not could_be_done(timing, step)
-    and battery.stands_in_way(obstacle, site, site.best_charge_for(action), action)
-}
-
-// The problem really does stop this step from coming next.
-spec fn is_reason(problem: Problem, timing: Timing, step: Step, record: Record?) -> Bool {
-  (site, now) = (timing.schedule.battery, timing.schedule.finish)
-  if record is some(recorded) {
-    return problem is :bad_record(fault)
-      and reading.has_fault(fault, recorded, timing.clock, now.minute)
-  }
-
-  action = reading.action_of(step, site, timing.clock, now.minute)
-  faulty = reading.faulty_step_fields(step)
-  match problem {
-    :unreadable(fields) => not fields.is_empty() and fields == faulty
-    :skipped_time => step.kind == :wait_until and faulty.is_empty() and action is none
-    :long_wait(minutes) =>
-      action is some(:rest(wait)) and wait == minutes and waits_too_long(step, :rest(wait))
-    :impossible(obstacle) => action is some(asked)
-      and not waits_too_long(step, asked)
-      and battery.stands_in_way(obstacle, site, now.charge, asked)
-    :never_possible(_) | :bad_record(_) => false
-  }
 }

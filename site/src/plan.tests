@@ -1,7 +1,9 @@
 import tzdata
 import ./clock_fixtures { ModelClock, Night, date_on, time_on, utc }
-import ./draft { Change }
+import ./draft { Change, StepField }
 import ./fixtures { done, sample_with }
+import ./reading { RecordFault }
+import ./schedule { Schedule }
 
 fn plan_with(changes: [Change]) -> Plan { Plan(sample_with(changes)) }
 

@@ -4,9 +4,9 @@ import ./advice
 import ./battery { Point }
 import ./date_field { FollowDate }
 import ./draft { Record, RecordChange, RecordField }
-import ./plan { Timing }
 import ./repeated_time { RepeatedTime }
 import ./step_card { Row }
+import ./timing { Timing }
 import ./units
 import ./workspace
 

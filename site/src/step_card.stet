@@ -5,8 +5,9 @@ import ./advice
 import ./attention
 import ./battery { Leg }
 import ./draft { Change, Kind, Record, Step, StepChange, StepField }
-import ./plan { Timing, Verdict }
+import ./plan { Verdict }
 import ./record_form { MarkDone, RecordForm }
+import ./timing { Timing }
 import ./units
 import ./wording
 import ./workspace

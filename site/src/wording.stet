@@ -2,8 +2,9 @@
 import ./battery { Flow, Goal, Leg }
 import ./draft { Draft, Step }
 import ./entry
-import ./plan { Plan, Timing }
+import ./plan { Plan }
 import ./reading
+import ./timing { Timing }
 import ./units
 
 // The procedure is the document's third section, and a step goes by its clause's number everywhere.
