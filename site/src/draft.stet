@@ -2,9 +2,9 @@
 // Everything else is worked out from it, and nothing that's worked out is ever written back.
 import json { Json }
 import time { Date }
-import zone { LocalTime }
 import ./entry
 import ./site_clock { Showing, SiteClock }
+import ./typed_moment { TypedMoment }
 
 pub table Field | label: Str {
   site_name     | "Site name"
@@ -116,16 +116,20 @@ pub fn Record.text_of(self, field: RecordField) -> edit Text {
 }
 
 // Any year can be read, since a finish is judged by its distance from its step's start.
-pub fn Record.finish(self) -> LocalTime? {
-  LocalTime { date: try Date.parse(@date), time: try entry.time_of_day(@time) }
-}
+pub fn Record.finish(self) -> TypedMoment? { TypedMoment.read(Date.parse(@date), @time, @showing) }
+
+// Returns none if the finish can't be read, or the clocks skip it.
+pub fn Record.finish_minute(self, clock: SiteClock) -> Int? { (try @finish()).minute(clock) }
 
 pub fn Draft.has_begun(self) -> Bool { not @records.is_empty() }
 pub fn Draft.is_all_done(self) -> Bool { @records.size == @steps.size > 0 }
 
-pub fn Draft.start(self) -> LocalTime? {
-  LocalTime { date: try entry.date(@start_date), time: try entry.time_of_day(@start_time) }
+pub fn Draft.start(self) -> TypedMoment? {
+  TypedMoment.read(entry.date(@start_date), @start_time, @start_showing)
 }
+
+// Returns none if the start can't be read, or the clocks skip it.
+pub fn Draft.start_minute(self, clock: SiteClock) -> Int? { (try @start()).minute(clock) }
 
 pub fn Draft.clock(self) -> SiteClock? { SiteClock.named(@zone.trim()) }
 
@@ -351,16 +355,15 @@ fn Draft.new_step(self, kind: Kind) -> Step {
 // Moves the start by real minutes. One that the clocks skip, or whose zone can't be read, isn't a
 // real time, so that goes round the clock's face.
 fn Draft.slip(edit self, minutes: Int) {
-  start = @start() else return
-  if @clock() is some(clock) and clock.minute_of(start, @start_showing) is some(minute) {
-    @set_start(clock.shows(minute + minutes))
-    @start_showing = clock.showing_at(minute + minutes)
-  } else {
-    @set_start(start.plus(1m * minutes) else return)
+  if @clock() is some(clock) and @start_minute(clock) is some(minute) {
+    @set_start(TypedMoment.at(minute + minutes, clock))
+  } else if @start() is some(start) {
+    @set_start(start.plus_on_face(minutes) else return)
   }
 }
 
-fn Draft.set_start(edit self, wall: LocalTime) {
-  @start_date = "{wall.date}"
-  @start_time = "{wall.time.hour.zero_pad(2)}:{wall.time.minute.zero_pad(2)}"
+fn Draft.set_start(edit self, start: TypedMoment) {
+  @start_date = start.date_text()
+  @start_time = start.time_text()
+  @start_showing = start.showing
 }

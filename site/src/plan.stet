@@ -103,7 +103,7 @@ pub fn Plan.new(typed: Draft) -> Plan {
   // A done step ends at its recorded time, with its recorded share of the present capacity.
   claim every i, record in records {
     if result.verdicts[i] is :timed(leg) and result.timing is some(timing) {
-      reading.finish_of(record, timing.clock) == leg.finish.minute
+      record.finish_minute(timing.clock) == leg.finish.minute
         and entry.level(record.level) is some(level)
         and leg.finish.charge * 1000 == timing.schedule.battery.full() * level
     }
@@ -180,7 +180,7 @@ pub fn Plan.new(typed: Draft) -> Plan {
     every i, verdict in result.verdicts {
       verdict is not :waiting
         or if i < records.size {
-          reading.finish_of(records[i], timing.clock) is not none
+          records[i].finish_minute(timing.clock) is not none
         } else {
           could_be_done(timing, steps[i])
         }
@@ -232,7 +232,7 @@ fn untimed_record(record: Record, timing: Timing?, problem: Problem?) -> Verdict
   faulty = reading.faulty_record_fields(record)
   if not faulty.is_empty() { return :flagged(:bad_record(:unreadable(faulty))) }
   if problem is some(found) { return :flagged(found) }
-  if timing is some(known) and reading.finish_of(record, known.clock) is none {
+  if timing is some(known) and record.finish_minute(known.clock) is none {
     return :flagged(:bad_record(:skipped))
   }
 

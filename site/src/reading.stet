@@ -33,8 +33,7 @@ pub fn empty_schedule(typed: Draft, clock: SiteClock) -> Schedule? {
     standby_load: try entry.standby_load(typed.standby_load),
   }
 
-  minute = try clock.minute_of(try typed.start(), typed.start_showing)
-  Schedule(site, minute, try entry.level(typed.start_level))
+  Schedule(site, try typed.start_minute(clock), try entry.level(typed.start_level))
 }
 
 // The action goes in the direction, to the goal and at the power that were typed.
@@ -124,14 +123,9 @@ pub fn faulty_step_fields(step: Step) -> List<StepField> {
 
 pub type RecordFault = unreadable(List<RecordField>) | skipped | before_start | over_a_year
 
-// The record's finish in real minutes. Returns none if it can't be read, or the clocks skip it.
-pub fn finish_of(record: Record, clock: SiteClock) -> Int? {
-  clock.minute_of(try record.finish(), record.showing)
-}
-
 // The record really has this fault. `start` is none if it isn't known when its step began.
 pub spec fn has_fault(fault: RecordFault, record: Record, clock: SiteClock, start: Int?) -> Bool {
-  finish = finish_of(record, clock)
+  finish = record.finish_minute(clock)
   match fault {
     :unreadable(fields) => not fields.is_empty() and fields == faulty_record_fields(record)
     :skipped => record.finish() is not none and finish is none
@@ -147,7 +141,7 @@ pub fn as_recorded(record: Record, clock: SiteClock, now: Int) -> Action fails R
 
   faulty = faulty_record_fields(record)
   if not faulty.is_empty() { fail RecordFault.unreadable(faulty) }
-  finish = finish_of(record, clock) else fail RecordFault.skipped
+  finish = record.finish_minute(clock) else fail RecordFault.skipped
   if finish < now { fail RecordFault.before_start }
   minutes = Minutes.of(finish - now) else fail RecordFault.over_a_year
   :done(minutes, entry.level(record.level) else panic("no field is faulty"))
@@ -155,7 +149,7 @@ pub fn as_recorded(record: Record, clock: SiteClock, now: Int) -> Action fails R
 
 pub spec fn is_as_recorded(action: Action, record: Record, clock: SiteClock, now: Int) -> Bool {
   :done(minutes, level) = action else return false
-  finish = finish_of(record, clock) else return false
+  finish = record.finish_minute(clock) else return false
   finish == now + minutes and entry.level(record.level) == level
 }
 
@@ -212,19 +206,18 @@ pub fn faulty_fields(typed: Draft) -> List<Field> {
 
 // Whether the start falls in the hour that's lost when the clocks go forward.
 pub fn is_start_skipped(typed: Draft) -> Bool {
-  typed.clock() is some(clock)
-    and typed.start() is some(wall)
-    and clock.minute_of(wall, typed.start_showing) is none
+  clock = typed.clock() else return false
+  typed.start() is some(start) and start.minute(clock) is none
 }
 
 pub fn has_start_passed(typed: Draft, present_minute: Int) -> Bool {
-  typed.clock() is some(clock)
-    and typed.start() is some(wall)
-    and clock.minute_of(wall, typed.start_showing) is some(start)
-    and start < present_minute
+  clock = typed.clock() else return false
+  typed.start_minute(clock) is some(start) and start < present_minute
 }
 
 pub fn has_future_finish(typed: Draft, present_minute: Int) -> Bool {
   clock = typed.clock() else return false
-  typed.records.any(record => finish_of(record, clock) is some(finish) and finish > present_minute)
+  typed.records.any(
+    record => record.finish_minute(clock) is some(finish) and finish > present_minute
+  )
 }

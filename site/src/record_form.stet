@@ -7,6 +7,7 @@ import ./draft { Record, RecordChange, RecordField }
 import ./repeated_time { RepeatedTime }
 import ./step_card { Row }
 import ./timing { Timing }
+import ./typed_moment { TypedMoment }
 import ./units
 import ./workspace
 
@@ -15,11 +16,12 @@ fn change(row: Row, record_change: RecordChange) {
 }
 
 fn mark_done(row: Row, expected: Point, timing: Timing) {
+  finish = TypedMoment.at(expected.minute, timing.clock)
   record = Record {
-    date: "{timing.clock.shows(expected.minute).date}",
-    time: timing.clock.time(expected.minute),
+    date: finish.date_text(),
+    time: finish.time_text(),
     level: units.bare_level(expected.charge, timing.schedule.battery),
-    showing: timing.clock.showing_at(expected.minute),
+    showing: finish.showing,
   }
 
   change(row, :mark_done(record))
@@ -77,8 +79,7 @@ pub view RecordForm(row: Row, record: Record) {
     <RepeatedTime
       group="repeated-finish-{row.step.id}"
       verb="Finished"
-      wall={record.finish()}
-      chosen={record.showing}
+      moment={record.finish()}
       on.choose={change(row, :choose_finish(value))}
     />
   </div>

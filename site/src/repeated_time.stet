@@ -1,20 +1,19 @@
 // Offers both showings of a time, if it's one that the clocks repeat.
-import zone { LocalTime }
 import ./site_clock { Showing }
+import ./typed_moment { TypedMoment }
 import ./workspace
 
 pub view RepeatedTime(
   group: HtmlName,
   verb: Str,
-  wall: LocalTime?,
-  chosen: Showing,
+  moment: TypedMoment?,
   on.choose: Showing,
   ...fieldset,
 ) {
   clock = workspace.typed.clock() else return
-  shown = wall else return
-  first = clock.minute_of(shown, :first) else return
-  second = clock.minute_of(shown, :second) else return
+  typed = moment else return
+  first = clock.minute_of(typed.wall, :first) else return
+  second = clock.minute_of(typed.wall, :second) else return
 
   if first != second {
     <fieldset ...>
@@ -24,7 +23,7 @@ pub view RepeatedTime(
           <input
             type="radio"
             name={group}
-            checked={chosen == showing}
+            checked={typed.showing == showing}
             on.change={on.choose(showing)}
           />
           {clock.zoned_time(minute)}

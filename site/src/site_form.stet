@@ -29,8 +29,7 @@ pub view StartFields() {
       class="repeated-start"
       group="repeated-start"
       verb="Start"
-      wall={workspace.typed.start()}
-      chosen={workspace.typed.start_showing}
+      moment={workspace.typed.start()}
       on.choose={workspace.apply(:choose_start(value))}
     />
   </Group>

@@ -102,7 +102,7 @@ pub spec fn follows(timing: Timing, steps: [Step], records: [Record]) -> Bool {
 pub spec fn can_come_next(timing: Timing, step: Step, record: Record?) -> Bool {
   (site, now) = (timing.schedule.battery, timing.schedule.finish)
   if record is some(recorded) {
-    finish = reading.finish_of(recorded, timing.clock) else return false
+    finish = recorded.finish_minute(timing.clock) else return false
     return 0 <= finish - now.minute <= 365 * 24 * 60 and entry.level(recorded.level) is not none
   }
 
