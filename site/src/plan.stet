@@ -1,12 +1,11 @@
 // Works a draft out into a plan: a verdict on each step, and whether the whole is fit to issue.
-import ./battery { Leg, Minutes, Point }
+import ./battery { Leg }
 import ./draft { Draft, Field, Record, Step }
 import ./entry
 import ./reading
 import ./site_clock { SiteClock }
 import ./timing {
   Problem, Timing, can_come_next, could_be_done, follows, is_always_in_way, is_reason,
-  waits_too_long,
 }
 
 // Once one step is flagged, nobody knows when or at what charge the next would begin. So the steps
@@ -30,50 +29,6 @@ pub fn Plan.whole_timing(self) -> read Timing? {
 
   timing = try @timing
   if timing.schedule.legs.size == @verdicts.size > 0 { timing } else { none }
-}
-
-// What Mark done fills in for the first step that isn't done, or none if it isn't offered.
-pub fn Plan.next_finish(self, typed: Draft) -> Point? {
-  next = typed.records.size
-  match try @verdicts.get(next) {
-    :timed(leg) => leg.finish
-
-    // The site still rests for the whole time if the standby load runs it flat.
-    :flagged(:impossible(:out_of_room(_))) => {
-      timing = try @timing
-      (site, now) = (timing.schedule.battery, timing.schedule.finish.minute)
-      action = try reading.action_of(typed.steps[next], site, timing.clock, now)
-      if action is :rest(minutes) { Point { minute: now + minutes, charge: 0 } } else { none }
-    }
-    else => none
-  }
-}
-
-// A timed step is offered as it was expected to end. Whatever the charge, a rest or a wait whose
-// length is known and allowed is offered too, and if it isn't timed it ends empty. No other step
-// is.
-pub proof fn offers_what_can_be_recorded(typed: Draft) {
-  spec next = typed.records.size
-  claim if Plan(typed) returns made and made.next_finish(typed) returns offered {
-    if made.verdicts.get(next) is some(:timed(leg)) {
-      offered == leg.finish
-    } else if made.timing is some(timing)
-        and timing.schedule.legs.size == next < typed.steps.size
-        and allowed_rest(timing, typed.steps[next]) is some(minutes) {
-      offered is some(end)
-        and end.minute == timing.schedule.finish.minute + minutes
-        and end.charge == 0
-    } else {
-      offered is none
-    }
-  }
-}
-
-// How long this step would rest or wait if it came next, leaving the battery's charge aside.
-spec fn allowed_rest(timing: Timing, step: Step) -> Minutes? {
-  (site, now) = (timing.schedule.battery, timing.schedule.finish)
-  some(:rest(minutes)) = reading.action_of(step, site, timing.clock, now.minute) else return none
-  if waits_too_long(step, :rest(minutes)) { none } else { minutes }
 }
 
 pub fn Plan.new(typed: Draft) -> Plan {

@@ -1,29 +1,18 @@
 // Marks a step done, and edits the record of how it ended.
 import icons { Icon }
 import ./advice
-import ./battery { Point }
 import ./date_field { FollowDate }
 import ./draft { Record, RecordChange, RecordField }
+import ./mark_done
 import ./repeated_time { RepeatedTime }
 import ./step_card { Row }
-import ./timing { Timing }
-import ./typed_moment { TypedMoment }
-import ./units
 import ./workspace
 
 fn change(row: Row, record_change: RecordChange) {
   workspace.apply(:record(row.step.id, record_change))
 }
 
-fn mark_done(row: Row, expected: Point, timing: Timing) {
-  finish = TypedMoment.at(expected.minute, timing.clock)
-  record = Record {
-    date: finish.date_text(),
-    time: finish.time_text(),
-    level: units.bare_level(expected.charge, timing.schedule.battery),
-    showing: finish.showing,
-  }
-
+fn mark(row: Row, record: Record) {
   change(row, :mark_done(record))
   Window.focus("record-{row.step.id}-time")
 }
@@ -34,10 +23,9 @@ fn reopen(row: Row) {
 }
 
 pub view MarkDone(row: Row) {
-  expected = workspace.current.next_finish(workspace.typed) else return
-  timing = workspace.current.timing else return
+  record = mark_done.offered_record(workspace.typed, workspace.current) else return
 
-  <button class="small mark-done" on.click={mark_done(row, expected, timing)}>
+  <button class="small mark-done" on.click={mark(row, record)}>
     <Icon name={icons.check}/>
     "Mark done"
   </button>

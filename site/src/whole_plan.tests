@@ -4,6 +4,7 @@ import ./battery { Point }
 import ./clock_fixtures { ModelClock, Night, date_on, time_on }
 import ./draft { Draft, Kind, Record, Step }
 import ./fixtures { sample_with }
+import ./mark_done
 import ./notice_wording
 import ./plan { Plan }
 import ./site_clock { Showing }
@@ -217,7 +218,11 @@ fn expect_to_match_model(
     if typed.steps.size == typed.records.size + 1 {
       has_run_flat = not request.kind.uses_power and next.charge < 0
       expected = Point { minute: next.minute, charge: max(0, next.charge) }
-      expect made.next_finish(typed) == if is_possible or has_run_flat { expected } else { none }
+      is_offered = is_possible or has_run_flat
+      expect mark_done.next_finish(typed, made) == if is_offered { expected } else { none }
+      level = (expected.charge + site.kwh() * 30) / (site.kwh() * 60)
+      expect mark_done.offered_record(typed, made)
+        == if is_offered { typed_record(next.minute, level, clock) } else { none }
     }
 
     if is_possible {
