@@ -163,33 +163,32 @@ pub fn Plan.new(typed: Draft) -> Plan {
 
   verdicts = List.filled_by(typed.steps.size, i => {
     if i < legs.size { return Verdict.timed(legs[i]) }
-    problem = if i == legs.size { stopped_by } else { none }
-    if typed.records.get(i) is some(record) { return untimed_record(record, timing, problem) }
-    untimed(typed.steps[i], timing, problem)
+    if i == legs.size and stopped_by is some(problem) { return :flagged(problem) }
+    problem = problem_anywhere(typed.steps[i], typed.records.get(i), timing) else return :waiting
+    :flagged(problem)
   })
 
   Plan { faulty_fields: reading.faulty_fields(typed), timing, verdicts }
 }
 
 // A problem that doesn't depend on the steps before it is flagged wherever it is.
-fn untimed(step: Step, timing: Timing?, problem: Problem?) -> Verdict {
-  faulty = reading.faulty_step_fields(step)
-  if not faulty.is_empty() { return :flagged(:unreadable(faulty)) }
-  if problem is some(found) { return :flagged(found) }
-  if timing is some(known) and known.obstacle_at_any_charge(step) is some(obstacle) {
-    return :flagged(:never_possible(obstacle))
+fn problem_anywhere(step: Step, record: Record?, timing: Timing?) -> Problem? {
+  if typing_mistake(step, record) is some(mistake) { return mistake }
+  known = try timing
+  if record is some(recorded) {
+    if recorded.finish_minute(known.clock) is none { :bad_record(:skipped) } else { none }
+  } else {
+    :never_possible(try known.obstacle_at_any_charge(step))
   }
-
-  :waiting
 }
 
-fn untimed_record(record: Record, timing: Timing?, problem: Problem?) -> Verdict {
-  faulty = reading.faulty_record_fields(record)
-  if not faulty.is_empty() { return :flagged(:bad_record(:unreadable(faulty))) }
-  if problem is some(found) { return :flagged(found) }
-  if timing is some(known) and record.finish_minute(known.clock) is none {
-    return :flagged(:bad_record(:skipped))
+// A done step is judged by its record alone.
+fn typing_mistake(step: Step, record: Record?) -> Problem? {
+  if record is some(recorded) {
+    faulty = reading.faulty_record_fields(recorded)
+    if faulty.is_empty() { none } else { :bad_record(:unreadable(faulty)) }
+  } else {
+    faulty = reading.faulty_step_fields(step)
+    if faulty.is_empty() { none } else { :unreadable(faulty) }
   }
-
-  :waiting
 }
