@@ -1,6 +1,7 @@
 // Where the engineer is looking. None of this is part of the plan.
 import browser
 import ./advice
+import ./ids { FieldId }
 import ./workspace
 
 pub table Side | label: Str {
@@ -29,22 +30,23 @@ pub action keep_cursor_in_sight() {
   field.scroll_into_view(block: :nearest)
 }
 
+// A plan that's unfit with no field to mend has no steps.
 pub fn go_to_first_problem() {
   @side = :editor
-  if workspace.current.faulty_fields.first() is some(field) {
-    return Window.focus("field-{field.name}")
-  }
+  Window.focus(first_field_to_mend()?.html() else ids.add_button(:charge_to))
+}
 
+fn first_field_to_mend() -> FieldId? {
+  if workspace.current.faulty_fields.first() is some(field) { return :plan(field) }
   for position, verdict in workspace.current.verdicts {
     :flagged(problem) = verdict else continue
     flagged = workspace.typed.steps[position]
     if problem is :bad_record(fault) {
-      return Window.focus("record-{flagged.id}-{advice.record_fields_to_mend(fault)[0].name}")
+      return :record(flagged.id, advice.record_fields_to_mend(fault)[0])
     }
 
-    part = if advice.fields_to_mend(problem, flagged) == [:power] { "power" } else { "amount" }
-    return Window.focus("step-{flagged.id}-{part}")
+    return FieldId.of_instruction(flagged.id, advice.fields_to_mend(problem, flagged)[0])
   }
 
-  Window.focus("add-charge_to")
+  none
 }

@@ -1,8 +1,9 @@
 // Marks a step done, and edits the record of how it ended.
 import icons { Icon }
 import ./advice
-import ./date_field { FollowDate }
 import ./draft { Record, RecordChange, RecordField }
+import ./field_input { FieldInput }
+import ./ids { FieldId }
 import ./mark_done
 import ./repeated_time { RepeatedTime }
 import ./step_card { Row }
@@ -14,12 +15,12 @@ fn change(row: Row, record_change: RecordChange) {
 
 fn mark(row: Row, record: Record) {
   change(row, :mark_done(record))
-  Window.focus("record-{row.step.id}-time")
+  Window.focus(FieldId.record(row.step.id, :time).html())
 }
 
 fn reopen(row: Row) {
   change(row, :reopen)
-  Window.focus("step-{row.step.id}-menu")
+  Window.focus(ids.step_menu(row.step.id))
 }
 
 pub view MarkDone(row: Row) {
@@ -35,14 +36,7 @@ pub view RecordForm(row: Row, record: Record) {
   <div class="record" role="group" aria-label="Record of {row.name()}">
     <label class="date">
       "Finish date"
-      <Input
-        row={row}
-        record={record}
-        field={:date}
-        type="date"
-        aria-label="Finish date for {row.name()}"
-      />
-      <FollowDate id="record-{row.step.id}-date" date={record.date}/>
+      <Input row={row} record={record} field={:date} aria-label="Finish date for {row.name()}"/>
     </label>
     <label>
       "Finish time"
@@ -73,16 +67,14 @@ pub view RecordForm(row: Row, record: Record) {
   </div>
 }
 
-view Input(row: Row, record: Record, field: RecordField, ...input) {
-  <input
-    id="record-{row.step.id}-{field.name}"
-    autocomplete="off"
-    value={record.text_of(field)}
-    aria-invalid={
+view Input(row: Row, record: Record, field: RecordField, ...FieldInput) {
+  <FieldInput
+    field={:record(row.step.id, field)}
+    text={record.text_of(field)}
+    is_faulty={
       row.verdict is :flagged(:bad_record(fault)) and advice.record_fields_to_mend(fault).has(field)
     }
-    aria-describedby="step-{row.step.id}-problem"
-    on.input={change(row, :enter(field, value))}
+    on.enter={change(row, :enter(field, value))}
     ...
   />
 }

@@ -1,7 +1,7 @@
 .fields { display: flex; flex-wrap: wrap; gap: 0.625rem }
 label { flex: 1 1 6.25rem; min-width: 0; gap: 0.25rem; font-size: 0.8125rem }
 label.long { flex: 2 1 9.5rem }
-label:has(#field-site_name) { flex-basis: 100%; grid-column: 1 / -1 }
+label.whole-line { flex-basis: 100%; grid-column: 1 / -1 }
 input { width: 100%; min-width: 0 }
 
 @container (width < 33rem) {

@@ -1,8 +1,9 @@
 // The fields that describe the site, the start of the test and the document.
 import widgets/combobox { Combobox }
 import ./advice
-import ./date_field { FollowDate }
 import ./draft { Field }
+import ./field_input { FieldInput }
+import ./ids { FieldId }
 import ./repeated_time { RepeatedTime }
 import ./units
 import ./workspace
@@ -21,7 +22,7 @@ pub view SiteFields() {
 pub view StartFields() {
   <Group title="Start" fields={[:start_date, :start_time, :zone, :start_level]}>
     view tools() { <SlipButtons/> }
-    <DateEntry/>
+    <label class="long">"Date" <Input field={:start_date}/></label>
     <Entry field={:start_time}/>
     <ZoneEntry/>
     <Entry field={:start_level} unit="%"/>
@@ -53,7 +54,7 @@ view Group(title: Str, fields: [Field], children: view(), tools: view()) {
     <div class="fields">children()</div>
     for field in fields {
       if is_faulty(field) {
-        <p class="problem" role="alert" id="problem-{field.name}">
+        <p class="problem" role="alert" id={ids.plan_message(field)}>
           {advice.for_field(field, workspace.typed)}
         </p>
       }
@@ -63,14 +64,12 @@ view Group(title: Str, fields: [Field], children: view(), tools: view()) {
 
 fn is_faulty(field: Field) -> Bool { workspace.current.faulty_fields.has(field) }
 
-view Input(field: Field, ...input) {
-  <input
-    id="field-{field.name}"
-    autocomplete="off"
-    value={workspace.typed.text_of(field)}
-    aria-invalid={is_faulty(field)}
-    aria-describedby="problem-{field.name}"
-    on.input={workspace.apply(:enter(field, value))}
+view Input(field: Field, ...FieldInput) {
+  <FieldInput
+    field={:plan(field)}
+    text={workspace.typed.text_of(field)}
+    is_faulty={is_faulty(field)}
+    on.enter={workspace.apply(:enter(field, value))}
     ...
   />
 }
@@ -78,7 +77,7 @@ view Input(field: Field, ...input) {
 view Entry(field: Field, unit: Str = "", is_wide: Bool = false, is_optional: Bool = false) {
   placeholder = if is_optional { "Optional" } else { "" }
 
-  <label class.long={is_wide}>
+  <label class.long={is_wide} class.whole-line={field == :site_name}>
     {field.label}
     if unit.is_empty() {
       <Input field={field} placeholder={placeholder}/>
@@ -96,11 +95,6 @@ view Entry(field: Field, unit: Str = "", is_wide: Bool = false, is_optional: Boo
   </label>
 }
 
-view DateEntry() {
-  <label class="long">"Date" <Input field={:start_date} type="date"/></label>
-  <FollowDate id="field-start_date" date={workspace.typed.start_date}/>
-}
-
 view ZoneEntry() {
   live offered = zone_search.offered(workspace.typed.zone)
   live is_clear = zone_search.meant(workspace.typed.zone) is not none
@@ -108,10 +102,10 @@ view ZoneEntry() {
   <label class="long">
     "Time zone"
     <Combobox
-      id="field-zone"
+      id={FieldId.plan(:zone).html()}
       aria-label="Time zone"
       aria-invalid={is_faulty(:zone)}
-      aria-describedby="problem-zone"
+      aria-describedby={ids.plan_message(:zone)}
       mode={if @is_clear { :auto_highlight } else { :suggest }}
       text={workspace.typed.zone}
       options={@offered}

@@ -5,6 +5,8 @@ import ./advice
 import ./attention
 import ./battery { Leg }
 import ./draft { Change, Kind, Record, Step, StepChange, StepField }
+import ./field_input { FieldInput }
+import ./ids { FieldId }
 import ./plan { Verdict }
 import ./record_form { MarkDone, RecordForm }
 import ./timing { Timing }
@@ -24,7 +26,7 @@ fn change(row: Row, step_change: StepChange) { workspace.apply(:step(row.step.id
 pub fn add(addition: Change) {
   id = workspace.typed.next_id()
   workspace.apply(addition)
-  Window.focus("step-{id}-amount")
+  Window.focus(FieldId.amount(id).html())
 }
 
 pub view StepCard(row: Row, is_next: Bool = false) {
@@ -48,7 +50,11 @@ pub view StepCard(row: Row, is_next: Bool = false) {
       :timed(leg) => if workspace.current.timing is some(timing) {
         <Outcome leg={leg} timing={timing}/>
       }
-      :flagged(problem) => <p class="outcome problem" role="alert" id="step-{row.step.id}-problem">
+      :flagged(problem) => <p
+        class="outcome problem"
+        role="alert"
+        id={ids.step_message(row.step.id)}
+      >
         {advice.for_step(problem, row.step, row.record, workspace.current.timing)}
       </p>
       :waiting => <p class="outcome muted">"Not timed until the problem above is fixed."</p>
@@ -87,7 +93,6 @@ view Instruction(row: Row) {
       <Input
         row={row}
         field={kind.amount}
-        id="step-{row.step.id}-amount"
         inputmode={if kind.amount == :until { "text" } else { "decimal" }}
         aria-label="{label} for {row.name()}"
       />
@@ -100,7 +105,6 @@ view Instruction(row: Row) {
           <Input
             row={row}
             field={:power}
-            id="step-{row.step.id}-power"
             inputmode="decimal"
             aria-label="Power for {row.name()}"
             placeholder={if row.is_done() { "limit" } else { workspace.typed.power_limit }}
@@ -124,16 +128,15 @@ view Instruction(row: Row) {
   </div>
 }
 
-view Input(row: Row, field: StepField, ...input) {
-  <input
-    autocomplete="off"
-    value={row.step.text_of(field)}
-    disabled={row.is_done()}
-    aria-invalid={
+view Input(row: Row, field: StepField, ...FieldInput) {
+  <FieldInput
+    field={FieldId.of_instruction(row.step.id, field)}
+    text={row.step.text_of(field)}
+    is_faulty={
       row.verdict is :flagged(problem) and advice.fields_to_mend(problem, row.step).has(field)
     }
-    aria-describedby="step-{row.step.id}-problem"
-    on.input={change(row, :enter(field, value))}
+    disabled={row.is_done()}
+    on.enter={change(row, :enter(field, value))}
     ...
   />
 }
@@ -163,7 +166,7 @@ view Outcome(leg: Leg, timing: Timing) {
 }
 
 view StepMenu(row: Row) {
-  <Menu id="step-{row.step.id}-menu" class="ghost icon small" aria-label="More for {row.name()}">
+  <Menu id={ids.step_menu(row.step.id)} class="ghost icon small" aria-label="More for {row.name()}">
     view label() { <Icon name={icons.ellipsis}/> }
     <MenuItem on.click={add(:step(row.step.id, :add_after(:rest)))}>"Insert a step below"</MenuItem>
     <MenuItem on.click={add(:step(row.step.id, :duplicate))}>"Duplicate"</MenuItem>

@@ -2,6 +2,7 @@
 import icons { Icon }
 import extra/sortable { Sortable }
 import ./draft { Kind }
+import ./ids
 import ./step_card { Row, StepCard }
 import ./wording
 import ./workspace
@@ -49,7 +50,7 @@ pub view StepList() {
     <div class="adders">
       for (kind, label) in usual_kinds key kind {
         <button
-          id="add-{kind.name}"
+          id={ids.add_button(kind)}
           aria-label="Add step: {label}"
           on.click={step_card.add(:add(kind))}
         >
