@@ -50,10 +50,10 @@ pub fn for_step(problem: Problem, step: Step, record: Record?, timing: Timing?) 
     :long_wait(minutes) =>
       for_long_wait(minutes, timing else panic("a wait is only timed once the start has been read"))
     :never_possible(:level_passed) => "No step can charge to empty, or discharge to full."
-    :never_possible(:out_of_room(minutes)) => {
-      drain = if step.kind.uses_power { "power" } else { "standby load" }
-      "The whole battery is only enough for {minutes} min at this {drain}."
-    }
+    :never_possible(:out_of_room(minutes)) =>
+      "The whole battery is only enough for {minutes} min at this power."
+    :never_possible(:runs_flat(minutes)) =>
+      "The whole battery is only enough for {minutes} min at this standby load."
     :impossible(obstacle) | :never_possible(obstacle) => {
       so_far = timing else panic("a step is only tried once the site has been read")
       for_obstacle(obstacle, step.kind, so_far.schedule)
@@ -116,23 +116,35 @@ fn for_long_wait(minutes: Int, so_far: Timing) -> Text {
 
 fn for_obstacle(obstacle: Obstacle, kind: Kind, so_far: Schedule) -> Text {
   level = units.level(so_far.finish.charge, so_far.battery)
-  (verb, side, end) = if kind is :charge_to | :charge_for {
-    ("charge", "above", "full")
-  } else {
-    ("discharge", "below", "empty")
-  }
-
   match obstacle {
     :over_power_limit =>
       "That's more than the site's limit of {units.power(so_far.battery.power_limit)}."
-    :level_passed =>
-      "The battery is already at {level} here, so it can only {verb} to a level {side} that."
-    :out_of_room(0) if not kind.uses_power => "The battery is at {level} here, which is too empty to supply the standby load for even a minute."
-    :out_of_room(minutes) if not kind.uses_power => "The battery would be empty before then. From {level}, it can supply the standby load for {minutes} min."
-    :out_of_room(0) =>
-      "The battery is at {level} here, which is too {end} to {verb} for even a minute."
-    :out_of_room(minutes) => "The battery would be {end} before then. From {level}, it can {verb} for {minutes} min at this power."
+    :level_passed => for_level_passed(kind, level)
+    :out_of_room(minutes) => for_lack_of_room(minutes, kind, level)
     :too_slow => "That would take more than a year at this power."
+    :runs_flat(minutes) => for_running_flat(minutes, level)
+  }
+}
+
+fn for_level_passed(kind: Kind, level: Str) -> Text {
+  (verb, side) = if kind == :charge_to { ("charge", "above") } else { ("discharge", "below") }
+  "The battery is already at {level} here, so it can only {verb} to a level {side} that."
+}
+
+fn for_lack_of_room(minutes: Int, kind: Kind, level: Str) -> Text {
+  (verb, end) = if kind == :charge_for { ("charge", "full") } else { ("discharge", "empty") }
+  if minutes == 0 {
+    "The battery is at {level} here, which is too {end} to {verb} for even a minute."
+  } else {
+    "The battery would be {end} before then. From {level}, it can {verb} for {minutes} min at this power."
+  }
+}
+
+fn for_running_flat(minutes: Int, level: Str) -> Text {
+  if minutes == 0 {
+    "The battery is at {level} here, which is too empty to supply the standby load for even a minute."
+  } else {
+    "The battery would be empty before then. From {level}, it can supply the standby load for {minutes} min."
   }
 }
 
@@ -143,7 +155,7 @@ pub fn fields_to_mend(problem: Problem, step: Step) -> List<StepField> {
     :skipped_time | :long_wait(_) => [step.kind.amount]
     :impossible(obstacle) | :never_possible(obstacle) => match obstacle {
       :over_power_limit | :too_slow => [:power]
-      :level_passed | :out_of_room(_) => [step.kind.amount]
+      :level_passed | :out_of_room(_) | :runs_flat(_) => [step.kind.amount]
     }
     :bad_record(_) => []
   }

@@ -42,8 +42,13 @@ pub data Point { minute: Int, charge: Int }
 // A step that has been worked out. `grid_energy` is what's to pass the site's meter, either way.
 pub data Leg { action: Action, start: Point, finish: Point, grid_energy: Int }
 
-// Why an action is impossible.
-pub type Obstacle = over_power_limit | level_passed | out_of_room(minutes_left: Int) | too_slow
+// Why an action is impossible. Only a rest `runs_flat`, and nothing else stops one.
+pub type Obstacle =
+  | over_power_limit
+  | level_passed
+  | out_of_room(minutes_left: Int)
+  | too_slow
+  | runs_flat(minutes_left: Int)
 
 pub fn nearest_kwh(watt_minutes: Int) -> Int {
   (watt_minutes + watt_minutes_per_kwh / 2) / watt_minutes_per_kwh
@@ -150,7 +155,7 @@ pub spec fn stands_in_way(
 ) -> Bool {
   if action is :rest(minutes) {
     drain = battery.standby_load * 1000
-    return obstacle is :out_of_room(left)
+    return obstacle is :runs_flat(left)
       and 0 <= left < minutes
       and drain * left <= charge < drain * (left + 1)
   }
@@ -167,6 +172,7 @@ pub spec fn stands_in_way(
       and 0 <= left < minutes
       and 0 <= charge + gain * left <= battery.full()
       and not (0 <= charge + gain * (left + 1) <= battery.full())
+    :runs_flat(_) => false
   }
 }
 
@@ -235,7 +241,7 @@ pub fn Battery.best_charge_for(self, action: Action) -> Int {
 
 fn Battery.rest_for(self, minutes: Minutes, start: Point) -> Point {
   drain = @standby_load * 1000
-  if drain * minutes > start.charge { fail Obstacle.out_of_room(start.charge / drain) }
+  if drain * minutes > start.charge { fail Obstacle.runs_flat(start.charge / drain) }
   Point { minute: start.minute + minutes, charge: start.charge - drain * minutes }
 }
 

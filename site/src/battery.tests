@@ -52,8 +52,8 @@ test "a rest loses its standby load, with no losses or limit, and nothing passes
 
 test "a rest may end at empty, and go no further" {
   expect rest(500, 6000).finish.charge == 0
-  expect rest(500, 6001) fails :out_of_room(6000)
-  expect rest(max_kilowatts, max_minutes) fails :out_of_room(0)
+  expect rest(500, 6001) fails :runs_flat(6000)
+  expect rest(max_kilowatts, max_minutes) fails :runs_flat(0)
   expect rest(max_kilowatts, 0).finish == half_full
 }
 

@@ -236,7 +236,7 @@ fn expect_to_match_model(
         if wait > 720 and not request.allows_long_wait {
           problem == :long_wait(wait)
         } else {
-          problem is :impossible(:out_of_room(_))
+          problem is :impossible(:runs_flat(_))
         }
       } else {
         problem is :skipped_time
