@@ -1,11 +1,11 @@
 // Says what's wrong with a field or a step, and how to put it right.
-import ./battery { Obstacle }
+import ./battery { Battery, Obstacle }
 import ./draft { Draft, Field, Kind, Record, RecordField, Step, StepField }
 import ./entry
+import ./ids { FieldId }
 import ./plan { Plan }
 import ./reading { RecordFault }
-import ./schedule { Schedule }
-import ./timing { Problem, Timing, longest_usual_wait }
+import ./timing { Problem, longest_usual_wait }
 import ./units
 import ./wording
 
@@ -42,36 +42,23 @@ fn rule_for_field(field: Field, typed: Draft) -> Text {
   }
 }
 
-// `timing` ends where the first flagged step would begin.
-pub fn for_step(problem: Problem, step: Step, record: Record?, timing: Timing?) -> Text {
+pub fn for_step(problem: Problem, step: Step) -> Text {
   match problem {
     :unreadable(fields) => fields.map(field => for_step_field(field, step)).join(" ")
     :skipped_time => "The clocks go forward over that time. Choose another."
-    :long_wait(minutes) =>
-      for_long_wait(minutes, timing else panic("a wait is only timed once the start has been read"))
-    :never_possible(:level_passed) => "No step can charge to empty, or discharge to full."
-    :never_possible(:out_of_room(minutes)) =>
-      "The whole battery is only enough for {minutes} min at this power."
-    :never_possible(:runs_flat(minutes)) =>
-      "The whole battery is only enough for {minutes} min at this standby load."
-    :impossible(obstacle) | :never_possible(obstacle) => {
-      so_far = timing else panic("a step is only tried once the site has been read")
-      for_obstacle(obstacle, step.kind, so_far.schedule)
-    }
-    :bad_record(fault) =>
-      for_record(fault, record else panic("only a done step has this problem"), timing)
+    :long_wait(minutes, start, is_under_way) => for_long_wait(minutes, start, is_under_way)
+    :impossible(obstacle, site, charge) => for_obstacle(obstacle, step.kind, site, charge)
+    :never_possible(obstacle, site) => for_obstacle_at_any_charge(obstacle, site)
+    :bad_record(fault, record) => for_record(fault, record)
   }
 }
 
-fn for_record(fault: RecordFault, record: Record, timing: Timing?) -> Text {
+fn for_record(fault: RecordFault, record: Record) -> Text {
   match fault {
     :unreadable(fields) => fields.map(field => for_record_field(field, record)).join(" ")
     :skipped => "The clocks go forward over that finish time. Choose another."
-    :before_start | :over_a_year => {
-      so_far = timing else panic("a finish is only timed once the start has been read")
-      relation = if fault == :before_start { "before" } else { "more than a year after" }
-      "That finish is {relation} this step's start, at {so_far.clock.in_full(so_far.schedule.finish.minute)}."
-    }
+    :before_start(start) => "That finish is before this step's start, at {start}."
+    :over_a_year(start) => "That finish is more than a year after this step's start, at {start}."
   }
 }
 
@@ -99,30 +86,36 @@ fn for_step_field(field: StepField, step: Step) -> Text {
   }
 }
 
-fn for_long_wait(minutes: Int, so_far: Timing) -> Text {
-  start = so_far.clock.in_full(so_far.schedule.finish.minute)
+fn for_long_wait(minutes: Int, start: Str, is_under_way: Bool) -> Text {
   limit = units.duration(longest_usual_wait)
 
   // Once a step is done, the start no longer moves this one.
-  cure = if so_far.schedule.legs.any(leg => leg.is_done()) {
-    "its time"
-  } else {
-    "its time or the start"
-  }
+  cure = if is_under_way { "its time" } else { "its time or the start" }
 
   "This step would begin at {start}, and wait {units.duration(minutes)}. "
     + "Change {cure} so that it waits no more than {limit}, or tick “Allow a long wait”."
 }
 
-fn for_obstacle(obstacle: Obstacle, kind: Kind, so_far: Schedule) -> Text {
-  level = units.level(so_far.finish.charge, so_far.battery)
+fn for_obstacle(obstacle: Obstacle, kind: Kind, site: Battery, charge: Int) -> Text {
+  level = units.level(charge, site)
   match obstacle {
-    :over_power_limit =>
-      "That's more than the site's limit of {units.power(so_far.battery.power_limit)}."
     :level_passed => for_level_passed(kind, level)
     :out_of_room(minutes) => for_lack_of_room(minutes, kind, level)
-    :too_slow => "That would take more than a year at this power."
     :runs_flat(minutes) => for_running_flat(minutes, level)
+
+    // The charge isn't worth a mention, since the cure is another power.
+    :over_power_limit | :too_slow => for_obstacle_at_any_charge(obstacle, site)
+  }
+}
+
+fn for_obstacle_at_any_charge(obstacle: Obstacle, site: Battery) -> Text {
+  match obstacle {
+    :level_passed => "No step can charge to empty, or discharge to full."
+    :out_of_room(minutes) => "The whole battery is only enough for {minutes} min at this power."
+    :runs_flat(minutes) =>
+      "The whole battery is only enough for {minutes} min at this standby load."
+    :over_power_limit => "That's more than the site's limit of {units.power(site.power_limit)}."
+    :too_slow => "That would take more than a year at this power."
   }
 }
 
@@ -148,25 +141,21 @@ fn for_running_flat(minutes: Int, level: Str) -> Text {
   }
 }
 
-// The fields to mark, since changing them is the likeliest cure.
-pub fn fields_to_mend(problem: Problem, step: Step) -> List<StepField> {
+// The fields to mark, since changing them is the likeliest cure. Show me goes to the first.
+pub fn fields_to_mend(problem: Problem, step: Step) -> List<FieldId> {
   match problem {
-    :unreadable(fields) => fields
-    :skipped_time | :long_wait(_) => [step.kind.amount]
-    :impossible(obstacle) | :never_possible(obstacle) => match obstacle {
-      :over_power_limit | :too_slow => [:power]
-      :level_passed | :out_of_room(_) | :runs_flat(_) => [step.kind.amount]
+    :unreadable(fields) => fields.map(field => FieldId.of_instruction(step.id, field))
+    :skipped_time | :long_wait(_, _, _) => [:amount(step.id)]
+    :impossible(obstacle, _, _) | :never_possible(obstacle, _) => match obstacle {
+      :over_power_limit | :too_slow => [:power(step.id)]
+      :level_passed | :out_of_room(_) | :runs_flat(_) => [:amount(step.id)]
     }
-    :bad_record(_) => []
-  }
-}
-
-pub fn record_fields_to_mend(fault: RecordFault) -> List<RecordField> {
-  match fault {
-    :unreadable(fields) => fields
-    :skipped => [:time]
-    :before_start => [:time, :date]
-    :over_a_year => [:date]
+    :bad_record(fault, _) => match fault {
+      :unreadable(fields) => fields.map(field => FieldId.record(step.id, field))
+      :skipped => [:record(step.id, :time)]
+      :before_start(_) => [:record(step.id, :time), :record(step.id, :date)]
+      :over_a_year(_) => [:record(step.id, :date)]
+    }
   }
 }
 

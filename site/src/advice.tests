@@ -7,9 +7,8 @@ fn advice_for(text: Str) -> List<Text> {
   )
   of_site + [StepField.level, :power].map(field => {
     typed = sample_with([:step(1, :enter(field, text))])
-    current = Plan(typed)
-    :flagged(problem) = current.verdicts[0] else panic("the step wasn't flagged")
-    for_step(problem, typed.steps[0], none, current.timing)
+    :flagged(problem) = Plan(typed).verdicts[0] else panic("the step wasn't flagged")
+    for_step(problem, typed.steps[0])
   })
 }
 

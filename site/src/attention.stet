@@ -40,12 +40,7 @@ fn first_field_to_mend() -> FieldId? {
   if workspace.current.faulty_fields.first() is some(field) { return :plan(field) }
   for position, verdict in workspace.current.verdicts {
     :flagged(problem) = verdict else continue
-    flagged = workspace.typed.steps[position]
-    if problem is :bad_record(fault) {
-      return :record(flagged.id, advice.record_fields_to_mend(fault)[0])
-    }
-
-    return FieldId.of_instruction(flagged.id, advice.fields_to_mend(problem, flagged)[0])
+    return advice.fields_to_mend(problem, workspace.typed.steps[position])[0]
   }
 
   none

@@ -27,7 +27,7 @@ pub fn next_finish(typed: Draft, current: Plan) -> Point? {
     :timed(leg) => leg.finish
 
     // The site still rests for the whole time if the standby load runs it flat.
-    :flagged(:impossible(:runs_flat(_))) => {
+    :flagged(:impossible(:runs_flat(_), _, _)) => {
       timing = try current.timing
       (site, now) = (timing.schedule.battery, timing.schedule.finish.minute)
       action = try reading.action_of(typed.steps[next], site, timing.clock, now)

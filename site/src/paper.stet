@@ -3,7 +3,7 @@ import ./advice
 import ./battery { Leg }
 import ./chart { Chart }
 import ./clauses { Clause, Clauses, Facts, Section }
-import ./draft { Draft, Record, Step }
+import ./draft { Draft, Step }
 import ./notice_section { NoticeSection }
 import ./plan { Plan }
 import ./timing { Timing }
@@ -40,7 +40,7 @@ pub view Paper(typed: Draft, current: Plan, attended: Size?) {
         <StepClause
           position={position}
           step={step}
-          record={typed.records.get(position)}
+          is_done={position < typed.records.size}
           current={current}
           is_attended={position == attended}
         />
@@ -51,7 +51,7 @@ pub view Paper(typed: Draft, current: Plan, attended: Size?) {
   </article>
 }
 
-view StepClause(position: Size, step: Step, record: Record?, current: Plan, is_attended: Bool) {
+view StepClause(position: Size, step: Step, is_done: Bool, current: Plan, is_attended: Bool) {
   verdict = current.verdicts.get(position) else return
 
   <Clause
@@ -62,20 +62,12 @@ view StepClause(position: Size, step: Step, record: Record?, current: Plan, is_a
     class.flagged={verdict is :flagged(_)}
   >
     if verdict is :timed(leg) and current.timing is some(timing) {
-      <Order
-        text={wording.instruction(step, leg, timing)}
-        note={step.note}
-        is_done={record is not none}
-      />
+      <Order text={wording.instruction(step, leg, timing)} note={step.note} is_done={is_done}/>
       <Figures leg={leg} timing={timing}/>
     } else {
-      <Order
-        text={wording.instruction_as_typed(step)}
-        note={step.note}
-        is_done={record is not none}
-      />
+      <Order text={wording.instruction_as_typed(step)} note={step.note} is_done={is_done}/>
       if verdict is :flagged(problem) {
-        <p class="problem">{advice.for_step(problem, step, record, current.timing)}</p>
+        <p class="problem">{advice.for_step(problem, step)}</p>
       } else {
         <p class="gap">"Not yet timed."</p>
       }

@@ -83,7 +83,7 @@ pub fn Plan.new(typed: Draft) -> Plan {
   claim every i, verdict in result.verdicts {
     match verdict {
       :timed(leg) => (leg.action is :done(_, _)) == (i < records.size)
-      :flagged(problem) => (problem is :bad_record(_)) == (i < records.size)
+      :flagged(problem) => (problem is :bad_record(_, _)) == (i < records.size)
       :waiting => true
     }
   }
@@ -105,7 +105,7 @@ pub fn Plan.new(typed: Draft) -> Plan {
   claim if result.timing is some(timing) and timing.schedule.legs.size < steps.size {
     stop = timing.schedule.legs.size
     result.verdicts[stop] is :flagged(problem)
-      and problem is not :never_possible(_)
+      and problem is not :never_possible(_, _)
       and not can_come_next(timing, steps[stop], records.get(stop))
   }
 
@@ -114,11 +114,13 @@ pub fn Plan.new(typed: Draft) -> Plan {
     match verdict {
       :flagged(:unreadable(fields)) =>
         not fields.is_empty() and fields == reading.faulty_step_fields(steps[i])
-      :flagged(:never_possible(obstacle)) =>
-        result.timing is some(timing) and is_always_in_way(obstacle, timing, steps[i])
-      :flagged(:bad_record(:unreadable(fields))) =>
-        not fields.is_empty() and fields == reading.faulty_record_fields(records[i])
-      :flagged(:bad_record(:skipped)) => result.timing is some(timing)
+      :flagged(:never_possible(obstacle, site)) => result.timing is some(timing)
+        and site == timing.schedule.battery
+        and is_always_in_way(obstacle, timing, steps[i])
+      :flagged(:bad_record(:unreadable(fields), record)) => record == records[i]
+        and not fields.is_empty()
+        and fields == reading.faulty_record_fields(records[i])
+      :flagged(:bad_record(:skipped, _)) => result.timing is some(timing)
         and reading.has_fault(:skipped, records[i], timing.clock, none)
       :flagged(problem) => result.timing is some(timing)
         and i == timing.schedule.legs.size
@@ -176,9 +178,9 @@ fn problem_anywhere(step: Step, record: Record?, timing: Timing?) -> Problem? {
   if typing_mistake(step, record) is some(mistake) { return mistake }
   known = try timing
   if record is some(recorded) {
-    if recorded.finish_minute(known.clock) is none { :bad_record(:skipped) } else { none }
+    if recorded.finish_minute(known.clock) is none { :bad_record(:skipped, recorded) } else { none }
   } else {
-    :never_possible(try known.obstacle_at_any_charge(step))
+    :never_possible(try known.obstacle_at_any_charge(step), known.schedule.battery)
   }
 }
 
@@ -186,7 +188,7 @@ fn problem_anywhere(step: Step, record: Record?, timing: Timing?) -> Problem? {
 fn typing_mistake(step: Step, record: Record?) -> Problem? {
   if record is some(recorded) {
     faulty = reading.faulty_record_fields(recorded)
-    if faulty.is_empty() { none } else { :bad_record(:unreadable(faulty)) }
+    if faulty.is_empty() { none } else { :bad_record(:unreadable(faulty), recorded) }
   } else {
     faulty = reading.faulty_step_fields(step)
     if faulty.is_empty() { none } else { :unreadable(faulty) }

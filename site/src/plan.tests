@@ -18,7 +18,7 @@ test "the sample is fit to issue" {
 
 test "an impossible step is flagged, and those after it wait" {
   made = plan_with([:step(3, :set_kind(:charge_to))])
-  expect made.verdicts[2..] == [:flagged(:impossible(:level_passed)), :waiting, :waiting]
+  expect made.verdicts[2..] is [:flagged(:impossible(:level_passed, _, _)), :waiting, :waiting]
   expect made.verdicts[1] is :timed(_) and not made.is_fit_to_issue()
 }
 
@@ -75,9 +75,9 @@ fn wait_verdict(start: Str, until: Str) -> Verdict {
 
 test "an unticked wait may last from no time to exactly 12 hours" {
   expect wait_verdict("19:00", "08:19") is :timed(longest) and longest.minutes() == 720
-  expect wait_verdict("19:00", "08:20") == :flagged(:long_wait(721))
+  expect wait_verdict("19:00", "08:20") is :flagged(:long_wait(721, _, _))
   expect wait_verdict("19:41", "21:00") is :timed(shortest) and shortest.minutes() == 0
-  expect wait_verdict("19:42", "21:00") == :flagged(:long_wait(1439))
+  expect wait_verdict("19:42", "21:00") is :flagged(:long_wait(1439, _, _))
 }
 
 fn lone_wait(date: Str, until: Str) -> Plan {
@@ -86,7 +86,7 @@ fn lone_wait(date: Str, until: Str) -> Plan {
 }
 
 test "a wait's 12 hours are real ones when the clocks change" {
-  expect lone_wait("2027-10-30", "07:00").verdicts == [:flagged(:long_wait(780))]
+  expect lone_wait("2027-10-30", "07:00").verdicts is [:flagged(:long_wait(780, _, _))]
   expect lone_wait("2027-03-27", "08:00").is_fit_to_issue()
 }
 
@@ -170,18 +170,20 @@ test "a done step may last from no minutes to exactly a year" {
 }
 
 test "a record is flagged for each of its faults, and the later steps wait" {
+  start = "19:00 GMT on Fri 15 Jan 2027"
   (date, time, level, fault) = each(
-    ("2027-01-15", "18:59", "98", RecordFault.before_start),
-    ("0002-01-15", "20:45", "98", RecordFault.before_start),
-    ("0000-01-01", "00:00", "98", RecordFault.before_start),
-    ("2028-01-15", "19:01", "98", RecordFault.over_a_year),
-    ("9999-12-31", "23:59", "98", RecordFault.over_a_year),
+    ("2027-01-15", "18:59", "98", RecordFault.before_start(start)),
+    ("0002-01-15", "20:45", "98", RecordFault.before_start(start)),
+    ("0000-01-01", "00:00", "98", RecordFault.before_start(start)),
+    ("2028-01-15", "19:01", "98", RecordFault.over_a_year(start)),
+    ("9999-12-31", "23:59", "98", RecordFault.over_a_year(start)),
     ("2027-03-28", "01:49", "98", RecordFault.skipped),
     ("2027-01-15", "20:45", "101", RecordFault.unreadable([:level])),
     ("", "20:", "98,5", RecordFault.unreadable([:date, :time, :level])),
   )
   made = plan_with([done(1, time, level, date: date)])
-  expect made.verdicts[..2] == [:flagged(:bad_record(fault)), :waiting]
+  expect made.verdicts[..2]
+    == [:flagged(:bad_record(fault, Record { date, time, level })), :waiting]
   expect not made.is_fit_to_issue()
 }
 
@@ -209,6 +211,9 @@ test "a record below a flag is flagged just for what doesn't depend on its start
     done(3, "22:00", ""),
     done(4, "01:30", "10", date: "2027-03-28"),
   ])
-  expect made.verdicts[1..4]
-    == [:waiting, :flagged(:bad_record(:unreadable([:level]))), :flagged(:bad_record(:skipped))]
+  expect made.verdicts[1..4] is [
+    :waiting,
+    :flagged(:bad_record(:unreadable([:level]), _)),
+    :flagged(:bad_record(:skipped, _)),
+  ]
 }

@@ -121,7 +121,12 @@ pub fn faulty_step_fields(step: Step) -> List<StepField> {
   })
 }
 
-pub type RecordFault = unreadable(List<RecordField>) | skipped | before_start | over_a_year
+// `start` is when the record's step began, as the site's clock tells it.
+pub type RecordFault =
+  | unreadable(List<RecordField>)
+  | skipped
+  | before_start(start: Text)
+  | over_a_year(start: Text)
 
 // The record really has this fault. `start` is none if it isn't known when its step began.
 pub spec fn has_fault(fault: RecordFault, record: Record, clock: SiteClock, start: Int?) -> Bool {
@@ -129,8 +134,12 @@ pub spec fn has_fault(fault: RecordFault, record: Record, clock: SiteClock, star
   match fault {
     :unreadable(fields) => not fields.is_empty() and fields == faulty_record_fields(record)
     :skipped => record.finish() is not none and finish is none
-    :before_start => start is some(from) and finish is some(until) and until < from
-    :over_a_year => start is some(from) and finish is some(until) and until - from > 365 * 24 * 60
+    :before_start(told) =>
+      start is some(from) and told == clock.in_full(from) and finish is some(until) and until < from
+    :over_a_year(told) => start is some(from)
+      and told == clock.in_full(from)
+      and finish is some(until)
+      and until - from > 365 * 24 * 60
   }
 }
 
@@ -142,8 +151,8 @@ pub fn as_recorded(record: Record, clock: SiteClock, now: Int) -> Action fails R
   faulty = faulty_record_fields(record)
   if not faulty.is_empty() { fail RecordFault.unreadable(faulty) }
   finish = record.finish_minute(clock) else fail RecordFault.skipped
-  if finish < now { fail RecordFault.before_start }
-  minutes = Minutes.of(finish - now) else fail RecordFault.over_a_year
+  if finish < now { fail RecordFault.before_start(clock.in_full(now)) }
+  minutes = Minutes.of(finish - now) else fail RecordFault.over_a_year(clock.in_full(now))
   :done(minutes, entry.level(record.level) else panic("no field is faulty"))
 }
 

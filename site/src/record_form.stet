@@ -1,6 +1,5 @@
 // Marks a step done, and edits the record of how it ended.
 import icons { Icon }
-import ./advice
 import ./draft { Record, RecordChange, RecordField }
 import ./field_input { FieldInput }
 import ./ids { FieldId }
@@ -68,12 +67,12 @@ pub view RecordForm(row: Row, record: Record) {
 }
 
 view Input(row: Row, record: Record, field: RecordField, ...FieldInput) {
+  id = FieldId.record(row.step.id, field)
+
   <FieldInput
-    field={:record(row.step.id, field)}
+    field={id}
     text={record.text_of(field)}
-    is_faulty={
-      row.verdict is :flagged(:bad_record(fault)) and advice.record_fields_to_mend(fault).has(field)
-    }
+    is_faulty={row.should_mend(id)}
     on.enter={change(row, :enter(field, value))}
     ...
   />

@@ -20,6 +20,10 @@ pub fn Row.name(self) -> Text { "step {wording.step_number(@position)}" }
 
 fn Row.is_done(self) -> Bool { @record is not none }
 
+pub fn Row.should_mend(self, field: FieldId) -> Bool {
+  @verdict is :flagged(problem) and advice.fields_to_mend(problem, @step).has(field)
+}
+
 fn change(row: Row, step_change: StepChange) { workspace.apply(:step(row.step.id, step_change)) }
 
 // Makes a change that adds a step, and puts the cursor in that step.
@@ -55,7 +59,7 @@ pub view StepCard(row: Row, is_next: Bool = false) {
         role="alert"
         id={ids.step_message(row.step.id)}
       >
-        {advice.for_step(problem, row.step, row.record, workspace.current.timing)}
+        {advice.for_step(problem, row.step)}
       </p>
       :waiting => <p class="outcome muted">"Not timed until the problem above is fixed."</p>
     }
@@ -129,12 +133,12 @@ view Instruction(row: Row) {
 }
 
 view Input(row: Row, field: StepField, ...FieldInput) {
+  id = FieldId.of_instruction(row.step.id, field)
+
   <FieldInput
-    field={FieldId.of_instruction(row.step.id, field)}
+    field={id}
     text={row.step.text_of(field)}
-    is_faulty={
-      row.verdict is :flagged(problem) and advice.fields_to_mend(problem, row.step).has(field)
-    }
+    is_faulty={row.should_mend(id)}
     disabled={row.is_done()}
     on.enter={change(row, :enter(field, value))}
     ...

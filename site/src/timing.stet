@@ -1,5 +1,5 @@
 // Gives steps their times, one after another, until one has a problem.
-import ./battery { Action, Obstacle, Point }
+import ./battery { Action, Battery, Obstacle, Point }
 import ./draft { Draft, Field, Record, Step, StepField }
 import ./entry
 import ./reading { RecordFault }
@@ -9,13 +9,15 @@ import ./site_clock { SiteClock }
 // The page can't know which day a "Wait until" means, so a longer one has to be allowed.
 pub const longest_usual_wait = 12 * 60
 
+// Why a step is flagged. Each case holds all that's needed to explain it, apart from the step.
 pub type Problem =
   | unreadable(List<StepField>)
   | skipped_time
-  | long_wait(minutes: Int)
-  | impossible(Obstacle)
-  | never_possible(Obstacle)  // The step's starting charge isn't known, but none would do.
-  | bad_record(RecordFault)
+  | long_wait(minutes: Int, start: Text, is_under_way: Bool)
+  | impossible(obstacle: Obstacle, site: Battery, charge: Int)
+  // The step's starting charge isn't known, but none would do.
+  | never_possible(obstacle: Obstacle, site: Battery)
+  | bad_record(fault: RecordFault, record: Record)
 
 // The schedule has the steps that come before the first flagged one.
 pub data Timing { clock: SiteClock, schedule: Schedule }
@@ -50,7 +52,7 @@ pub fn Timing.add_all(edit self, steps: [Step], records: [Record]) -> Problem? {
   for position, step in steps {
     now = @schedule.finish.minute
     action = if records.get(position) is some(record) {
-      reading.as_recorded(record, @clock, now) catch fault { return :bad_record(fault) }
+      reading.as_recorded(record, @clock, now) catch fault { return :bad_record(fault, record) }
     } else {
       reading.action_of(step, @schedule.battery, @clock, now) else {
         faulty = reading.faulty_step_fields(step)
@@ -60,10 +62,12 @@ pub fn Timing.add_all(edit self, steps: [Step], records: [Record]) -> Problem? {
 
     is_limited = step.kind == :wait_until and not step.allows_long_wait
     if is_limited and action is :rest(minutes) and minutes > longest_usual_wait {
-      return :long_wait(minutes)
+      return :long_wait(minutes, @clock.in_full(now), not records.is_empty())
     }
 
-    @schedule.add(action) catch obstacle { return :impossible(obstacle) }
+    @schedule.add(action) catch obstacle {
+      return :impossible(obstacle, @schedule.battery, @schedule.finish.charge)
+    }
   }
 
   none
@@ -130,11 +134,12 @@ pub spec fn is_always_in_way(obstacle: Obstacle, timing: Timing, step: Step) -> 
     and battery.stands_in_way(obstacle, site, site.best_charge_for(action), action)
 }
 
-// The problem really does stop this step from coming next.
+// The problem really does stop this step from coming next, and the facts that it holds are true.
 pub spec fn is_reason(problem: Problem, timing: Timing, step: Step, record: Record?) -> Bool {
   (site, now) = (timing.schedule.battery, timing.schedule.finish)
   if record is some(recorded) {
-    return problem is :bad_record(fault)
+    return problem is :bad_record(fault, held)
+      and held == recorded
       and reading.has_fault(fault, recorded, timing.clock, now.minute)
   }
 
@@ -143,11 +148,16 @@ pub spec fn is_reason(problem: Problem, timing: Timing, step: Step, record: Reco
   match problem {
     :unreadable(fields) => not fields.is_empty() and fields == faulty
     :skipped_time => step.kind == :wait_until and faulty.is_empty() and action is none
-    :long_wait(minutes) =>
-      action is some(:rest(wait)) and wait == minutes and waits_too_long(step, :rest(wait))
-    :impossible(obstacle) => action is some(asked)
+    :long_wait(minutes, start, is_under_way) => action is some(:rest(wait))
+      and wait == minutes
+      and waits_too_long(step, :rest(wait))
+      and start == timing.clock.in_full(now.minute)
+      and is_under_way == any leg in timing.schedule.legs { leg.is_done() }
+    :impossible(obstacle, held, charge) => action is some(asked)
+      and held == site
+      and charge == now.charge
       and not waits_too_long(step, asked)
       and battery.stands_in_way(obstacle, site, now.charge, asked)
-    :never_possible(_) | :bad_record(_) => false
+    :never_possible(_, _) | :bad_record(_, _) => false
   }
 }

@@ -199,7 +199,8 @@ fn expect_to_match_model(
     typed.steps.push(typed_step(typed.steps.size, outcome.request, site, clock))
     typed.records.push(typed_record(model.minute + outcome.minutes, outcome.level, clock))
     if outcome.minutes < 0 {
-      expect Plan(typed).verdicts.last() == some(:flagged(:bad_record(:before_start)))
+      expect Plan(typed).verdicts.last() is some(:flagged(:bad_record(:before_start(began), _)))
+        and began == clock.in_full(model.minute)
       typed.records.pop()
       typed.steps.pop()
     } else {
@@ -231,12 +232,12 @@ fn expect_to_match_model(
     } else {
       some(:flagged(problem)) = made.verdicts.last() else panic("the step wasn't flagged")
       expect if request.kind != :wait_until {
-        problem is :impossible(_)
+        problem is :impossible(_, _, _)
       } else if clock.wait(clock.face_at_change() + request.until, model.minute) is some(wait) {
         if wait > 720 and not request.allows_long_wait {
-          problem == :long_wait(wait)
+          problem == :long_wait(wait, clock.in_full(model.minute), not typed.records.is_empty())
         } else {
-          problem is :impossible(:runs_flat(_))
+          problem is :impossible(:runs_flat(_), _, _)
         }
       } else {
         problem is :skipped_time
