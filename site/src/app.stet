@@ -6,6 +6,7 @@ import widgets/toasts
 import widgets/tooltips
 import ./attention { Side }
 import ./issuing { BrowserPrinter, Printer }
+import ./keyboard
 import ./notice_wording
 import ./preview { Preview }
 import ./site_form { DocumentFields, SiteFields, StartFields }
@@ -45,7 +46,7 @@ task follow_window {
 }
 
 view Page() {
-  <div class="app">
+  <div class="app" on.mount={keyboard.listen()}>
     <Toolbar/>
     <main>
       if not @is_wide { <SideTabs/> }

@@ -1,5 +1,6 @@
 // A plan exactly as the engineer has typed it, mistakes and all. This is all that's stored.
-// Everything else is worked out from it, and nothing that's worked out is ever written back.
+// Everything else is worked out from it. Only a slip and Mark done write what's been worked out
+// back into it, and that's then treated as her typing.
 import json { Json }
 import time { Date }
 import ./entry

@@ -14,7 +14,8 @@ var offered: (Draft, Text)? = none
 
 pub live is_asking = @offered is not none
 
-fn switch_to(other: Draft, name: Str) { @offered = (other, name) }
+// `replace_plan` takes it from there, and asks first if it has to.
+fn offer_plan(other: Draft, name: Str) { @offered = (other, name) }
 
 // The page asks this itself. Stet declines a question from the file button's handler, because it
 // takes that button to have moved on once the file is chosen.
@@ -42,7 +43,7 @@ action open(file: File) {
 
   text = await Files.read_text(file)
   if text is some(contents) and plan_file.decode(contents) is some(opened) {
-    switch_to(opened, "the file")
+    offer_plan(opened, "the file")
   } else {
     toasts.show("That file isn't a plan that was saved from this page.", kind: :error)
   }
@@ -57,8 +58,8 @@ pub view FileButtons() {
     view label() {
       <Icon name={icons.file_plus}/> <span class="wide-only">"New"</span>
     }
-    <MenuItem on.click={switch_to(workspace.blank_draft(), "a blank plan")}>"Blank plan"</MenuItem>
-    <MenuItem on.click={switch_to(workspace.sample_draft(), "the sample")}>"Sample test"</MenuItem>
+    <MenuItem on.click={offer_plan(workspace.blank_draft(), "a blank plan")}>"Blank plan"</MenuItem>
+    <MenuItem on.click={offer_plan(workspace.sample_draft(), "the sample")}>"Sample test"</MenuItem>
   </Menu>
   <FileButton
     class="ghost"

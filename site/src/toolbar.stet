@@ -1,65 +1,11 @@
-// The bar along the top of the page, and the keys that do the same things.
-import browser
+// The bar along the top of the page.
 import icons { Icon }
-import widgets/shortcuts
 import ./file_buttons { FileButtons }
 import ./issuing { IssueButtons }
 import ./workspace
 
-type Command = undo | redo | save
-
-const commands = [
-  shortcuts.Command { id: Command.undo, label: "Undo", keys: "mod+z" },
-  shortcuts.Command { id: Command.redo, label: "Redo", keys: "mod+shift+z" },
-  shortcuts.Command { id: Command.save, label: "Save file", keys: "mod+s" },
-]
-
-// The window hears a key wherever it's pressed. A handler in the page wouldn't hear one in a
-// dialog, and a shortcuts.Listener would leave Ctrl+Z in a field to the browser.
-fn listen_for_commands() {
-  window.on_keydown(key => press(key), capture: true)
-  window.on_beforeinput(input => replace_own_undo(input), capture: true)
-}
-
-fn press(key: KeyboardEvent) {
-  // Once the focused control is disabled or gone, Stet sends a copy of each key as well.
-  if not key.is_trusted { return }
-  command = command_of(key) else return
-  key.prevent_default()
-  run(command)
-}
-
-// The browser's own undo, which its menus offer too, would take back part of an edit, and perhaps
-// in some other field.
-fn replace_own_undo(input: InputEvent) {
-  command: Command = match input.input_type {
-    "historyUndo" => :undo
-    "historyRedo" => :redo
-    else => return
-  }
-
-  input.prevent_default()
-  run(command)
-}
-
-fn command_of(key: KeyboardEvent) -> Command? {
-  if key.is_composing { return none }
-  (shift, ctrl, alt, meta) = (key.shift_key, key.ctrl_key, key.alt_key, key.meta_key)
-  keys = try shortcuts.keys_of(KeyEvent { key: key.key, code: key.code, shift, ctrl, alt, meta })
-  commands.first_where(command => command.keys == keys)?.id
-}
-
-// The Replace question is about the plan as it stands, so that can only be saved meanwhile.
-fn run(command: Command) {
-  match command {
-    :undo => if not file_buttons.is_asking { workspace.go_back() }
-    :redo => if not file_buttons.is_asking { workspace.go_forward() }
-    :save => file_buttons.save()
-  }
-}
-
 pub view Toolbar() {
-  <header class="top-bar" on.mount={listen_for_commands()}>
+  <header class="top-bar">
     <span class="app-name"><Icon name={icons.battery_charging}/>"Battery Test Plan Writer"</span>
     <FileButtons/>
     <button
@@ -67,7 +13,7 @@ pub view Toolbar() {
       aria-label="Undo"
       data-tip="Undo"
       disabled={not workspace.can_undo}
-      on.click={workspace.go_back()}
+      on.click={workspace.undo()}
     >
       <Icon name={icons.undo_2}/>
     </button>
@@ -76,7 +22,7 @@ pub view Toolbar() {
       aria-label="Redo"
       data-tip="Redo"
       disabled={not workspace.can_redo}
-      on.click={workspace.go_forward()}
+      on.click={workspace.redo()}
     >
       <Icon name={icons.redo_2}/>
     </button>

@@ -6,20 +6,22 @@ type Thousandths = Decimal(3)
 
 fn nearest(amount: Int, unit: Int) -> Int { (amount + unit / 2) / unit }
 
-fn thousands(count: Int) -> Text { Thousandths.units(count).text().without_trailing_zeros() }
+fn thousandths_text(count: Int) -> Text { Thousandths.units(count).text().without_trailing_zeros() }
 
-pub fn power(kilowatts: Int) -> Text { "{thousands(kilowatts)} MW" }
+pub fn power(kilowatts: Int) -> Text { "{thousandths_text(kilowatts)} MW" }
 
-pub fn kilowatt_hours(kwh: Int) -> Text { "{thousands(kwh)} MWh" }
+pub fn kilowatt_hours(kwh: Int) -> Text { "{thousandths_text(kwh)} MWh" }
 
 pub fn energy(watt_minutes: Int) -> Text { kilowatt_hours(battery.nearest_kwh(watt_minutes)) }
 
-fn tens(count: Int) -> Text { Tenths.units(count).text().without_trailing_zeros() }
+fn tenths_text(count: Int) -> Text { Tenths.units(count).text().without_trailing_zeros() }
 
-pub fn percent(tenths: Int) -> Text { "{tens(tenths)}%" }
+pub fn percent(tenths: Int) -> Text { "{tenths_text(tenths)}%" }
 
 // To the nearest tenth of a percent.
-pub fn bare_level(charge: Int, site: Battery) -> Text { tens(nearest(charge, site.charge_at(1))) }
+pub fn bare_level(charge: Int, site: Battery) -> Text {
+  tenths_text(nearest(charge, site.charge_at(1)))
+}
 
 pub fn level(charge: Int, site: Battery) -> Text { "{bare_level(charge, site)}%" }
 

@@ -3,7 +3,7 @@ import locale
 import router
 import storage
 import time { Date }
-import extra/undo
+import extra/undo { History }
 import ./draft { Change, Draft }
 import ./plan { Plan }
 import ./sample
@@ -11,7 +11,7 @@ import ./sample
 // A new plan is for about a week's time.
 var usual_date: Date = time.date(Clock.now() + 24h * 7)
 
-var history = undo.History<Draft>.new()
+var history = History<Draft>.new()
 
 // Whether the last change was typed in the field that still has the focus.
 var is_typing = false
@@ -64,16 +64,20 @@ pub fn replace_draft(other: Draft) {
 
 pub fn finish_typing() { @is_typing = false }
 
-pub fn go_back() {
-  var version = copy @typed
-  if not @history.undo(edit version) { return }
-  @store.set(version)
-  finish_typing()
-}
+pub fn undo() { restore(:earlier) }
+pub fn redo() { restore(:later) }
 
-pub fn go_forward() {
+type Version = earlier | later
+
+// With no such version nothing changes, and the typing that's going on is still one edit.
+fn restore(wanted: Version) {
   var version = copy @typed
-  if not @history.redo(edit version) { return }
+  is_found = match wanted {
+    :earlier => @history.undo(edit version)
+    :later => @history.redo(edit version)
+  }
+
+  if not is_found { return }
   @store.set(version)
   finish_typing()
 }
