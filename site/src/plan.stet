@@ -1,4 +1,6 @@
 // Works a draft out into a plan: a verdict on each step, and whether the whole is fit to issue.
+part plan_claims
+
 import ./battery { Leg }
 import ./draft { Draft, Field, Record, Step }
 import ./entry
@@ -31,10 +33,9 @@ pub fn Plan.whole_timing(self) -> read Timing? {
   if timing.schedule.legs.size == @verdicts.size > 0 { timing } else { none }
 }
 
+// These claims give a plan's shape. The rules that users rely on are in plan_claims.stet.
 pub fn Plan.new(typed: Draft) -> Plan {
-  spec steps = typed.steps
-  spec records = typed.records
-  claim result.verdicts.size == steps.size
+  claim result.verdicts.size == typed.steps.size
 
   // The steps' times are those of the schedule, which is also what the notice is made from.
   claim every i, verdict in result.verdicts {
@@ -45,117 +46,6 @@ pub fn Plan.new(typed: Draft) -> Plan {
 
   claim if result.timing is some(timing) {
     every i in 0..timing.schedule.legs.size { result.verdicts[i] is :timed(_) }
-  }
-
-  // The schedule has the zone, the site, the start and the steps that were typed.
-  claim if result.timing is some(timing) {
-    SiteClock.named(typed.zone.trim()) == timing.clock
-      and reading.starts_as_typed(timing.schedule, typed, timing.clock)
-  }
-
-  claim if result.timing is some(timing) { follows(timing, steps, records) }
-
-  // A done step ends at its recorded time, with its recorded share of the present capacity.
-  claim every i, record in records {
-    if result.verdicts[i] is :timed(leg) and result.timing is some(timing) {
-      record.finish_minute(timing.clock) == leg.finish.minute
-        and entry.level(record.level) is some(level)
-        and leg.finish.charge * 1000 == timing.schedule.battery.full() * level
-    }
-  }
-
-  // A rest or a wait that isn't done loses the typed standby load for each real minute, and is
-  // never promised a charge that isn't there. It takes nothing from the grid.
-  claim every i, verdict in result.verdicts {
-    if verdict is :timed(leg) and i >= records.size and steps[i].kind is :rest | :wait_until {
-      leg.action is :rest(minutes)
-        and leg.minutes() == minutes
-        and result.timing is some(timing)
-        and entry.standby_load(typed.standby_load) == timing.schedule.battery.standby_load
-        and leg.finish.charge - leg.start.charge
-          == -timing.schedule.battery.standby_load * 1000 * minutes
-        and leg.finish.charge >= 0
-        and leg.grid_energy == 0
-    }
-  }
-
-  // Just the steps that have records are taken for done, and only a record can get one flagged.
-  claim every i, verdict in result.verdicts {
-    match verdict {
-      :timed(leg) => (leg.action is :done(_, _)) == (i < records.size)
-      :flagged(problem) => (problem is :bad_record(_, _)) == (i < records.size)
-      :waiting => true
-    }
-  }
-
-  // The operator is never told of a period that ends as it begins.
-  claim every verdict in result.verdicts {
-    if verdict is :timed(leg) and leg.action is :run(_, _) { leg.start.minute < leg.finish.minute }
-  }
-
-  // The site is never left waiting for over 12 hours, unless the engineer has allowed it. A wait
-  // that's done has already happened.
-  claim every i, verdict in result.verdicts {
-    if verdict is :timed(leg) and steps[i].kind == :wait_until and i >= records.size {
-      leg.finish.minute - leg.start.minute <= 12 * 60 or steps[i].allows_long_wait
-    }
-  }
-
-  // The schedule only stops short at a step that can't be done, and that step is flagged.
-  claim if result.timing is some(timing) and timing.schedule.legs.size < steps.size {
-    stop = timing.schedule.legs.size
-    result.verdicts[stop] is :flagged(problem)
-      and problem is not :never_possible(_, _)
-      and not can_come_next(timing, steps[stop], records.get(stop))
-  }
-
-  // No step is blamed falsely, and no typing mistake hides behind an earlier flag.
-  claim every i, verdict in result.verdicts {
-    match verdict {
-      :flagged(:unreadable(fields)) =>
-        not fields.is_empty() and fields == reading.faulty_step_fields(steps[i])
-      :flagged(:never_possible(obstacle, site)) => result.timing is some(timing)
-        and site == timing.schedule.battery
-        and is_always_in_way(obstacle, timing, steps[i])
-      :flagged(:bad_record(:unreadable(fields), record)) => record == records[i]
-        and not fields.is_empty()
-        and fields == reading.faulty_record_fields(records[i])
-      :flagged(:bad_record(:skipped, _)) => result.timing is some(timing)
-        and reading.has_fault(:skipped, records[i], timing.clock, none)
-      :flagged(problem) => result.timing is some(timing)
-        and i == timing.schedule.legs.size
-        and is_reason(problem, timing, steps[i], records.get(i))
-      :waiting if i < records.size => reading.faulty_record_fields(records[i]).is_empty()
-      :waiting => reading.faulty_step_fields(steps[i]).is_empty()
-      :timed(_) => true
-    }
-  }
-
-  // A step only goes unflagged if there's some charge from which it could be done, or if it
-  // has been, at a time that the clocks don't skip.
-  claim if result.timing is some(timing) {
-    every i, verdict in result.verdicts {
-      verdict is not :waiting
-        or if i < records.size {
-          records[i].finish_minute(timing.clock) is not none
-        } else {
-          could_be_done(timing, steps[i])
-        }
-    }
-  }
-
-  // A plan is never issued with a step that its schedule, and so its notice, leaves out. Nor is a
-  // complete one held back.
-  spec is_complete = result.timing is some(timing) and timing.schedule.legs.size == steps.size > 0
-  claim result.is_fit_to_issue() == (is_complete and reading.faulty_fields(typed).is_empty())
-
-  // The fields that are marked are the faulty ones, and a plan that has no times has one marked.
-  claim result.faulty_fields == reading.faulty_fields(typed)
-  claim if result.timing is none { not result.faulty_fields.is_empty() }
-
-  // A plan is never issued without saying what it is, where it is and who is to be told.
-  claim if result.is_fit_to_issue() {
-    not (typed.title.is_blank() or typed.site_name.is_blank() or typed.operator.is_blank())
   }
 
   var timing = Timing.at_start(typed)
@@ -175,6 +65,8 @@ pub fn Plan.new(typed: Draft) -> Plan {
 
 // A problem that doesn't depend on the steps before it is flagged wherever it is.
 fn problem_anywhere(step: Step, record: Record?, timing: Timing?) -> Problem? {
+  claim if result is some(problem) { is_reason_anywhere(problem, timing, step, record) }
+
   if typing_mistake(step, record) is some(mistake) { return mistake }
   known = try timing
   if record is some(recorded) {

@@ -215,6 +215,9 @@ pub fn faulty_fields(typed: Draft) -> List<Field> {
 
 // Whether the start falls in the hour that's lost when the clocks go forward.
 pub fn is_start_skipped(typed: Draft) -> Bool {
+  spec can_be_read = entry.time_of_day(typed.start_time) is not none
+  claim result == (can_be_read and not is_acceptable(:start_time, typed))
+
   clock = typed.clock() else return false
   typed.start() is some(start) and start.minute(clock) is none
 }
