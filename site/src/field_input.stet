@@ -1,4 +1,4 @@
-// A field of the editor, with its id and the link to its message.
+// A text or date field of the plan or of a record, with its id and the link to its message.
 import browser
 import ./ids { FieldId }
 

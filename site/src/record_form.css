@@ -4,7 +4,6 @@
 .reopen { margin-inline-start: auto }
 label { width: 5.5rem; gap: 0.125rem; font-size: 0.8125rem }
 label.date { width: 9.25rem }
-input { width: 100%; min-width: 0 }
 
 @container (width < 33rem) {
   .record, .mark-done { grid-column: 1 / -1 }

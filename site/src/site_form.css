@@ -2,7 +2,6 @@
 label { flex: 1 1 6.25rem; min-width: 0; gap: 0.25rem; font-size: 0.8125rem }
 label.long { flex: 2 1 9.5rem }
 label.whole-line { flex-basis: 100%; grid-column: 1 / -1 }
-input { width: 100%; min-width: 0 }
 
 @container (width < 33rem) {
   .fields { display: grid; grid-template-columns: 1fr 1fr }

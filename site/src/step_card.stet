@@ -5,7 +5,6 @@ import ./advice
 import ./attention
 import ./battery { Leg }
 import ./draft { Change, Kind, Record, Step, StepChange, StepField }
-import ./field_input { FieldInput }
 import ./ids { FieldId }
 import ./plan { Verdict }
 import ./record_form { MarkDone, RecordForm }
@@ -132,15 +131,17 @@ view Instruction(row: Row) {
   </div>
 }
 
-view Input(row: Row, field: StepField, ...FieldInput) {
+view Input(row: Row, field: StepField, ...input) {
   id = FieldId.of_instruction(row.step.id, field)
 
-  <FieldInput
-    field={id}
-    text={row.step.text_of(field)}
-    is_faulty={row.should_mend(id)}
+  <input
+    id={id.html()}
+    autocomplete="off"
+    value={row.step.text_of(field)}
     disabled={row.is_done()}
-    on.enter={change(row, :enter(field, value))}
+    aria-invalid={row.should_mend(id)}
+    aria-describedby={id.message()}
+    on.input={change(row, :enter(field, value))}
     ...
   />
 }
